@@ -1,0 +1,71 @@
+// Receives datagrams, passes each to the relay, and sends what it returns.
+import keys { Key, Keys }
+import net
+import shared_state
+import tasks
+import ./clocks
+import ./probes
+import ./relay { Outgoing, Shared }
+import ./wire
+
+data Datagram { sender: net.Peer, bytes: List<u8> }
+
+fn respond(key: Key, datagram: Datagram) -> List<Outgoing> {
+  sender = datagram.sender
+
+  // Two servers that answered each other's nonsense would never stop.
+  (origin, request) = wire.parse(datagram.bytes) else return []
+  match request {
+    :sync => {
+      line = wire.probe(origin.job, probes.new_token(key, origin, sender))
+
+      // The sender's address may be forged, so it gets no more bytes than it sent.
+      if line.size <= datagram.bytes.size { [Outgoing { to: sender, line }] } else { [] }
+    }
+    :clock(sequence, stamp, token) => {
+      sent = probes.time_sent(key, origin, sender, token)
+      line = shared_state.change(Shared, (state, _) => {
+        if sent is some(time) and clocks.sample(time, stamp, clocks.now()) is some(clock) {
+          state.sync(origin, sequence, clock)
+        } else {
+          wire.rejected(origin.job, sequence, :unsynced)
+        }
+      })
+
+      [Outgoing { to: sender, line }]
+    }
+  }
+}
+
+fn handle(socket: net.Socket, key: Key, datagram: Datagram) {
+  replies = respond(key, datagram) catch e {
+    if not tasks.is_canceled() { Log.line("couldn't make or check a probe: {e}") }
+    return
+  }
+
+  // A reply that can't be sent is like one that the network lost, which the protocol allows for.
+  for reply in replies { _ = Udp.reply(socket, reply.to, reply.line) }
+}
+
+fn next_datagram(socket: net.Socket) -> tasks.Next<Datagram> {
+  var bytes = List<u8>()
+  match Udp.receive(socket, edit bytes, wire.max_datagram_size) {
+    :ok(_, sender) => :ok(Datagram { sender, bytes })
+    :refused | :timed_out => :not_yet
+    :closed | :canceled | :malformed => :done
+  }
+}
+
+// Returns true if it was canceled, and false if the socket failed.
+pub fn serve(socket: net.Socket) -> Bool {
+  key = Keys.random()
+  with Shared = relay.new() {
+    tasks.workers<Datagram>(
+      limits: tasks.request_limits,
+      () => next_datagram(socket),
+      datagram => handle(socket, key, datagram),
+    )
+  }
+
+  tasks.is_canceled()
+}
