@@ -18,3 +18,69 @@ pub fn sample(sent: Millis, stamp: Millis, received: Millis) -> Sample? {
 
 expect sample(100, 7, 5100) is not none
 expect sample(100, 7, 5101) is none
+
+// A meter's clock less the server's is somewhere in this range. The network's delay can be split
+// between the two directions in any way, so the server keeps the range and never picks a midpoint.
+pub data Offset { low: Lead, high: Lead } where low <= high
+
+type Lead = Int where -(1 << 54) <= it <= 1 << 54
+
+const sample_lifetime_ms = 60_000
+
+// A meter's clock may gain or lose a millisecond in this many, which is 200 parts per million.
+const drift_period_ms = 5000
+
+// Bounds the offset at every moment from the probe until `now`. Returns none if the sample is too
+// old to rely on.
+pub fn Sample.offset(self, now: Millis) -> Offset? {
+  claim (result is not none) == (@received <= now <= @sent + 60_000)
+
+  // The range is hardly wider than the round trip.
+  claim if result is some(offset) { offset.high - offset.low <= @received - @sent + 28 }
+
+  age = now - @sent
+  if now < @received or age > sample_lifetime_ms { return none }
+
+  // Both clocks are rounded down to a millisecond, and so is the drift.
+  margin = age / drift_period_ms + 2
+  Offset { low: @stamp - @received - margin, high: @stamp - @sent + margin }
+}
+
+// The range holds the true offset, whatever the delays were. Times ending in _us are exact.
+pub proof fn offset_is_sound(
+  sample: Sample,
+  now: Millis,
+  answered_us: Int,
+  offset_then_us: Int,
+  offset_later_us: Int,
+) {
+  require sample.sent * 1000 <= answered_us < (sample.received + 1) * 1000
+  require sample.stamp * 1000 <= answered_us + offset_then_us < (sample.stamp + 1) * 1000
+  require (offset_later_us - offset_then_us) * 5000 <= (now + 1 - sample.sent) * 1000
+  require (offset_then_us - offset_later_us) * 5000 <= (now + 1 - sample.sent) * 1000
+
+  claim if sample.offset(now) is some(offset) {
+    offset.low * 1000 <= offset_later_us <= offset.high * 1000
+  }
+}
+
+// `apart` holds the least that the clocks can differ by.
+pub type Agreement = close | apart(ms: Int) | unknown
+
+pub fn compare(a: Offset, b: Offset, max_skew: Millis) -> Agreement {
+  claim (result is :close) == (a.high - b.low <= max_skew and b.high - a.low <= max_skew)
+  claim (result is :apart(_)) == (a.low - b.high > max_skew or b.low - a.high > max_skew)
+
+  least = max(a.low - b.high, b.low - a.high)
+  most = max(a.high - b.low, b.high - a.low)
+  if most <= max_skew { :close } else if least > max_skew { :apart(least) } else { :unknown }
+}
+
+// Clocks that are too far apart are never passed, and clocks that agree are never blamed.
+pub proof fn comparison_is_sound(a: Offset, b: Offset, max_skew: Millis, a_us: Int, b_us: Int) {
+  require a.low * 1000 <= a_us <= a.high * 1000 and b.low * 1000 <= b_us <= b.high * 1000
+
+  spec skew_us = max(a_us - b_us, b_us - a_us)
+  claim if compare(a, b, max_skew) is :close { skew_us <= max_skew * 1000 }
+  claim if compare(a, b, max_skew) is :apart(ms) { skew_us >= ms * 1000 > max_skew * 1000 }
+}
