@@ -1,11 +1,8 @@
 // One inspection: the meters at the two ends of a chimney.
 import ./clocks { Millis, Sample }
+import ./pairing { Position, Sequence }
 
-pub type Position = roof | hearth
 pub type Name = Text where is_name(it)
-
-// A meter numbers its clock answers and its readings in one rising series.
-pub type Sequence = Int where it >= 0
 
 // A meter keeps its position against another until it has been silent for this long.
 const seat_hold_ms = 30_000

@@ -2,7 +2,8 @@
 import net
 import shared_state { SharedState, Table, Visitor }
 import ./clocks { Sample }
-import ./job { Job, Name, Sequence }
+import ./job { Job, Name }
+import ./pairing { Sequence }
 import ./wire { Origin }
 
 pub shared port Shared = SharedState<Relay>

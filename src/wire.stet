@@ -1,6 +1,7 @@
 // The format of datagrams. Each is one line of words.
 import ./clocks { Millis }
-import ./job { Name, Position, Sequence }
+import ./job { Name }
+import ./pairing { Position, Sequence }
 
 pub const max_datagram_size = 512
 
