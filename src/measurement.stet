@@ -1,0 +1,101 @@
+// A job's current measurement, with the readings that are waiting for a partner.
+//
+// Each refusal gives the measurement a new number, and a meter marks each reading with the number
+// that it knew at the time. So a reading from before a refusal is known by its number, however
+// late it comes and whatever its clock says.
+import ./clocks { Millis }
+import ./pairing { Dated, Limits, Pair, Reading, Refusal }
+
+const max_waiting = 128
+
+pub type Measurement {
+  pub readonly number: Int,
+  pub readonly last_refusal: Refusal? = none,
+  pub readonly waiting: List<Dated> = [],
+
+  // Every reading that has been in one of the job's drafts.
+  pub readonly counted: ProofOnly<List<Reading>> = proof_only([]),
+}
+  // Nothing waits that is from an abandoned measurement, or has been counted.
+  claim every dated in @waiting { dated.reading.measurement == @number }
+  claim every dated in @waiting { not @counted.has(dated.reading) }
+  claim @waiting.size <= max_waiting
+
+pub type Offered = waiting | paired(Pair) | refused(Refusal)
+
+pub fn Measurement.new(number: Int) -> Measurement { Measurement { number } }
+
+pub fn Measurement.abandon(edit self, refusal: Refusal) {
+  claim @number == old @number + 1 and @last_refusal == refusal
+  claim @waiting.is_empty() and @counted == old @counted
+
+  @waiting.clear()
+  @number += 1
+  @last_refusal = refusal
+}
+
+// Pairs a new reading with the nearest one from the other end, or else keeps it.
+pub fn Measurement.offer(edit self, arrived: Dated, now: Millis, limits: Limits) -> Offered {
+  proved require arrived.reading.measurement == @number and not @counted.has(arrived.reading)
+  proved require every dated in @waiting { dated.reading != arrived.reading }
+
+  claim if result is :paired(pair) {
+    pair.deserves_draft(limits) and any other in old @waiting {
+      other.reading.position != arrived.reading.position
+        and other.is_fresh(now, limits)
+        and pair == Pair.of(arrived, other)
+    }
+  }
+
+  claim if result is :paired(pair) {
+    @counted == old @counted + [pair.roof.reading, pair.hearth.reading]
+  } else {
+    @counted == old @counted
+  }
+
+  claim if result is :refused(refusal) {
+    @number == old @number + 1 and @last_refusal == refusal and @waiting.is_empty()
+  } else {
+    @number == old @number
+  }
+
+  claim every dated in @waiting { dated == arrived or (old @waiting).has(dated) }
+
+  // A reading is only left waiting if nothing that's there would make a draft with it.
+  claim if result is :waiting {
+    @waiting.has(arrived) and every other in old @waiting {
+      if other.reading.position != arrived.reading.position and other.is_fresh(now, limits) {
+        not Pair.of(arrived, other).deserves_draft(limits)
+      }
+    }
+  }
+
+  // It's only refused if there's something wrong.
+  claim if result is :refused(refusal) {
+    any other in old @waiting {
+      other.reading.position != arrived.reading.position
+        and Pair.of(arrived, other).judge(limits) == :refused(refusal)
+    }
+  }
+
+  @waiting.retain(dated => dated.is_fresh(now, limits))
+  if pairing.nearest(@waiting, arrived) is some(other) {
+    pair = Pair.of(arrived, other)
+    match pair.judge(limits) {
+      :good => {
+        @waiting.retain(dated => dated.reading != other.reading)
+        @counted = proof_only(@counted + [pair.roof.reading, pair.hearth.reading])
+        return :paired(pair)
+      }
+      :refused(refusal) => {
+        @abandon(refusal)
+        return :refused(refusal)
+      }
+      :too_far_apart => {}
+    }
+  }
+
+  if @waiting.size == max_waiting { _ = @waiting.remove(0) }
+  @waiting.push(arrived)
+  :waiting
+}

@@ -1,0 +1,51 @@
+import ./clocks { Offset }
+import ./pairing { Flue, Position }
+
+const limits = Limits { max_skew: 500, window: 2000, lifetime: 10_000 }
+
+// The meters' clocks match the server's exactly.
+fn dated(position: Position, stamp: Millis, flue: Flue = 1) -> Dated {
+  Dated {
+    reading: Reading { position, sequence: stamp, measurement: 7, flue, stamp, pressure: 0 },
+    offset: Offset { low: 0, high: 0 },
+  }
+}
+
+fn with_roof_readings(stamps: [Millis]) -> Measurement {
+  var measurement = Measurement(7)
+  for stamp in stamps {
+    expect measurement.offer(dated(:roof, stamp), stamp, limits) == :waiting
+  }
+
+  measurement
+}
+
+fn paired(roof: Millis, hearth: Millis) -> Offered {
+  :paired(Pair { roof: dated(:roof, roof), hearth: dated(:hearth, hearth) })
+}
+
+test "readings from a slow link pair with those taken at the same time, once each" {
+  var measurement = with_roof_readings([1000, 2000, 6000])
+  expect measurement.offer(dated(:hearth, 1900), 6000, limits) == paired(2000, 1900)
+  expect measurement.offer(dated(:hearth, 2100), 6000, limits) == paired(1000, 2100)
+  expect measurement.offer(dated(:hearth, 2200), 6000, limits) == :waiting
+}
+
+test "an unpaired reading expires" {
+  var in_time = with_roof_readings([1000]), too_late = with_roof_readings([1000])
+  expect in_time.offer(dated(:hearth, 2000), 11_000, limits) == paired(1000, 2000)
+  expect too_late.offer(dated(:hearth, 2000), 11_001, limits) == :waiting
+}
+
+test "a refusal drops every reading and starts a new measurement" {
+  var measurement = with_roof_readings([1000, 2000])
+  expect measurement.offer(dated(:hearth, 2000, flue: 2), 2000, limits)
+    == :refused(:different_flues(1, 2))
+  expect measurement.number == 8 and measurement.waiting.is_empty()
+}
+
+test "when too many readings wait, the oldest is dropped" {
+  var measurement = with_roof_readings(List.filled_by(129, i => Millis(i)))
+  expect measurement.waiting.size == 128
+  expect measurement.offer(dated(:hearth, 0), 200, limits) == paired(1, 0)
+}
