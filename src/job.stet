@@ -1,6 +1,7 @@
 // One inspection: the meters at the two ends of a chimney.
-import ./clocks { Millis, Sample }
-import ./pairing { Position, Sequence }
+import ./clocks { Millis, Offset, Sample }
+import ./measurement { Measurement }
+import ./pairing { Dated, Flue, Limits, Pair, Position, Reading, Refusal, Sequence }
 
 pub type Name = Text where is_name(it)
 
@@ -14,28 +15,70 @@ fn is_name(text: Str) -> Bool {
   1 <= text.size <= 32 and text.bytes.all(byte => name_characters.has(byte))
 }
 
-// The meter that holds a position.
-type Seat { meter: Name, sequence: Sequence, heard_at: Millis, clock: Sample }
+// The meter that holds a position, and what its latest datagram said.
+type Seat {
+  meter: Name,
+  sequence: Sequence,
+  stamp: Millis,
+  heard_at: Millis,
+  flue: Flue?,     // none until its first reading
+  clock: Sample?,  // none once a timestamp has shown that the clock was set
+}
 
-pub type Job { roof: Seat? = none, hearth: Seat? = none }
+// The offset of the clock behind this meter's next timestamp, if the server can tell. Timestamps
+// that run backward or lie in the future don't come from the clock that was sampled.
+fn Seat.offset(self, stamp: Millis, now: Millis) -> Offset? {
+  offset = try (try @clock).offset(now)
+  if @stamp <= stamp <= now + offset.high { offset } else { none }
+}
 
-pub fn Job.new() -> Job { Job {} }
+type Seats { roof: Seat? = none, hearth: Seat? = none }
 
-fn Job.seat(self, position: Position) -> read Seat? {
+fn Seats.get(self, position: Position) -> read Seat? {
   match position {
     :roof => @roof
     :hearth => @hearth
   }
 }
 
-fn Job.set_seat(edit self, position: Position, take seat: Seat) {
+fn Seats.put(edit self, position: Position, take seat: Seat) {
   match position {
     :roof => @roof = seat
     :hearth => @hearth = seat
   }
 }
 
-pub type Synced = synced | late | taken
+// Whether the reading's meter has got as far as that reading.
+spec fn Seats.have_reached(self, reading: Reading) -> Bool {
+  @get(reading.position) is some(seat) and seat.sequence >= reading.sequence
+}
+
+// Whether the reading is from the flue that its meter last reported.
+spec fn Seats.are_still_on(self, reading: Reading) -> Bool {
+  @get(reading.position) is some(seat) and seat.flue == reading.flue
+}
+
+pub type Job { seats: Seats = Seats {}, pub readonly current: Measurement }
+  claim every dated in @current.waiting {
+    @seats.have_reached(dated.reading) and @seats.are_still_on(dated.reading)
+  }
+
+  // A copy of a reading that has been counted would be turned away, by one number or the other.
+  claim every reading in @current.counted {
+    reading.measurement < @current.number
+      or (reading.measurement == @current.number and @seats.have_reached(reading))
+  }
+
+  // An abandoned measurement never comes back, and what has been counted is never forgotten.
+  claim every method { @current.number >= old @current.number }
+  claim every method {
+    every reading in old @current.counted { @current.counted.has(reading) }
+  }
+
+pub fn Job.new(first_measurement: Int) -> Job { Job { current: Measurement(first_measurement) } }
+
+// `replaced` means that the meter took over from a silent one, which abandons the measurement.
+pub type Synced = synced | replaced(Refusal) | late | taken
 
 // Records a meter's answer to a clock probe. That's also how a meter takes its position.
 pub fn Job.sync(
@@ -45,11 +88,129 @@ pub fn Job.sync(
   sequence: Sequence,
   clock: Sample,
 ) -> Synced {
-  if @seat(position) is some(seat) {
-    if seat.meter == meter and sequence <= seat.sequence { return :late }
-    if seat.meter != meter and clock.received - seat.heard_at < seat_hold_ms { return :taken }
+  claim if result is :late | :taken { identical(self, old self) }
+  claim if result is :synced { identical(@current, old @current) }
+  claim if result is :replaced(_) { @current.number > old @current.number }
+
+  var outcome = Synced.synced, flue: Flue? = none
+  if @seats.get(position) is some(seat) {
+    if seat.meter == meter {
+      if sequence <= seat.sequence { return :late }
+      flue = seat.flue
+    } else {
+      if clock.received - seat.heard_at < seat_hold_ms { return :taken }
+      @current.abandon(:meter_changed(position))
+      outcome = :replaced(:meter_changed(position))
+    }
   }
 
-  @set_seat(position, Seat { meter, sequence, heard_at: clock.received, clock })
-  :synced
+  seat = Seat { meter, sequence, stamp: clock.stamp, heard_at: clock.received, flue, clock }
+  @seats.put(position, seat)
+  outcome
+}
+
+// What became of a reading.
+pub type Outcome =
+  | unsynced   // Its meter doesn't hold that position.
+  | late       // It's a repeat, or was overtaken by a later datagram from its meter.
+  | abandoned  // It isn't from the current measurement.
+  | expired
+  | waiting
+  | paired(Pair)
+  | refused(Refusal)
+
+pub fn Job.receive(
+  edit self,
+  meter: Name,
+  reading: Reading,
+  now: Millis,
+  limits: Limits,
+) -> Outcome {
+  spec sender = (old @seats).get(reading.position)
+  spec is_new = sender is some(known) and known.meter == meter and known.sequence < reading.sequence
+
+  // A late or repeated datagram changes nothing, and nor does a stranger's.
+  claim (result is :unsynced | :late) == not is_new
+  claim if not is_new { identical(self, old self) }
+
+  // A change of flue is always refused, and a refusal leaves nothing of the measurement.
+  claim if is_new and sender is some(known) and known.flue is some(from) and from != reading.flue {
+    result == :refused(:flue_changed(reading.position, from, reading.flue))
+  }
+
+  claim if is_new {
+    @seats.are_still_on(reading) and @seats.have_reached(reading)
+  }
+
+  claim if result is :refused(refusal) {
+    @current.number > old @current.number
+      and @current.waiting.is_empty()
+      and @current.last_refusal == refusal
+  }
+
+  // A draft is from one fresh reading at each end of the flue that both meters are on.
+  claim if result is :paired(pair) {
+    pair.deserves_draft(limits)
+      and pair.roof.reading.position == :roof
+      and pair.hearth.reading.position == :hearth
+      and (pair.roof.reading == reading or pair.hearth.reading == reading)
+      and every dated in [pair.roof, pair.hearth] {
+        dated.is_fresh(now, limits) and @seats.are_still_on(dated.reading)
+      }
+  }
+
+  // Both are from the current measurement, and neither has been in a draft before.
+  claim if result is :paired(pair) {
+    every dated in [pair.roof, pair.hearth] {
+      dated.reading.measurement == @current.number
+        and not (old @current.counted).has(dated.reading)
+        and @current.counted.has(dated.reading)
+    }
+  }
+
+  // A reading can only count, now or later, with the bounds from its own meter's last sample.
+  spec dating = if sender is some(known) { known.clock?.offset(now) } else { none }
+  claim if result is :paired(pair) {
+    every dated in [pair.roof, pair.hearth] {
+      (old @current.waiting).has(dated) or (dated.reading == reading and dated.offset == dating)
+    }
+  }
+
+  claim every dated in @current.waiting {
+    (old @current.waiting).has(dated) or (dated.reading == reading and dated.offset == dating)
+  }
+
+  seat = @seats.get(reading.position) else return :unsynced
+  if seat.meter != meter { return :unsynced }
+  if reading.sequence <= seat.sequence { return :late }
+
+  previous_flue = seat.flue
+  offset = seat.offset(reading.stamp, now)
+  @seats.put(reading.position, Seat {
+    meter,
+    sequence: reading.sequence,
+    stamp: reading.stamp,
+    heard_at: now,
+    flue: reading.flue,
+    clock: if offset is none { none } else { seat.clock },
+  })
+
+  // This comes first. Even a reading that can't count is the latest news of its operator's flue.
+  if previous_flue is some(from) and from != reading.flue {
+    return refuse(edit @current, :flue_changed(reading.position, from, reading.flue))
+  }
+
+  if reading.measurement != @current.number { return :abandoned }
+  dated = Dated { reading, offset: offset else return refuse(edit @current, :clocks_unknown) }
+  if not dated.is_fresh(now, limits) { return :expired }
+  match @current.offer(dated, now, limits) {
+    :waiting => :waiting
+    :paired(pair) => :paired(pair)
+    :refused(refusal) => :refused(refusal)
+  }
+}
+
+fn refuse(edit current: Measurement, refusal: Refusal) -> Outcome {
+  current.abandon(refusal)
+  :refused(refusal)
 }

@@ -18,9 +18,9 @@ pub fn new() -> SharedState<Relay> { shared_state.new(Relay {}, Relay.visit_tabl
 
 // The caller has checked the token that the meter answered with.
 pub fn Relay.sync(edit self, origin: Origin, sequence: Sequence, clock: Sample) -> Text {
-  edit inspection = @jobs.get_or_insert(origin.job, Job())
+  edit inspection = @jobs.get_or_insert(origin.job, Job(1))
   match inspection.sync(origin.position, origin.meter, sequence, clock) {
-    :synced => wire.ack(origin.job, sequence, "synced")
+    :synced | :replaced(_) => wire.ack(origin.job, sequence, "synced")
     :late => wire.ack(origin.job, sequence, "late")
     :taken => wire.rejected(origin.job, sequence, :taken)
   }

@@ -1,0 +1,103 @@
+const limits = Limits { max_skew: 500, window: 2000, lifetime: 10_000 }
+
+// Syncs a meter that's named after its position, over a network with no delay.
+fn Job.sync_at(edit self, position: Position, now: Millis, ahead: Millis = 0) -> Synced {
+  @sync(position, position.name, now, Sample { sent: now, stamp: now + ahead, received: now })
+}
+
+fn synced_job() -> Job {
+  var job = Job(1)
+  for position in Position.all { expect job.sync_at(position, 0) == :synced }
+  job
+}
+
+// The time serves as the sequence number.
+fn Job.reading(self, position: Position, time: Millis, flue: Flue = 1) -> Reading {
+  Reading { position, sequence: time, measurement: @current.number, flue, stamp: time, pressure: 0 }
+}
+
+fn Job.deliver(edit self, reading: Reading, now: Millis) -> Outcome {
+  @receive(reading.position.name, reading, now, limits)
+}
+
+// Takes a reading and delivers it at once.
+fn Job.measure(edit self, position: Position, now: Millis, flue: Flue = 1) -> Outcome {
+  @deliver(@reading(position, now, flue), now)
+}
+
+test "a repeated reading doesn't count twice" {
+  var job = synced_job()
+  roof = job.reading(:roof, 100)
+  expect job.deliver(roof, 100) == :waiting
+  expect job.measure(:hearth, 200) is :paired(_)
+  expect job.deliver(roof, 300) == :late
+  expect job.measure(:hearth, 400) == :waiting
+}
+
+test "after a change of flue and back, a reading that was on its way doesn't count" {
+  var job = synced_job()
+  expect job.measure(:roof, 100) == :waiting
+  delayed = job.reading(:hearth, 150)
+  expect job.measure(:roof, 200, flue: 2) == :refused(:flue_changed(:roof, 1, 2))
+  expect job.measure(:roof, 300) == :refused(:flue_changed(:roof, 2, 1))
+  expect job.measure(:roof, 400) == :waiting
+  expect job.deliver(delayed, 500) == :abandoned
+  expect job.measure(:hearth, 600) is :paired(_)
+}
+
+test "a late reading from the old flue doesn't move its meter back" {
+  var job = synced_job()
+  delayed = job.reading(:roof, 100)
+  expect job.measure(:roof, 200, flue: 2) == :waiting
+  expect job.deliver(delayed, 300) == :late
+  expect job.measure(:hearth, 400, flue: 2) is :paired(_)
+}
+
+test "a change of flue is noticed in a reading that's too old to count, and across a sync" {
+  var job = synced_job()
+  _ = job.measure(:roof, 100)
+  _ = job.sync_at(:roof, 150)
+  moved = Reading { ..job.reading(:roof, 200, flue: 2), measurement: each(0, 1) }
+  expect job.deliver(moved, each(200, 20_000)) == :refused(:flue_changed(:roof, 1, 2))
+}
+
+test "a reading that spent too long in the network has expired" {
+  var job = synced_job()
+  expect job.deliver(job.reading(:roof, 100), 10_100) == :expired
+}
+
+test "a clock is unknown a minute after its sync, until the next one" {
+  var job = synced_job()
+  expect job.measure(:roof, 60_000) == :waiting
+  expect job.measure(:roof, 60_001) == :refused(:clocks_unknown)
+  _ = job.sync_at(:roof, 60_002)
+  expect job.measure(:roof, 60_003) == :waiting
+}
+
+test "a timestamp that runs backward or lies in the future makes the clock unknown" {
+  var job = synced_job()
+  _ = job.measure(:roof, 1000)
+  jumped = Reading { ..job.reading(:roof, 1100), stamp: each(999, 1103, 1 << 53) }
+  expect job.deliver(jumped, 1100) == :refused(:clocks_unknown)
+  expect job.measure(:roof, 1200) == :refused(:clocks_unknown)
+}
+
+test "putting a clock right doesn't vouch for the readings that it stamped before" {
+  var job = synced_job()
+  _ = job.sync_at(:roof, 50, ahead: 1000)
+  expect job.deliver(Reading { ..job.reading(:roof, 100), stamp: 1100 }, 100) == :waiting
+  delayed = Reading { ..job.reading(:roof, 150), stamp: 1150 }
+  _ = job.sync_at(:roof, 200)
+  expect job.deliver(delayed, 1200) == :late
+  expect job.measure(:hearth, 1200) == :refused(:clocks_differ(996))
+}
+
+test "a new meter abandons the measurement, and the old one is then a stranger" {
+  var job = synced_job()
+  _ = job.measure(:roof, 100)
+  expect job.sync(:roof, "spare", 1, Sample { sent: 30_099, stamp: 0, received: 30_099 }) == :taken
+  expect job.sync(:roof, "spare", 2, Sample { sent: 30_100, stamp: 0, received: 30_100 })
+    == :replaced(:meter_changed(:roof))
+  expect job.current.number == 2
+  expect job.measure(:roof, 30_200) == :unsynced
+}
