@@ -78,7 +78,7 @@ pub type Job { seats: Seats = Seats {}, pub readonly current: Measurement }
 pub fn Job.new(first_measurement: Int) -> Job { Job { current: Measurement(first_measurement) } }
 
 // `replaced` means that the meter took over from a silent one, which abandons the measurement.
-pub type Synced = synced | replaced(Refusal) | late | taken
+pub type Synced = synced | replaced | late | taken
 
 // Records a meter's answer to a clock probe. That's also how a meter takes its position.
 pub fn Job.sync(
@@ -90,7 +90,7 @@ pub fn Job.sync(
 ) -> Synced {
   claim if result is :late | :taken { identical(self, old self) }
   claim if result is :synced { identical(@current, old @current) }
-  claim if result is :replaced(_) { @current.number > old @current.number }
+  claim if result is :replaced { @current.number > old @current.number }
 
   var outcome = Synced.synced, flue: Flue? = none
   if @seats.get(position) is some(seat) {
@@ -100,7 +100,7 @@ pub fn Job.sync(
     } else {
       if clock.received - seat.heard_at < seat_hold_ms { return :taken }
       @current.abandon(:meter_changed(position))
-      outcome = :replaced(:meter_changed(position))
+      outcome = :replaced
     }
   }
 

@@ -97,7 +97,7 @@ test "a new meter abandons the measurement, and the old one is then a stranger" 
   _ = job.measure(:roof, 100)
   expect job.sync(:roof, "spare", 1, Sample { sent: 30_099, stamp: 0, received: 30_099 }) == :taken
   expect job.sync(:roof, "spare", 2, Sample { sent: 30_100, stamp: 0, received: 30_100 })
-    == :replaced(:meter_changed(:roof))
-  expect job.current.number == 2
+    == :replaced
+  expect job.current.number == 2 and job.current.last_refusal == :meter_changed(:roof)
   expect job.measure(:roof, 30_200) == :unsynced
 }

@@ -1,14 +1,29 @@
-// flue-relay --listen HOST:PORT
+// flue-relay --listen HOST:PORT [OPTIONS]
 import cli
 import io
 import net
 import serving
 import tasks
+import ./clocks { Millis }
+import ./pairing { Limits }
 import ./server
+
+type Span = Duration where 1ms <= it <= 24h
 
 // Pairs pressure readings from a chimney's roof and hearth, and reports the draft.
 data Options is cli.Cli {
-  listen: net.Address,  // where meters send their datagrams
+  listen: net.Address,     // where meters send their datagrams
+  max_skew: Span = 500ms,  // the most that the two meters' clocks may differ by
+  window: Span = 2s,       // the most that a pair's timestamps may differ by
+  expiry: Span = 10s,      // how long after it's taken a reading can be paired
+}
+
+fn Options.limits(self) -> Limits {
+  Limits {
+    max_skew: Millis(@max_skew.ms()),
+    window: Millis(@window.ms()),
+    lifetime: Millis(@expiry.ms()),
+  }
 }
 
 // The exit code is 2 for a bad option, and 1 for any other failure.
@@ -17,7 +32,9 @@ fn main() -> u8 {
   _serving = serving.begin()
   socket = net.listen_udp(options.listen.host, options.listen.port)
   Console.line("listening on {options.listen}")
-  was_told_to_stop =
-    tasks.cancel_when(() => server.serve(socket), () => { _ = Signal.wait_for_term() })
+  was_told_to_stop = tasks.cancel_when(
+    () => server.serve(socket, options.limits()),
+    () => { _ = Signal.wait_for_term() },
+  )
   if was_told_to_stop { 0 } else { io.report(1, "flue-relay: the socket failed") }
 }

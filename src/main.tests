@@ -1,5 +1,7 @@
 // These tests run the real main on a simulated network and clock.
-import server/scenarios { checkpoint, kill, send_sigterm, start, udp_connect_to, wait, write_bytes }
+import server/scenarios {
+  checkpoint, kill, move_clock, send_sigterm, start, udp_connect_to, wait, write_bytes,
+}
 
 with scenarios
 
@@ -18,6 +20,16 @@ fn send(socket: Str, line: Str) -> Text {
   write_bytes(socket, line, 10ms).bytes().utf8_lossy().trim_suffix("\n")
 }
 
+// Returns all the datagrams that a socket hasn't read yet.
+fn inbox(socket: Str) -> List<Text> {
+  var lines = List<Text>()
+  loop {
+    line = send(socket, "")
+    if line.is_empty() { return lines }
+    lines.push(line)
+  }
+}
+
 // `origin` is a job, a position and a meter's name.
 fn token_for(socket: Str, origin: Str) -> Text {
   probe = send(socket, "sync {origin}".pad_end(160))
@@ -30,12 +42,214 @@ fn sync(socket: Str, origin: Str, sequence: Int) -> Text {
   send(socket, "clock {origin} {sequence} {Clock.now().ms()} {token}")
 }
 
+// A meter that follows the protocol. Its clock is `ahead` of the true time.
+type Meter {
+  socket: Text,
+  origin: Text,
+  ahead: Duration = 0s,
+  sequence: Int = 0,
+  measurement: Int = 0,
+}
+
+fn Meter.time(self) -> Int { (Clock.now() + @ahead).ms() }
+
+// Sends a datagram, and takes the measurement's number from the acknowledgment. Returns its status.
+fn Meter.submit(edit self, line: Str) -> Text {
+  reply = send(@socket, line)
+  ["ack", _, _, status, number, ..] = reply.words().list() else return reply
+  @measurement = number.to_int() else panic("that isn't a number: {reply}")
+  status
+}
+
+fn Meter.sync(edit self) -> Text {
+  token = token_for(@socket, @origin)
+  @sequence += 1
+  @submit("clock {@origin} {@sequence} {@time()} {token}")
+}
+
+// Takes a reading, and returns its datagram without sending it.
+fn Meter.reading(edit self, flue: Int = 1, pressure: Int = 0) -> Text {
+  @sequence += 1
+  "reading {@origin} {@sequence} {@measurement} {flue} {@time()} {pressure}"
+}
+
+fn Meter.measure(edit self, flue: Int = 1, pressure: Int = 0) -> Text {
+  line = @reading(flue, pressure)
+  @submit(line)
+}
+
+// Reads the meter's inbox, and returns all but the relayed readings.
+fn Meter.news(edit self) -> List<Text> {
+  lines = inbox(@socket).filter(line => not line.starts_with("relay "))
+  for line in lines {
+    if line.words().list() is ["refused", _, number, ..] {
+      @measurement = number.to_int() else panic("that isn't a number: {line}")
+    }
+  }
+
+  lines
+}
+
+fn join(socket: Str, job_name: Str, position: Str, ahead: Duration = 0s) -> Meter {
+  var meter = Meter { socket, origin: "{job_name} {position} {socket}", ahead }
+  expect meter.sync() == "synced"
+  meter
+}
+
+// Returns the one draft or refusal that both have been sent.
+fn shared_news(edit roof: Meter, edit hearth: Meter) -> Text {
+  lines = roof.news()
+  expect lines.size == 1 and hearth.news() == lines
+  lines[0]
+}
+
+test "each reading is relayed to the partner, both get the draft, and another job hears nothing" {
+  with_server(() => {
+    var roof = join("ann", "elm", "roof"), hearth = join("bob", "elm", "hearth")
+    _ = join("cat", "oak", "hearth")
+    number = roof.measurement
+    time = roof.time()
+    expect send("ann", "reading elm roof ann 5 {number} 2 {time} -1500")
+      == "ack elm 5 waiting {number}"
+    expect inbox("bob") == ["relay elm roof 5 {number} 2 {time} -1500"]
+    expect send("bob", "reading elm hearth bob 9 {number} 2 {time + 1} -14000\r\n")
+      == "ack elm 9 paired {number}"
+    draft = "draft elm {number} 2 12500 5 9"
+    expect inbox("ann") == ["relay elm hearth 9 {number} 2 {time + 1} -14000", draft]
+    expect inbox("bob") == [draft]
+    expect inbox("cat").is_empty()
+  })
+}
+
+test "both are told of a change of flue, and then need fresh readings from one flue" {
+  with_server(() => {
+    var roof = join("ann", "elm", "roof"), hearth = join("bob", "elm", "hearth")
+    first = roof.measurement
+    expect roof.measure(flue: 1) == "waiting"
+    expect roof.measure(flue: 2) == "refused"
+    expect shared_news(edit roof, edit hearth) == "refused elm {first + 1} flue-changed roof 1 2"
+
+    expect hearth.measure(flue: 1) == "waiting" and roof.news().is_empty()
+    expect roof.measure(flue: 2) == "refused"
+    expect shared_news(edit roof, edit hearth) == "refused elm {first + 2} different-flues 2 1"
+
+    expect hearth.measure(flue: 2) == "refused"
+    expect shared_news(edit roof, edit hearth) == "refused elm {first + 3} flue-changed hearth 1 2"
+
+    expect hearth.measure(flue: 2, pressure: -9000) == "waiting" and roof.news().is_empty()
+    expect roof.measure(flue: 2) == "paired"
+    expect shared_news(edit roof, edit hearth) == "draft elm {first + 3} 2 9000 5 4"
+  })
+}
+
+test "a meter that missed a refusal learns the reason from its next acknowledgment" {
+  with_server(() => {
+    var roof = join("ann", "elm", "roof"), hearth = join("bob", "elm", "hearth")
+    _ = roof.measure(flue: 1)
+    _ = roof.measure(flue: 2)
+    _ = inbox("bob")
+    expect send("bob", hearth.reading(flue: 2))
+      == "ack elm 2 abandoned {roof.measurement} flue-changed roof 1 2"
+  })
+}
+
+test "a repeated reading is neither relayed nor counted" {
+  with_server(() => {
+    var roof = join("ann", "elm", "roof"), hearth = join("bob", "elm", "hearth")
+    line = roof.reading()
+    expect roof.submit(line) == "waiting" and inbox("bob").size == 1
+    expect hearth.measure() == "paired"
+    _ = shared_news(edit roof, edit hearth)
+    expect roof.submit(line) == "late" and inbox("bob").is_empty()
+    expect hearth.measure() == "waiting"
+  })
+}
+
+test "clocks that differ by more than the limit are refused, until one is put right" {
+  with_server(["--max-skew", "1s"], () => {
+    var roof = join("ann", "elm", "roof", ahead: each(1300ms, -1300ms, 1h, -24h))
+    var hearth = join("bob", "elm", "hearth")
+    expect roof.measure() == "waiting" and hearth.news().is_empty()
+    expect hearth.measure() == "refused"
+    expect shared_news(edit roof, edit hearth).contains(" clocks-differ ")
+
+    roof.ahead = 700ms
+    expect roof.sync() == "synced"
+    expect roof.measure() == "waiting" and hearth.news().is_empty()
+    expect hearth.measure() == "paired"
+  })
+}
+
+test "after a slow answer to a probe, the server can't tell whether the clocks agree" {
+  with_server(() => {
+    var roof = join("ann", "elm", "roof"), hearth = join("bob", "elm", "hearth")
+    token = token_for("ann", roof.origin)
+    wait(1s)
+    roof.sequence += 1
+    expect roof.submit("clock {roof.origin} {roof.sequence} {roof.time()} {token}") == "synced"
+    expect roof.measure() == "waiting" and hearth.news().is_empty()
+    expect hearth.measure() == "refused"
+    expect shared_news(edit roof, edit hearth) == "refused elm {hearth.measurement} clocks-unknown"
+  })
+}
+
+test "the window and the expiry can be set, and the server's date doesn't matter" {
+  with_server(["--window", "20s", "--expiry", "15s"], () => {
+    var roof = join("ann", "elm", "roof"), hearth = join("bob", "elm", "hearth")
+    expect roof.measure() == "waiting" and hearth.news().is_empty()
+    (delay, status) = each((14s, "paired"), (15s, "waiting"))
+    wait(delay)
+    move_clock(1h)
+    hearth.ahead = -1h
+    expect hearth.measure() == status
+  })
+}
+
+test "a reading counts only from the meter and the address that answered a probe" {
+  with_server(() => {
+    var roof = Meter { socket: "ann", origin: "elm roof ann" }
+    expect roof.measure() == "error elm 1 unsynced"
+    _ = join("bob", "elm", "hearth")
+    expect roof.measure() == "error elm 2 unsynced"
+    expect roof.sync() == "synced"
+    expect send("ann", roof.reading().replace("ann", "eve")) == "error elm 4 unsynced"
+    roof.socket = "cat"
+    expect roof.measure() == "error elm 5 unsynced" and inbox("bob").is_empty()
+    expect roof.sync() == "synced" and roof.measure() == "waiting"
+  })
+}
+
+test "a spare meter takes over from a silent one, which then hears nothing" {
+  with_server(() => {
+    _ = join("ann", "elm", "roof")
+    var hearth = join("bob", "elm", "hearth")
+    wait(30s)
+    var roof = join("cat", "elm", "roof")
+    expect shared_news(edit roof, edit hearth)
+      == "refused elm {roof.measurement} meter-changed roof"
+    expect hearth.measure() == "waiting"
+    expect inbox("cat").size == 1 and inbox("ann").is_empty()
+  })
+}
+
+test "a reading from before a restart doesn't count after it" {
+  with_server(() => {
+    var roof = join("ann", "elm", "roof")
+    delayed = roof.reading()
+    kill()
+    start([])
+    expect roof.submit(delayed) == "error elm 2 unsynced"
+    expect roof.sync() == "synced"
+    expect roof.submit(delayed) == "late"
+  })
+}
+
 test "a meter takes a position by answering a probe, and a repeat of its answer is late" {
   with_server(() => {
     answer = "clock elm roof a 1 5000 {token_for("ann", "elm roof a")}"
-    expect send("ann", answer) == "ack elm 1 synced"
-    expect send("ann", answer) == "ack elm 1 late"
-    expect sync("ann", "elm roof a", 2) == "ack elm 2 synced"
+    expect send("ann", answer).starts_with("ack elm 1 synced ")
+    expect send("ann", answer).starts_with("ack elm 1 late ")
+    expect sync("ann", "elm roof a", 2).starts_with("ack elm 2 synced ")
   })
 }
 
@@ -43,23 +257,23 @@ test "a position is kept until its meter has been silent for 30 seconds" {
   with_server(() => {
     _ = sync("ann", "elm roof a", 1)
     wait(29s)
-    expect sync("cat", "elm roof c", 1) == "rejected elm 1 taken"
-    expect sync("dan", "oak roof d", 1) == "ack oak 1 synced"
+    expect sync("cat", "elm roof c", 1) == "error elm 1 taken"
+    expect sync("dan", "oak roof d", 1).starts_with("ack oak 1 synced ")
     wait(1s)
-    expect sync("cat", "elm roof c", 2) == "ack elm 2 synced"
+    expect sync("cat", "elm roof c", 2).starts_with("ack elm 2 synced ")
   })
 }
 
 test "a token is good only for its own address, job, position and meter, and not for long" {
   with_server(() => {
     token = token_for("ann", "elm roof a")
-    expect send("bob", "clock elm roof a 1 5000 {token}") == "rejected elm 1 unsynced"
-    expect send("ann", "clock oak roof a 1 5000 {token}") == "rejected oak 1 unsynced"
-    expect send("ann", "clock elm hearth a 1 5000 {token}") == "rejected elm 1 unsynced"
-    expect send("ann", "clock elm roof b 1 5000 {token}") == "rejected elm 1 unsynced"
-    expect send("ann", "clock elm roof a 1 5000 guess") == "rejected elm 1 unsynced"
+    expect send("bob", "clock elm roof a 1 5000 {token}") == "error elm 1 unsynced"
+    expect send("ann", "clock oak roof a 1 5000 {token}") == "error oak 1 unsynced"
+    expect send("ann", "clock elm hearth a 1 5000 {token}") == "error elm 1 unsynced"
+    expect send("ann", "clock elm roof b 1 5000 {token}") == "error elm 1 unsynced"
+    expect send("ann", "clock elm roof a 1 5000 guess") == "error elm 1 unsynced"
     wait(5001ms)
-    expect send("ann", "clock elm roof a 1 5000 {token}") == "rejected elm 1 unsynced"
+    expect send("ann", "clock elm roof a 1 5000 {token}") == "error elm 1 unsynced"
   })
 }
 
@@ -68,7 +282,7 @@ test "a token from before a restart is useless" {
     token = token_for("ann", "elm roof a")
     kill()
     start([])
-    expect send("ann", "clock elm roof a 1 5000 {token}") == "rejected elm 1 unsynced"
+    expect send("ann", "clock elm roof a 1 5000 {token}") == "error elm 1 unsynced"
   })
 }
 
@@ -76,6 +290,14 @@ test "a sync needs padding, and 160 bytes is enough for the longest name" {
   with_server(() => {
     expect send("ann", "sync elm roof a") == ""
     expect token_for("ann", "{"j".repeat(32)} roof a") != ""
+  })
+}
+
+test "the shortest request from a stranger gets a reply that's no longer" {
+  with_server(() => {
+    line = each("clock j roof m 0 0 t", "reading j roof m 0 0 0 0 0")
+    expect send("ann", line) == "error j 0 unsynced"
+    expect "error j 0 unsynced\n".size <= line.size
   })
 }
 

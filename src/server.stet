@@ -4,13 +4,14 @@ import net
 import shared_state
 import tasks
 import ./clocks
+import ./pairing { Limits }
 import ./probes
 import ./relay { Outgoing, Shared }
 import ./wire
 
 data Datagram { sender: net.Peer, bytes: List<u8> }
 
-fn respond(key: Key, datagram: Datagram) -> List<Outgoing> {
+fn respond(key: Key, limits: Limits, datagram: Datagram) -> List<Outgoing> {
   sender = datagram.sender
 
   // Two servers that answered each other's nonsense would never stop.
@@ -24,21 +25,22 @@ fn respond(key: Key, datagram: Datagram) -> List<Outgoing> {
     }
     :clock(sequence, stamp, token) => {
       sent = probes.time_sent(key, origin, sender, token)
-      line = shared_state.change(Shared, (state, _) => {
+      shared_state.change(Shared, (state, _) => {
         if sent is some(time) and clocks.sample(time, stamp, clocks.now()) is some(clock) {
-          state.sync(origin, sequence, clock)
+          state.sync(sender, origin, sequence, clock)
         } else {
-          wire.rejected(origin.job, sequence, :unsynced)
+          relay.reject(sender, origin, sequence, :unsynced)
         }
       })
-
-      [Outgoing { to: sender, line }]
     }
+    :reading(reading) => shared_state.change(Shared, (state, _) => {
+      state.receive(sender, origin, reading, clocks.now(), limits)
+    })
   }
 }
 
-fn handle(socket: net.Socket, key: Key, datagram: Datagram) {
-  replies = respond(key, datagram) catch e {
+fn handle(socket: net.Socket, key: Key, limits: Limits, datagram: Datagram) {
+  replies = respond(key, limits, datagram) catch e {
     if not tasks.is_canceled() { Log.line("couldn't make or check a probe: {e}") }
     return
   }
@@ -57,13 +59,13 @@ fn next_datagram(socket: net.Socket) -> tasks.Next<Datagram> {
 }
 
 // Returns true if it was canceled, and false if the socket failed.
-pub fn serve(socket: net.Socket) -> Bool {
+pub fn serve(socket: net.Socket, limits: Limits) -> Bool {
   key = Keys.random()
   with Shared = relay.new() {
     tasks.workers<Datagram>(
       limits: tasks.request_limits,
       () => next_datagram(socket),
-      datagram => handle(socket, key, datagram),
+      datagram => handle(socket, key, limits, datagram),
     )
   }
 

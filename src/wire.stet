@@ -1,19 +1,25 @@
 // The format of datagrams. Each is one line of words.
 import ./clocks { Millis }
 import ./job { Name }
-import ./pairing { Position, Sequence }
+import ./measurement { Measurement }
+import ./pairing { Flue, Millipascals, Pair, Position, Reading, Refusal, Sequence }
 
 pub const max_datagram_size = 512
 
 // Who a datagram says that it's from.
 pub data Origin { job: Name, position: Position, meter: Name }
 
-pub type Request = sync | clock(sequence: Sequence, stamp: Millis, token: Text)
+pub type Request = sync | clock(sequence: Sequence, stamp: Millis, token: Text) | reading(Reading)
+
+// What became of a clock answer or a reading.
+pub type Status = synced | late | abandoned | expired | waiting | paired | refused
 
 // Why a datagram had no effect on any job.
 pub type Rejection = unsynced | taken
 
 pub fn parse(datagram: [u8]) -> (Origin, Request)? {
+  claim never panics
+
   words = (try datagram.utf8()).words().list()
   [verb, job_name, position, meter, ..] = words else return none
   origin = Origin {
@@ -22,24 +28,63 @@ pub fn parse(datagram: [u8]) -> (Origin, Request)? {
     meter: try Name.of(meter),
   }
 
-  (origin, try parse_request(verb, words[4..]))
+  (origin, try parse_request(verb, origin.position, words[4..]))
 }
 
-fn parse_request(verb: Str, fields: [Str]) -> Request? {
+fn parse_request(verb: Str, position: Position, fields: [Str]) -> Request? {
   match (verb, fields) {
     ("sync", []) => :sync
     ("clock", [sequence, stamp, token]) =>
       :clock(try Sequence.of(try sequence.to_int()), try Millis.of(try stamp.to_int()), token)
+    ("reading", [sequence, number, flue, stamp, pressure]) => :reading(Reading {
+      position,
+      sequence: try Sequence.of(try sequence.to_int()),
+      measurement: try number.to_int(),
+      flue: try Flue.of(try flue.to_int()),
+      stamp: try Millis.of(try stamp.to_int()),
+      pressure: try Millipascals.of(try pressure.to_int()),
+    })
     else => none
   }
 }
 
 pub fn probe(job_name: Name, token: Str) -> Text { "probe {job_name} {token}\n" }
 
-pub fn ack(job_name: Name, sequence: Sequence, status: Str) -> Text {
-  "ack {job_name} {sequence} {status}\n"
+// Every acknowledgment repeats the latest refusal, so a meter that missed it still learns why.
+pub fn ack(job_name: Name, sequence: Sequence, status: Status, current: Measurement) -> Text {
+  "ack {job_name} {sequence} {status.name} {describe(current)}\n"
 }
 
 pub fn rejected(job_name: Name, sequence: Sequence, rejection: Rejection) -> Text {
-  "rejected {job_name} {sequence} {rejection.name}\n"
+  "error {job_name} {sequence} {rejection.name}\n"
+}
+
+pub fn relayed(job_name: Name, reading: Reading) -> Text {
+  Reading { position, sequence, measurement: number, flue, stamp, pressure } = reading
+  "relay {job_name} {position.name} {sequence} {number} {flue} {stamp} {pressure}\n"
+}
+
+pub fn draft(job_name: Name, pair: Pair) -> Text {
+  roof = pair.roof.reading
+  sequences = "{roof.sequence} {pair.hearth.reading.sequence}"
+  "draft {job_name} {roof.measurement} {roof.flue} {pair.draft()} {sequences}\n"
+}
+
+pub fn refused(job_name: Name, current: Measurement) -> Text {
+  "refused {job_name} {describe(current)}\n"
+}
+
+fn describe(current: Measurement) -> Text {
+  refusal = current.last_refusal else return "{current.number}"
+  "{current.number} {reason(refusal)}"
+}
+
+fn reason(refusal: Refusal) -> Text {
+  match refusal {
+    :flue_changed(position, from, to) => "flue-changed {position.name} {from} {to}"
+    :different_flues(roof, hearth) => "different-flues {roof} {hearth}"
+    :clocks_differ(ms) => "clocks-differ {ms}"
+    :clocks_unknown => "clocks-unknown"
+    :meter_changed(position) => "meter-changed {position.name}"
+  }
 }
