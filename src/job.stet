@@ -8,6 +8,9 @@ pub type Name = Text where is_name(it)
 // A meter keeps its position against another until it has been silent for this long.
 const seat_hold_ms = 30_000
 
+// A job is forgotten once both meters have been silent for this long.
+const idle_ms = 600_000
+
 const name_characters =
   ascii_set_where(c => c is 'a'..='z' | 'A'..='Z' | '0'..='9' | '-' | '_' | '.')
 
@@ -76,6 +79,13 @@ pub type Job { seats: Seats = Seats {}, pub readonly current: Measurement }
   }
 
 pub fn Job.new(first_measurement: Int) -> Job { Job { current: Measurement(first_measurement) } }
+
+pub fn Job.is_idle(self, now: Millis) -> Bool {
+  Position.all.all(position => {
+    seat = @seats.get(position) else return true
+    now - seat.heard_at >= idle_ms
+  })
+}
 
 // `replaced` means that the meter took over from a silent one, which abandons the measurement.
 pub type Synced = synced | replaced | late | taken

@@ -244,6 +244,31 @@ test "a reading from before a restart doesn't count after it" {
   })
 }
 
+test "a full server opens no more jobs, but serves those that it has" {
+  with_server([each("--max-jobs", "--max-jobs-per-address"), "1"], () => {
+    var roof = join("ann", "elm", "roof")
+    expect sync("cat", "oak roof cat", 1) == "error oak 1 full"
+    var hearth = join("bob", "elm", "hearth")
+    expect roof.measure() == "waiting" and hearth.news().is_empty()
+    expect hearth.measure() == "paired"
+  })
+}
+
+test "a job is forgotten ten minutes after both fall silent, and its readings stay dead" {
+  with_server(["--max-jobs", "1"], () => {
+    var roof = join("ann", "elm", "roof")
+    delayed = roof.reading()
+    wait(5m)
+    _ = join("bob", "elm", "hearth")
+    wait(595s)
+    expect sync("cat", "oak roof cat", 1) == "error oak 1 full"
+    wait(20s)
+    expect roof.submit(delayed) == "error elm 2 unsynced"
+    expect roof.sync() == "synced"
+    expect roof.submit(delayed) == "late"
+  })
+}
+
 test "a meter takes a position by answering a probe, and a repeat of its answer is late" {
   with_server(() => {
     answer = "clock elm roof a 1 5000 {token_for("ann", "elm roof a")}"

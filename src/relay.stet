@@ -1,4 +1,5 @@
 // All the jobs in progress, and who is told what.
+import addr
 import net
 import shared_state { SharedState, Table, Visitor }
 import ./clocks { Millis, Sample }
@@ -11,13 +12,40 @@ pub shared port Shared = SharedState<Relay>
 pub data Outgoing { to: net.Peer, line: Text }
 
 // A job, and the address from which each of its meters last answered a probe.
-type Site { job: Job, addresses: Map<Position, net.Peer> = Map() }
+type Site { job: Job, opened_from: Network, addresses: Map<Position, net.Peer> = Map() }
 
-pub type Relay { sites: Table<Name, Site> = Table() }
+// One IPv4 address or one IPv6 /48, since one sender often has all the addresses in that.
+type Network = addr.Addr
+
+pub data Quotas { jobs: Size, jobs_per_network: Size }
+
+pub type Relay { quotas: Quotas, sites: Table<Name, Site> = Table() }
 
 fn Relay.visit_tables(edit self, edit visitor: Visitor) { @sites.visit(edit visitor) }
 
-pub fn new() -> SharedState<Relay> { shared_state.new(Relay {}, Relay.visit_tables) }
+pub fn new(quotas: Quotas) -> SharedState<Relay> {
+  shared_state.new(Relay { quotas }, Relay.visit_tables)
+}
+
+fn network_of(address: addr.Addr) -> Network {
+  match address.unmapped() {
+    :v4(number) => :v4(number)
+    :v6(high, _) => :v6(high & 0xffff_ffff_ffff_0000, 0)
+  }
+}
+
+expect network_of(:v6(0x1_ffff, 1)) == network_of(:v6(0x1_0000, 2))
+expect network_of(:v6(0x1_0000, 1)) != network_of(:v6(0x2_0000, 1))
+expect network_of(:v6(0, 0xffff_0a00_0001)) == :v4(0x0a00_0001)
+
+fn Relay.has_room(self, network: Network) -> Bool {
+  @sites.size() < @quotas.jobs
+    and @sites.count((_, site) => site.opened_from == network) < @quotas.jobs_per_network
+}
+
+pub fn Relay.forget_idle_jobs(edit self, now: Millis) {
+  @sites.retain((_, site) => not site.job.is_idle(now))
+}
 
 pub fn reject(
   sender: net.Peer,
@@ -53,9 +81,12 @@ pub fn Relay.sync(
   sequence: Sequence,
   clock: Sample,
 ) -> List<Outgoing> {
-  // A random start keeps a job's numbers apart from those that it had before a restart.
   if not @sites.has(origin.job) {
-    @sites.put(origin.job, Site { job: Job(Random.below(1 << 30)) })
+    network = network_of((sender.endpoint() else panic("a UDP sender has an address")).address)
+    if not @has_room(network) { return reject(sender, origin, sequence, :full) }
+
+    // A random start keeps a job's numbers apart from those that it had before it was forgotten.
+    @sites.put(origin.job, Site { job: Job(Random.below(1 << 30)), opened_from: network })
   }
 
   edit site = @sites.at_to_edit(origin.job)

@@ -6,8 +6,10 @@ import tasks
 import ./clocks
 import ./pairing { Limits }
 import ./probes
-import ./relay { Outgoing, Shared }
+import ./relay { Outgoing, Quotas, Shared }
 import ./wire
+
+const sweep_period = 10s
 
 data Datagram { sender: net.Peer, bytes: List<u8> }
 
@@ -58,14 +60,23 @@ fn next_datagram(socket: net.Socket) -> tasks.Next<Datagram> {
   }
 }
 
+fn forget_idle_jobs() {
+  while tasks.sleep(sweep_period) is :woke {
+    shared_state.change(Shared, (state, _) => state.forget_idle_jobs(clocks.now()))
+  }
+}
+
 // Returns true if it was canceled, and false if the socket failed.
-pub fn serve(socket: net.Socket, limits: Limits) -> Bool {
+pub fn serve(socket: net.Socket, limits: Limits, quotas: Quotas) -> Bool {
   key = Keys.random()
-  with Shared = relay.new() {
-    tasks.workers<Datagram>(
-      limits: tasks.request_limits,
-      () => next_datagram(socket),
-      datagram => handle(socket, key, limits, datagram),
+  with Shared = relay.new(quotas) {
+    tasks.cancel_when(
+      () => tasks.workers<Datagram>(
+        limits: tasks.request_limits,
+        () => next_datagram(socket),
+        datagram => handle(socket, key, limits, datagram),
+      ),
+      forget_idle_jobs,
     )
   }
 

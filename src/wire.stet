@@ -15,7 +15,7 @@ pub type Request = sync | clock(sequence: Sequence, stamp: Millis, token: Text) 
 pub type Status = synced | late | abandoned | expired | waiting | paired | refused
 
 // Why a datagram had no effect on any job.
-pub type Rejection = unsynced | taken
+pub type Rejection = unsynced | taken | full
 
 pub fn parse(datagram: [u8]) -> (Origin, Request)? {
   claim never panics
