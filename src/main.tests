@@ -1,4 +1,5 @@
 // These tests run the real main on a simulated network and clock.
+import tasks
 import server/scenarios {
   checkpoint, kill, move_clock, send_sigterm, start, udp_connect_to, wait, write_bytes,
 }
@@ -241,6 +242,31 @@ test "a reading from before a restart doesn't count after it" {
     expect roof.submit(delayed) == "error elm 2 unsynced"
     expect roof.sync() == "synced"
     expect roof.submit(delayed) == "late"
+  })
+}
+
+test "readings and their copies that arrive together give each operator one draft" {
+  with_server(() => {
+    var roof = join("ann", "elm", "roof"), hearth = join("bob", "elm", "hearth")
+    datagrams = [("ann", roof.reading(pressure: 5)), ("bob", hearth.reading(pressure: 2))]
+    heard = simulate(only: [], () => tasks.map(datagrams, ((socket, line)) => {
+      [send(socket, line), send(socket, line)] + inbox(socket)
+    }))
+
+    for lines in heard {
+      expect lines.filter(line => line.starts_with("draft "))
+        == ["draft elm {roof.measurement} 1 3 2 2"]
+      expect lines.count(line => line.starts_with("relay ")) == 1
+    }
+  })
+}
+
+test "of two meters that ask for a position together, one gets it" {
+  with_server(() => {
+    replies =
+      simulate(only: [], () => tasks.map(["ann", "cat"], name => sync(name, "elm roof {name}", 1)))
+    expect replies.count(reply => reply.starts_with("ack elm 1 synced ")) == 1
+    expect replies.has("error elm 1 taken")
   })
 }
 

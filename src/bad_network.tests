@@ -1,0 +1,143 @@
+// Two operators work through a network that loses, delays, reorders and repeats datagrams, while
+// they change flues and set their clocks. The test knows what really happened, and judges each
+// draft by that and not by the server's estimates.
+import random
+import ./clocks { Millis, Sample }
+import ./job { Job, Outcome }
+import ./pairing { Flue, Limits, Pair, Position, Reading }
+
+const limits = Limits { max_skew: 500, window: 2000, lifetime: 10_000 }
+
+type Meter { flue: Flue = 1, ahead: Int = 0, sequence: Int = 0, measurement: Int = 1 }
+
+type Datagram =
+  | answer(position: Position, sequence: Int, sent: Millis, stamp: Millis)
+  | reading(Reading)
+
+// The truth about a reading. Each has a different pressure, which is its index in `World.facts`.
+type Fact { flue: Flue, time: Int, ahead: Int, refusals_before: Int, is_counted: Bool = false }
+
+type World {
+  job: Job = Job(1),
+  now: Millis = 1_000_000,
+  meters: [Meter; 2] = [Meter {}, Meter {}],
+  sent: List<Datagram> = [],
+  facts: List<Fact> = [],
+  refusals: Int = 0,
+  drafts: Int = 0,
+}
+
+fn World.answer_probe(edit self, position: Position, probe_delay: Int) -> Datagram {
+  edit meter = @meters[Int(position)]
+  meter.sequence += 1
+  :answer(position, meter.sequence, @now - probe_delay, @now + meter.ahead)
+}
+
+fn World.take_reading(edit self, position: Position) -> Datagram {
+  edit meter = @meters[Int(position)]
+  meter.sequence += 1
+  pressure = i32(@facts.size)
+  @facts.push(Fact { flue: meter.flue, time: @now, ahead: meter.ahead, refusals_before: @refusals })
+  :reading(Reading {
+    position,
+    sequence: meter.sequence,
+    measurement: meter.measurement,
+    flue: meter.flue,
+    stamp: @now + meter.ahead,
+    pressure,
+  })
+}
+
+fn World.check_draft(edit self, pair: Pair) {
+  indexes = [Int(pair.roof.reading.pressure), Int(pair.hearth.reading.pressure)]
+  roof = copy @facts[indexes[0]]
+  hearth = copy @facts[indexes[1]]
+  expect roof.flue == hearth.flue
+  expect (roof.ahead - hearth.ahead).abs() <= 500
+  expect (roof.time - hearth.time).abs() <= 2500
+  for index in indexes {
+    edit fact = @facts[index]
+    expect not fact.is_counted
+    expect fact.refusals_before == @refusals
+    expect @now - fact.time <= 10_000
+    fact.is_counted = true
+  }
+
+  @drafts += 1
+}
+
+fn World.deliver(edit self, datagram: Datagram) {
+  match datagram {
+    :answer(position, sequence, sent, stamp) => {
+      clock = clocks.sample(sent, stamp, @now) else return
+      _ = @job.sync(position, position.name, sequence, clock)
+    }
+    :reading(reading) => {
+      outcome = @job.receive(reading.position.name, reading, @now, limits)
+      if outcome is :refused(_) { @refusals += 1 }
+      if outcome is :paired(pair) { @check_draft(pair) }
+    }
+  }
+}
+
+fn World.hear_from_server(edit self, position: Position) {
+  @meters[Int(position)].measurement = @job.current.number
+}
+
+// The datagram may be held back for now, and any that has been sent may turn up later.
+fn World.transmit(edit self, edit rng: random.Rng, datagram: Datagram) {
+  @sent.push(datagram)
+  if rng.below(3) > 0 { @deliver(datagram) }
+}
+
+fn World.step(edit self, edit rng: random.Rng) {
+  position = Position.all[rng.below(2)]
+  @now += rng.below(100)
+  match rng.below(100) {
+    0..=2 => @meters[Int(position)].flue = 1 + rng.below(2)
+    3..=4 => {
+      // A meter whose clock is set has to sync before it takes another reading.
+      @meters[Int(position)].ahead = [0, 0, 200, 495, 501, -501, 60_000][rng.below(7)]
+      answer = @answer_probe(position, rng.below(20))
+      @sent.push(answer)
+      @deliver(answer)
+    }
+    5 => @now += rng.below(12_000)
+    6..=10 => @transmit(edit rng, @answer_probe(position, [0, 5, 50, 700][rng.below(4)]))
+    11..=45 => @transmit(edit rng, @take_reading(position))
+    46..=70 => if rng.choice(@sent.last_items(12)) is some(datagram) { @deliver(copy datagram) }
+    71..=75 => if rng.choice(@sent) is some(datagram) { @deliver(copy datagram) }
+    else => @hear_from_server(position)
+  }
+}
+
+fn run(seed: u64) -> World {
+  var world = World {}, rng = random.new(seed)
+  for _ in 0..1000 { world.step(edit rng) }
+  world
+}
+
+test "no draft breaks a rule, and there's a draft once the trouble is over" (seed: u64) {
+  var world = run(seed)
+  world.now += 10_001
+  for position in Position.all {
+    world.meters[Int(position)].ahead = 0
+    world.meters[Int(position)].flue = 3
+    world.deliver(world.answer_probe(position, 10))
+    world.deliver(world.take_reading(position))
+  }
+
+  drafts = world.drafts
+  for position in Position.all {
+    world.hear_from_server(position)
+    world.deliver(world.take_reading(position))
+  }
+
+  expect world.drafts == drafts + 1
+}
+
+test "the runs have plenty of drafts and refusals to judge" {
+  worlds = List.filled_by(20, seed => run(u64(seed)))
+  expect worlds.sum(world => world.drafts) > 100
+  expect worlds.sum(world => world.refusals) > 100
+}
