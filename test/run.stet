@@ -1,0 +1,89 @@
+// Fills the built server to its limits over real sockets: 10,000 jobs, each with as many unpaired
+// readings as it keeps. Every job then has to give the right draft.
+import exec
+import net
+import settings
+import tasks
+
+const job_count = 10_000
+const readings_per_job = 129
+
+// Datagrams are sent this many at a time, so that the sockets' buffers don't overflow.
+const burst = 43
+
+fn connect(port: net.Port) -> net.Socket {
+  :ok(socket) = Udp.connect("127.0.0.1", port) else panic("couldn't open a socket")
+  socket
+}
+
+fn send(socket: net.Socket, line: Str) {
+  if Udp.write(socket, line) is not :sent { panic("couldn't send {line}") }
+}
+
+// Returns the words of the next datagram, which has to begin with `prefix`.
+fn receive(socket: net.Socket, prefix: Str) -> List<Text> {
+  var bytes = List<u8>()
+  if tasks.limit_waits(10s, () => Udp.receive(socket, edit bytes, 512)) is not :ok(_, _) {
+    panic("no {prefix} arrived")
+  }
+
+  line = bytes.utf8_lossy()
+  if not line.starts_with(prefix) { panic("expected {prefix}, but got {line}") }
+  line.words().map(word => copy word)
+}
+
+fn answer_probe(socket: net.Socket, job: Str, position: Str) {
+  send(socket, "sync {job} {position} m".pad_end(512))
+  token = receive(socket, "probe {job} ")[2]
+  send(socket, "clock {job} {position} m 0 {Clock.now().ms()} {token}")
+}
+
+fn inspect(roof: net.Socket, hearth: net.Socket, job: Str) {
+  answer_probe(roof, job, "roof")
+  number = receive(roof, "ack {job} 0 synced")[4]
+  for first in 1..=readings_per_job by burst {
+    for sequence in first..first + burst {
+      send(roof, "reading {job} roof m {sequence} {number} 1 {Clock.now().ms()} -500")
+    }
+
+    for sequence in first..first + burst { _ = receive(roof, "ack {job} {sequence} waiting") }
+  }
+
+  answer_probe(hearth, job, "hearth")
+  _ = receive(hearth, "ack {job} 0 synced")
+  send(hearth, "reading {job} hearth m 1 {number} 1 {Clock.now().ms()} -12500")
+  _ = receive(hearth, "ack {job} 1 paired")
+  _ = receive(roof, "relay {job} hearth 1")
+  _ = receive(hearth, "draft {job} {number} 1 12000 ")
+  _ = receive(roof, "draft {job} {number} 1 12000 ")
+}
+
+fn main() {
+  program = Env.get("PROGRAM") else panic("PROGRAM isn't set")
+  port = settings.port("PORT") else panic("PORT isn't set")
+
+  // The time limits are wide, so that a pause on a busy machine doesn't cause a refusal.
+  command = exec.any_program(program, [
+    "--listen",
+    "127.0.0.1:{port}",
+    "--max-jobs-per-address",
+    "20000",
+    "--max-skew",
+    "10s",
+    "--window",
+    "30s",
+    "--expiry",
+    "30s",
+  ])
+  :started(server) = exec.start(command, exec.Start { output: :pipe, error: :inherit })
+    else panic("the server didn't start")
+  if Exec.stream(server, :output)?.next() is none { panic("the server didn't start") }
+
+  roof = connect(port)
+  hearth = connect(port)
+  for index in 0..job_count { inspect(roof, hearth, index.zero_pad(32)) }
+
+  answer_probe(roof, "one-more", "roof")
+  _ = receive(roof, "error one-more 0 full")
+  if exec.stop(server, :term, 10s) is not :exited(0) { panic("the server didn't stop cleanly") }
+}
