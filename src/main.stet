@@ -35,7 +35,8 @@ fn main() -> u8 {
   quotas = Quotas { jobs: options.max_jobs, jobs_per_network: options.max_jobs_per_address }
   _serving = serving.begin()
   socket = net.listen_udp(options.listen.host, options.listen.port)
-  Console.line("listening on {options.listen}")
+  port = net.LocalPort.of_socket(socket) else panic("a UDP socket has a port")
+  Console.line("listening on {options.listen.line_with_port(port)}")
   was_told_to_stop = tasks.cancel_when(
     () => server.serve(socket, options.limits(), quotas),
     () => { _ = Signal.wait_for_term() },
