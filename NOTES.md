@@ -12,3 +12,16 @@
 4. A late or repeated datagram never brings back an abandoned measurement, and no reading counts twice.
 5. A draft is the difference between one reading from each end, taken recently and close together. When there's such a pair and nothing is wrong, we get its draft.
 6. Our readings go to our partner and nobody else.
+
+## Other rules
+- The server learns of a change of flue only from readings. If every reading from a short visit to another flue is lost or overtaken, nothing is refused.
+- The reading that shows a change of flue doesn't count. Its operator needs a fresh one too.
+- A reading is judged against the partner's waiting reading with the nearest timestamp. Different flues and clocks are reported then, even if the two are outside the window.
+- A meter that has never synced has no position, so only it is told, and its readings aren't relayed.
+- If a meter's sync is over a minute old, or its timestamps run backward or into the future, its readings are refused as `clocks-unknown` until it syncs again. A clock that's set by a little without a sync can go unnoticed until the next one.
+- A probe has to be answered within 5 seconds, from the address that it was sent to. A meter whose address changes syncs again under the same name, and keeps its position.
+- An address that hasn't answered a probe is never sent more bytes than it sent, so a `sync` without its padding may get no reply.
+- Another meter can take a position once its holder has been silent for 30 seconds, which abandons the measurement.
+- A job keeps its newest 128 unpaired readings. Nobody is told when a waiting reading expires or is dropped.
+- A draft that the network loses isn't sent again.
+- A job is forgotten about ten minutes after both meters fall silent.
