@@ -16,16 +16,16 @@ fn with_server(flags: [Str] = [], scenario: fn()) {
   })
 }
 
-// Sends a datagram, unless it's empty, and returns the next one that arrives, or else "".
-fn send(socket: Str, line: Str) -> Text {
-  write_bytes(socket, line, 10ms).bytes().utf8_lossy().trim_suffix("\n")
+// Sends a datagram, unless it's empty, and returns the next one that arrives in time, or else "".
+fn send(socket: Str, line: Str, limit: Duration = 1s) -> Text {
+  write_bytes(socket, line, limit).bytes().utf8_lossy().trim_suffix("\n")
 }
 
 // Returns all the datagrams that a socket hasn't read yet.
 fn inbox(socket: Str) -> List<Text> {
   var lines = List<Text>()
   loop {
-    line = send(socket, "")
+    line = send(socket, "", limit: 10ms)
     if line.is_empty() { return lines }
     lines.push(line)
   }
@@ -250,7 +250,9 @@ test "readings and their copies that arrive together give each operator one draf
     var roof = join("ann", "elm", "roof"), hearth = join("bob", "elm", "hearth")
     datagrams = [("ann", roof.reading(pressure: 5)), ("bob", hearth.reading(pressure: 2))]
     heard = simulate(only: [], () => tasks.map(datagrams, ((socket, line)) => {
-      [send(socket, line), send(socket, line)] + inbox(socket)
+      replies = [send(socket, line), send(socket, line)]
+      _ = tasks.sleep(1s)  // The partner's task may start late.
+      replies + inbox(socket)
     }))
 
     for lines in heard {
