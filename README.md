@@ -46,7 +46,7 @@ A meter syncs before its first reading, about every 20 seconds after that, and a
 | `draft JOB MEASUREMENT FLUE DRAFT ROOF_SEQ HEARTH_SEQ` | both | The roof's pressure less the hearth's |
 | `refused JOB MEASUREMENT REASON` | both | All readings so far are void, and fresh ones need this new number |
 
-STATUS is `synced`, `waiting`, `paired`, `refused`, `expired`, `abandoned` (it isn't from the current measurement) or `late` (the server already has this SEQ or a higher one).
+STATUS is `synced`, `waiting`, `paired`, `refused`, `expired`, `abandoned` (it isn't from the current measurement) or `late` (the server already has this SEQ or a higher one). But a meter's newest reading is `refused` if it shows a change of flue, even when a `clock` has overtaken it.
 
 REASON is `flue-changed POSITION FROM TO`, `different-flues ROOF HEARTH`, `clocks-differ AT_LEAST_MS`, `clocks-unknown` or `meter-changed POSITION`.
 
@@ -61,7 +61,7 @@ These hold for a job as long as the server remembers it, whatever order its data
 - A draft's two readings are one from each end, from the flue that both meters last reported, within the window and unexpired. The draft is the difference of their pressures.
 - Their clocks' ranges are within the limit in the worst case. A range holds the true offset for any network delay, if the clock wasn't set and drifts by at most 200 parts per million.
 - A meter's newest reading, if it's from another flue than its last, is refused with that reason. Every refusal voids the waiting readings, and after it no reading that's marked with an earlier measurement is in a draft.
-- A reading that's repeated or overtaken changes nothing, and no reading is in two drafts.
+- A reading that's repeated, or overtaken by a later one, changes nothing, and no reading is in two drafts.
 - The replies to a reading include its draft or refusal for both meters' addresses, and go to nobody but the sender and those addresses.
 - Parsing a datagram never panics.
 

@@ -4,7 +4,7 @@
 import random
 import ./clocks { Millis, Sample }
 import ./job { Job, Outcome }
-import ./pairing { Flue, Limits, Pair, Position, Reading }
+import ./pairing { Flue, Limits, Pair, Position, Reading, Refusal }
 
 const limits = Limits { max_skew: 500, window: 2000, lifetime: 10_000 }
 
@@ -23,6 +23,8 @@ type World {
   meters: [Meter; 2] = [Meter {}, Meter {}],
   sent: List<Datagram> = [],
   facts: List<Fact> = [],
+  joined_with: [Int?; 2] = [none, none],  // the SEQ with which each meter took its position
+  newest: [Reading?; 2] = [none, none],   // of each meter's readings that have arrived
   refusals: Int = 0,
   drafts: Int = 0,
 }
@@ -53,6 +55,7 @@ fn World.check_draft(edit self, pair: Pair) {
   roof = copy @facts[indexes[0]]
   hearth = copy @facts[indexes[1]]
   expect roof.flue == hearth.flue
+  expect @newest.all(newest => newest?.flue == roof.flue)
   expect (roof.ahead - hearth.ahead).abs() <= 500
   expect (roof.time - hearth.time).abs() <= 2500
   for index in indexes {
@@ -66,14 +69,26 @@ fn World.check_draft(edit self, pair: Pair) {
   @drafts += 1
 }
 
+// Returns the refusal that's due if this is its meter's newest reading, and is from another flue.
+fn World.note_arrival(edit self, reading: Reading) -> Refusal? {
+  if reading.sequence < try @joined_with[Int(reading.position)] { return none }
+  previous = copy @newest[Int(reading.position)]
+  if previous is some(newest) and newest.sequence >= reading.sequence { return none }
+  @newest[Int(reading.position)] = reading
+  from = try previous?.flue
+  if from == reading.flue { none } else { :flue_changed(reading.position, from, reading.flue) }
+}
+
 fn World.deliver(edit self, datagram: Datagram) {
   match datagram {
     :answer(position, sequence, sent, stamp) => {
       clock = clocks.sample(sent, stamp, @now) else return
       _ = @job.sync(position, position.name, sequence, clock)
+      if @joined_with[Int(position)] is none { @joined_with[Int(position)] = sequence }
     }
     :reading(reading) => {
       outcome = @job.receive(reading.position.name, reading, @now, limits)
+      if @note_arrival(reading) is some(refusal) { expect outcome == :refused(refusal) }
       if outcome is :refused(_) { @refusals += 1 }
       if outcome is :paired(pair) { @check_draft(pair) }
     }

@@ -24,8 +24,12 @@ type Seat {
   sequence: Sequence,
   stamp: Millis,
   heard_at: Millis,
-  flue: Flue?,     // none until its first reading
   clock: Sample?,  // none once a timestamp has shown that the clock was set
+  flue: Flue?,     // none until its first reading
+
+  // The number of its newest reading, or else of the answer with which it took the position. Later
+  // answers don't move this, since they say nothing of the flue.
+  flue_sequence: Sequence,
 }
 
 // The offset of the clock behind this meter's next timestamp, if the server can tell. Timestamps
@@ -102,11 +106,12 @@ pub fn Job.sync(
   claim if result is :synced { identical(@current, old @current) }
   claim if result is :replaced { @current.number > old @current.number }
 
-  var outcome = Synced.synced, flue: Flue? = none
+  var outcome = Synced.synced, flue: Flue? = none, flue_sequence = sequence
   if @seats.get(position) is some(seat) {
     if seat.meter == meter {
       if sequence <= seat.sequence { return :late }
       flue = seat.flue
+      flue_sequence = seat.flue_sequence
     } else {
       if clock.received - seat.heard_at < seat_hold_ms { return :taken }
       @current.abandon(:meter_changed(position))
@@ -114,8 +119,16 @@ pub fn Job.sync(
     }
   }
 
-  seat = Seat { meter, sequence, stamp: clock.stamp, heard_at: clock.received, flue, clock }
-  @seats.put(position, seat)
+  @seats.put(position, Seat {
+    meter,
+    sequence,
+    stamp: clock.stamp,
+    heard_at: clock.received,
+    clock,
+    flue,
+    flue_sequence,
+  })
+
   outcome
 }
 
@@ -137,19 +150,31 @@ pub fn Job.receive(
   limits: Limits,
 ) -> Outcome {
   spec sender = (old @seats).get(reading.position)
-  spec is_new = sender is some(known) and known.meter == meter and known.sequence < reading.sequence
+  spec is_holder = sender?.meter == meter
 
-  // A late or repeated datagram changes nothing, and nor does a stranger's.
-  claim (result is :unsynced | :late) == not is_new
-  claim if not is_new { identical(self, old self) }
+  // A newest reading is ahead of its meter's other readings, and a new one of its clock answers
+  // too.
+  spec is_newest = is_holder and sender is some(known) and known.flue_sequence < reading.sequence
+  spec is_new = is_newest and sender is some(known) and known.sequence < reading.sequence
+  spec has_moved = is_newest and sender?.flue is some(from) and from != reading.flue
+
+  // A stranger's reading changes nothing, and nor does a repeat or one that another has overtaken.
+  claim (result is :unsynced) == not is_holder
+  claim if not is_newest { identical(self, old self) }
+
+  // One that a clock answer has overtaken never counts, and can only be news of the flue.
+  claim (result is :late) == (is_holder and not is_new and not has_moved)
+  claim if result is :late { identical(@current, old @current) }
 
   // A change of flue is always refused, and a refusal leaves nothing of the measurement.
-  claim if is_new and sender is some(known) and known.flue is some(from) and from != reading.flue {
+  claim if has_moved and sender?.flue is some(from) {
     result == :refused(:flue_changed(reading.position, from, reading.flue))
   }
 
-  claim if is_new {
-    @seats.are_still_on(reading) and @seats.have_reached(reading)
+  claim if is_newest {
+    @seats.are_still_on(reading)
+      and @seats.have_reached(reading)
+      and @seats.get(reading.position)?.flue_sequence == reading.sequence
   }
 
   claim if result is :refused(refusal) {
@@ -192,24 +217,28 @@ pub fn Job.receive(
 
   seat = @seats.get(reading.position) else return :unsynced
   if seat.meter != meter { return :unsynced }
-  if reading.sequence <= seat.sequence { return :late }
+  if reading.sequence <= seat.flue_sequence { return :late }
 
   previous_flue = seat.flue
   offset = seat.offset(reading.stamp, now)
-  @seats.put(reading.position, Seat {
-    meter,
-    sequence: reading.sequence,
-    stamp: reading.stamp,
-    heard_at: now,
-    flue: reading.flue,
-    clock: if offset is none { none } else { seat.clock },
-  })
+  is_overtaken = reading.sequence <= seat.sequence
+  var updated = Seat { ..seat, flue: reading.flue, flue_sequence: reading.sequence }
+  if not is_overtaken {
+    updated.sequence = reading.sequence
+    updated.stamp = reading.stamp
+    updated.heard_at = now
+    if offset is none { updated.clock = none }
+  }
+
+  @seats.put(reading.position, updated)
 
   // This comes first. Even a reading that can't count is the latest news of its operator's flue.
   if previous_flue is some(from) and from != reading.flue {
     return refuse(edit @current, :flue_changed(reading.position, from, reading.flue))
   }
 
+  // The clock that stamped it may have been set before the answer that overtook it.
+  if is_overtaken { return :late }
   if reading.measurement != @current.number { return :abandoned }
   dated = Dated { reading, offset: offset else return refuse(edit @current, :clocks_unknown) }
   if not dated.is_fresh(now, limits) { return :expired }
@@ -223,4 +252,23 @@ pub fn Job.receive(
 fn refuse(edit current: Measurement, refusal: Refusal) -> Outcome {
   current.abandon(refusal)
   :refused(refusal)
+}
+
+// No clock answer can hide a change of flue, whatever its number. This makes the calls for a proof.
+pub fn sync_hides_no_change_of_flue(
+  job: Job,
+  meter: Name,
+  reading: Reading,
+  sequence: Sequence,
+  clock: Sample,
+  now: Millis,
+  limits: Limits,
+) -> Bool {
+  claim result
+
+  var direct = copy job, overtaken = copy job
+  outcome = direct.receive(meter, reading, now, limits)
+  if outcome is not :refused(:flue_changed(_, _, _)) { return true }
+  _ = overtaken.sync(reading.position, meter, sequence, clock)
+  overtaken.receive(meter, reading, now, limits) == outcome
 }

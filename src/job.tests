@@ -61,6 +61,35 @@ test "a change of flue is noticed in a reading that's too old to count, and acro
   expect job.deliver(moved, each(200, 20_000)) == :refused(:flue_changed(:roof, 1, 2))
 }
 
+test "a change of flue is noticed in a reading that a clock answer overtook, and only once" {
+  var job = synced_job()
+  expect job.measure(:roof, 100) == :waiting
+  moved = job.reading(:roof, 200, flue: 2)
+  expect job.sync_at(:roof, 300) == :synced
+  expect job.deliver(moved, 400) == :refused(:flue_changed(:roof, 1, 2))
+  expect job.deliver(moved, 450) == :late
+  expect job.measure(:hearth, 500) == :waiting
+  expect job.measure(:roof, 600, flue: 2) == :refused(:different_flues(2, 1))
+}
+
+test "of the readings that a clock answer overtook, the newest gives the flue and none counts" {
+  var job = synced_job()
+  older = job.reading(:roof, 100, flue: 2)
+  newer = job.reading(:roof, 200)
+  expect job.sync_at(:roof, 300) == :synced
+  expect job.deliver(newer, 400) == :late and job.deliver(older, 400) == :late
+  expect job.measure(:hearth, 500) == :waiting
+  expect job.measure(:roof, 600, flue: 2) == :refused(:flue_changed(:roof, 1, 2))
+}
+
+test "readings from before a meter took its position say nothing of its flue" {
+  var job = Job(1)
+  expect job.sync_at(:roof, 300) == :synced
+  expect job.deliver(job.reading(:roof, 100), 400) == :late
+  expect job.deliver(job.reading(:roof, 200, flue: 2), 400) == :late
+  expect job.measure(:roof, 500, flue: 3) == :waiting
+}
+
 test "a reading that spent too long in the network has expired" {
   var job = synced_job()
   expect job.deliver(job.reading(:roof, 100), 10_100) == :expired

@@ -143,6 +143,19 @@ test "both are told of a change of flue, and then need fresh readings from one f
   })
 }
 
+test "both are told of a change of flue that a clock answer overtook" {
+  with_server(() => {
+    var roof = join("ann", "elm", "roof"), hearth = join("bob", "elm", "hearth")
+    first = roof.measurement
+    expect roof.measure(flue: 1) == "waiting"
+    moved = roof.reading(flue: 2)
+    expect roof.sync() == "synced"
+    expect roof.submit(moved) == "refused"
+    expect shared_news(edit roof, edit hearth) == "refused elm {first + 1} flue-changed roof 1 2"
+    expect hearth.measure(flue: 1) == "waiting"
+  })
+}
+
 test "a meter that missed a refusal learns the reason from its next acknowledgment" {
   with_server(() => {
     var roof = join("ann", "elm", "roof"), hearth = join("bob", "elm", "hearth")
