@@ -84,6 +84,20 @@ pub type Job { seats: Seats = Seats {}, pub readonly current: Measurement }
 
 pub fn Job.new(first_measurement: Int) -> Job { Job { current: Measurement(first_measurement) } }
 
+pub spec fn Job.is_held_by(self, position: Position, meter: Name) -> Bool {
+  @seats.get(position)?.meter == meter
+}
+
+// Whether another meter has the position, and has been heard from in the last 30 seconds.
+pub spec fn Job.turns_away(self, position: Position, meter: Name, now: Millis) -> Bool {
+  @seats.get(position) is some(seat) and seat.meter != meter and now < seat.heard_at + 30_000
+}
+
+// Whether the meter has the position, and has already got as far as this number.
+pub spec fn Job.has_passed(self, position: Position, meter: Name, sequence: Sequence) -> Bool {
+  @seats.get(position) is some(seat) and seat.meter == meter and sequence <= seat.sequence
+}
+
 pub fn Job.is_idle(self, now: Millis) -> Bool {
   Position.all.all(position => {
     seat = @seats.get(position) else return true
@@ -102,9 +116,43 @@ pub fn Job.sync(
   sequence: Sequence,
   clock: Sample,
 ) -> Synced {
+  spec holder = (old @seats).get(position)
+
+  claim (result is :taken) == (old self).turns_away(position, meter, clock.received)
+  claim (result is :late) == (old self).has_passed(position, meter, sequence)
   claim if result is :late | :taken { identical(self, old self) }
-  claim if result is :synced { identical(@current, old @current) }
-  claim if result is :replaced { @current.number > old @current.number }
+  claim identical(@seats.get(position.partner()), (old @seats).get(position.partner()))
+
+  // The meter now has the position, and its next readings are dated by this sample.
+  claim if result is :synced | :replaced {
+    @seats.get(position) is some(held)
+      and held.meter == meter
+      and held.sequence == sequence
+      and held.heard_at == clock.received
+      and held.stamp == clock.stamp
+      and held.clock == clock
+  }
+
+  // A meter that stays keeps its flue, and a newcomer has none until it sends a later reading.
+  claim if result is :synced | :replaced and @seats.get(position) is some(held) {
+    if holder is some(known) and known.meter == meter {
+      held.flue == known.flue and held.flue_sequence == known.flue_sequence
+    } else {
+      held.flue is none and held.flue_sequence == sequence
+    }
+  }
+
+  // The measurement goes on, unless the position changes hands.
+  claim if result is :synced {
+    identical(@current, old @current) and (holder is none or holder?.meter == meter)
+  }
+
+  claim if result is :replaced {
+    @current.number > old @current.number
+      and @current.last_refusal == :meter_changed(position)
+      and holder is some(known)
+      and known.meter != meter
+  }
 
   var outcome = Synced.synced, flue: Flue? = none, flue_sequence = sequence
   if @seats.get(position) is some(seat) {

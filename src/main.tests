@@ -246,6 +246,34 @@ test "a spare meter takes over from a silent one, which then hears nothing" {
   })
 }
 
+test "a meter that was turned away hears no readings, and the holder still does" {
+  with_server(() => {
+    var roof = join("ann", "elm", "roof"), hearth = join("bob", "elm", "hearth")
+    var stranger = Meter { socket: "cat", origin: "elm roof cat", measurement: roof.measurement }
+    expect stranger.sync() == "error elm 1 taken"
+    expect stranger.measure() == "error elm 2 unsynced"
+    expect hearth.measure() == "waiting"
+    expect inbox("ann").size == 1
+    expect roof.measure() == "paired"
+    expect shared_news(edit roof, edit hearth).starts_with("draft ")
+    expect inbox("cat").is_empty()
+  })
+}
+
+test "a meter that has moved gets its readings at the new address, despite a late answer" {
+  with_server(() => {
+    var roof = join("ann", "elm", "roof"), hearth = join("bob", "elm", "hearth")
+    token = token_for("ann", roof.origin)
+    roof.sequence += 1
+    delayed = "clock {roof.origin} {roof.sequence} {roof.time()} {token}"
+    roof.socket = "cat"
+    expect roof.sync() == "synced"
+    expect send("ann", delayed) == "ack elm 2 late {roof.measurement}"
+    expect hearth.measure() == "waiting"
+    expect inbox("cat").size == 1 and inbox("ann").is_empty()
+  })
+}
+
 test "a reading from before a restart doesn't count after it" {
   with_server(() => {
     var roof = join("ann", "elm", "roof")

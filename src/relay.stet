@@ -73,6 +73,12 @@ fn Site.ack(
   [Outgoing { to: sender, line: wire.ack(origin.job, sequence, status, @job.current) }]
 }
 
+spec fn Site.sends_to_both(self, replies: [Outgoing], line: Text) -> Bool {
+  every position: Position {
+    if @addresses.get(position) is some(to) { replies.has(Outgoing { to, line }) }
+  }
+}
+
 // The caller has checked that `sender` answered a probe that was sent to it.
 pub fn Relay.sync(
   edit self,
@@ -81,6 +87,38 @@ pub fn Relay.sync(
   sequence: Sequence,
   clock: Sample,
 ) -> List<Outgoing> {
+  spec before = (old @sites).get(origin.job)
+  spec is_taken =
+    before is some(was) and was.job.turns_away(origin.position, origin.meter, clock.received)
+  spec is_late = before is some(was) and was.job.has_passed(origin.position, origin.meter, sequence)
+
+  // A meter that's turned away changes nothing, and learns nothing but that. An old answer doesn't
+  // move a meter back to its old address.
+  claim if is_taken { result == reject(sender, origin, sequence, :taken) }
+  claim if is_taken or is_late { identical(@sites.get(origin.job), before) }
+  claim if not @sites.has(origin.job) { result == reject(sender, origin, sequence, :full) }
+
+  // Any other meter gets the position, which is then reached at its address.
+  claim if not is_taken and not is_late and @sites.get(origin.job) is some(updated) {
+    updated.job.is_held_by(origin.position, origin.meter)
+      and updated.addresses.get(origin.position) == sender
+  }
+
+  // The partner's address is left alone, and so is every other job.
+  spec partner = origin.position.partner()
+  claim @sites.get(origin.job)?.addresses.get(partner) == before?.addresses.get(partner)
+  claim every other: Name {
+    other == origin.job or identical(@sites.get(other), (old @sites).get(other))
+  }
+
+  // Both are told if the measurement is abandoned.
+  claim if before is some(was) {
+    @sites.get(origin.job) is some(updated)
+      and if updated.job.current.number != was.job.current.number {
+        updated.sends_to_both(result, wire.refused(origin.job, updated.job.current))
+      }
+  }
+
   if not @sites.has(origin.job) {
     network = network_of((sender.endpoint() else panic("a UDP sender has an address")).address)
     if not @has_room(network) { return reject(sender, origin, sequence, :full) }
@@ -123,12 +161,6 @@ pub fn Relay.receive(
   }
 
   reject(sender, origin, reading.sequence, :unsynced)
-}
-
-spec fn Site.sends_to_both(self, replies: [Outgoing], line: Text) -> Bool {
-  every position: Position {
-    if @addresses.get(position) is some(to) { replies.has(Outgoing { to, line }) }
-  }
 }
 
 fn Site.report(
