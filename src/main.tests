@@ -286,6 +286,32 @@ test "a reading from before a restart doesn't count after it" {
   })
 }
 
+// These readings follow their meters' new clock answers, so only their measurement gives them away.
+test "a measurement doesn't come back once the server has restarted or forgotten its job" {
+  with_server(() => {
+    var roof = join("ann", "elm", "roof"), hearth = join("bob", "elm", "hearth")
+    first = roof.measurement
+    expect roof.measure(flue: 1) == "waiting" and roof.measure(flue: 2) == "refused"
+    _ = shared_news(edit roof, edit hearth)
+    if each(true, false) {
+      kill()
+      start([])
+    } else {
+      wait(620s)
+    }
+
+    expect roof.sync() == "synced" and hearth.sync() == "synced"
+    for old_number in [first, first + 1] {
+      (roof.measurement, hearth.measurement) = (old_number, old_number)
+      expect roof.measure(flue: 2) == "abandoned" and hearth.news().is_empty()
+      expect hearth.measure(flue: 2) == "abandoned" and roof.news().is_empty()
+    }
+
+    expect roof.measure(flue: 2) == "waiting" and hearth.news().is_empty()
+    expect hearth.measure(flue: 2) == "paired"
+  })
+}
+
 test "readings and their copies that arrive together give each operator one draft" {
   with_server(() => {
     var roof = join("ann", "elm", "roof"), hearth = join("bob", "elm", "hearth")

@@ -111,6 +111,13 @@ pub fn Relay.sync(
     other == origin.job or identical(@sites.get(other), (old @sites).get(other))
   }
 
+  // A new job's first measurement is drawn from about a billion numbers.
+  claim if before is none and @sites.get(origin.job) is some(opened) {
+    any Random.below(count) returned first {
+      count >= 1_000_000_000 and opened.job.current.number == first
+    }
+  }
+
   // Both are told if the measurement is abandoned.
   claim if before is some(was) {
     @sites.get(origin.job) is some(updated)
