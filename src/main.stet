@@ -22,6 +22,9 @@ data Options is cli.Cli {
 }
 
 fn Options.limits(self) -> Limits {
+  claim result.max_skew == @max_skew.ms()
+  claim result.window == @window.ms() and result.lifetime == @expiry.ms()
+
   Limits {
     max_skew: Millis(@max_skew.ms()),
     window: Millis(@window.ms()),

@@ -1,4 +1,5 @@
 // These tests run the real main on a simulated network and clock.
+import sim
 import tasks
 import server/scenarios {
   checkpoint, kill, move_clock, send_sigterm, start, udp_connect_to, wait, write_bytes,
@@ -207,6 +208,42 @@ test "after a slow answer to a probe, the server can't tell whether the clocks a
   })
 }
 
+// Rounding and the probes' round trips leave each clock uncertain by a few milliseconds.
+test "by default, clocks may differ by half a second" {
+  sim.set_max_delay(0ms)
+  with_server(() => {
+    (skew, status) = each((490ms, "paired"), (501ms, "refused"))
+    var roof = join("ann", "elm", "roof", ahead: skew * each(1, -1))
+    var hearth = join("bob", "elm", "hearth")
+    expect roof.measure() == "waiting" and hearth.news().is_empty()
+    expect hearth.measure() == status
+  })
+}
+
+test "by default, a pair's timestamps may differ by two seconds" {
+  with_server(() => {
+    var roof = join("ann", "elm", "roof"), hearth = join("bob", "elm", "hearth")
+    (gap, status) = each((2000, "paired"), (2001, "waiting"))
+    time = roof.time()
+    expect roof.measure() == "waiting" and hearth.news().is_empty()
+    wait(3s)
+    expect hearth.submit("reading {hearth.origin} 2 {hearth.measurement} 1 {time + gap} 0")
+      == status
+  })
+}
+
+test "by default, a reading expires after ten seconds, in the server or on its way there" {
+  with_server(() => {
+    var roof = join("ann", "elm", "roof"), hearth = join("bob", "elm", "hearth")
+    (age, status) = each((8950ms, "paired"), (9001ms, "waiting"), (10_001ms, "expired"))
+    expect roof.measure() == "waiting" and hearth.news().is_empty()
+    wait(1s)
+    delayed = hearth.reading()
+    wait(age)
+    expect hearth.submit(delayed) == status
+  })
+}
+
 test "the window and the expiry can be set, and the server's date doesn't matter" {
   with_server(["--window", "20s", "--expiry", "15s"], () => {
     var roof = join("ann", "elm", "roof"), hearth = join("bob", "elm", "hearth")
@@ -346,6 +383,13 @@ test "a full server opens no more jobs, but serves those that it has" {
     var hearth = join("bob", "elm", "hearth")
     expect roof.measure() == "waiting" and hearth.news().is_empty()
     expect hearth.measure() == "paired"
+  })
+}
+
+test "by default, one address can open a thousand jobs" {
+  with_server(() => {
+    for index in 0..1000 { _ = join("ann", "job-{index}", "roof") }
+    expect sync("ann", "one-more roof ann", 1) == "error one-more 1 full"
   })
 }
 
