@@ -31,6 +31,7 @@ type Seat {
   // answers don't move this, since they say nothing of the flue.
   flue_sequence: Sequence,
 }
+  claim @flue_sequence <= @sequence
 
 // The offset of the clock behind this meter's next timestamp, if the server can tell. Timestamps
 // that run backward or lie in the future don't come from the clock that was sampled.
@@ -190,6 +191,53 @@ pub type Outcome =
   | paired(Pair)
   | refused(Refusal)
 
+// Whether the reading is ahead of its meter's other readings. A clock answer may be ahead of it.
+spec fn Job.is_newest(self, meter: Name, reading: Reading) -> Bool {
+  @seats.get(reading.position) is some(seat)
+    and seat.meter == meter
+    and seat.flue_sequence < reading.sequence
+}
+
+// Returns the flue that its meter was on, if this is its newest reading and is from another.
+pub spec fn Job.flue_left(self, meter: Name, reading: Reading) -> Flue? {
+  from = try @seats.get(reading.position)?.flue
+  if @is_newest(meter, reading) and from != reading.flue { from } else { none }
+}
+
+// Returns the bounds on the clock behind a reading, if its meter has a recent sample, and its
+// timestamp has neither run backward nor lies in the future.
+spec fn Job.dating(self, reading: Reading, now: Millis) -> Offset? {
+  seat = try @seats.get(reading.position)
+  offset = try seat.clock?.offset(now)
+  if reading.stamp < seat.stamp or reading.stamp - offset.high > now { none } else { offset }
+}
+
+// Returns the reading with its clock's bounds, if there's nothing wrong with it by itself.
+spec fn Job.admitted(self, meter: Name, reading: Reading, now: Millis, limits: Limits) -> Dated? {
+  seat = try @seats.get(reading.position)
+  dated = Dated { reading, offset: try @dating(reading, now) }
+  is_sound = seat.meter == meter
+    and seat.sequence < reading.sequence
+    and (seat.flue is none or seat.flue == reading.flue)
+    and reading.measurement == @current.number
+    and dated.is_fresh(now, limits)
+  if is_sound { dated } else { none }
+}
+
+// Whether nothing is wrong with the reading, its flue or the clocks, and a reading from the other
+// end is waiting within the window.
+pub spec fn Job.owes_draft(
+  self,
+  meter: Name,
+  reading: Reading,
+  now: Millis,
+  limits: Limits,
+) -> Bool {
+  @admitted(meter, reading, now, limits) is some(arrived)
+    and not @current.conflicts_with(arrived, now, limits)
+    and @current.has_match_for(arrived, now, limits)
+}
+
 pub fn Job.receive(
   edit self,
   meter: Name,
@@ -198,24 +246,21 @@ pub fn Job.receive(
   limits: Limits,
 ) -> Outcome {
   spec sender = (old @seats).get(reading.position)
-  spec is_holder = sender?.meter == meter
-
-  // A newest reading is ahead of its meter's other readings, and a new one of its clock answers
-  // too.
-  spec is_newest = is_holder and sender is some(known) and known.flue_sequence < reading.sequence
-  spec is_new = is_newest and sender is some(known) and known.sequence < reading.sequence
-  spec has_moved = is_newest and sender?.flue is some(from) and from != reading.flue
+  spec is_holder = (old self).is_held_by(reading.position, meter)
+  spec is_newest = (old self).is_newest(meter, reading)
+  spec is_new = is_holder and not (old self).has_passed(reading.position, meter, reading.sequence)
+  spec left = (old self).flue_left(meter, reading)
 
   // A stranger's reading changes nothing, and nor does a repeat or one that another has overtaken.
   claim (result is :unsynced) == not is_holder
   claim if not is_newest { identical(self, old self) }
 
   // One that a clock answer has overtaken never counts, and can only be news of the flue.
-  claim (result is :late) == (is_holder and not is_new and not has_moved)
+  claim (result is :late) == (is_holder and not is_new and left is none)
   claim if result is :late { identical(@current, old @current) }
 
   // A change of flue is always refused, and a refusal leaves nothing of the measurement.
-  claim if has_moved and sender?.flue is some(from) {
+  claim if left is some(from) {
     result == :refused(:flue_changed(reading.position, from, reading.flue))
   }
 
@@ -251,16 +296,49 @@ pub fn Job.receive(
     }
   }
 
-  // A reading can only count, now or later, with the bounds from its own meter's last sample.
-  spec dating = if sender is some(known) { known.clock?.offset(now) } else { none }
+  claim @current.counted
+    == old @current.counted
+      + if result is :paired(pair) { [pair.roof.reading, pair.hearth.reading] } else { [] }
+
+  // A reading can only count, now or later, if it's admitted, and with its own meter's bounds.
+  spec admitted = (old self).admitted(meter, reading, now, limits)
   claim if result is :paired(pair) {
-    every dated in [pair.roof, pair.hearth] {
-      (old @current.waiting).has(dated) or (dated.reading == reading and dated.offset == dating)
+    admitted is not none and every dated in [pair.roof, pair.hearth] {
+      dated == admitted or (old @current.waiting).has(dated)
     }
   }
 
-  claim every dated in @current.waiting {
-    (old @current.waiting).has(dated) or (dated.reading == reading and dated.offset == dating)
+  claim every dated in @current.waiting { dated == admitted or (old @current.waiting).has(dated) }
+
+  // If nothing is wrong, the reading gets its draft, or else waits for one.
+  claim if (old self).owes_draft(meter, reading, now, limits) { result is :paired(_) }
+  claim if admitted is some(arrived) and not (old @current).conflicts_with(arrived, now, limits) {
+    result is :paired(_) or (result is :waiting and @current.waiting.has(arrived))
+  }
+
+  claim if result is not :refused(_) { @current.number == old @current.number }
+  claim if result is not :refused(_) { @current.keeps_waiting(old @current, now, limits) }
+
+  // If the server can't tell what its clock says, it's refused.
+  claim if is_new and left is none and reading.measurement == old @current.number {
+    if (old self).dating(reading, now) is none { result == :refused(:clocks_unknown) }
+  }
+
+  // Both meters keep their positions. A clock's sample lasts until it fails to date a new reading.
+  claim identical(
+    @seats.get(reading.position.partner()),
+    (old @seats).get(reading.position.partner()),
+  )
+  claim @seats.get(reading.position)?.meter == sender?.meter
+  claim if sender is some(was) and @seats.get(reading.position) is some(held) {
+    if is_new {
+      held.sequence == reading.sequence
+        and held.stamp == reading.stamp
+        and held.heard_at == now
+        and held.clock == if (old self).dating(reading, now) is none { none } else { was.clock }
+    } else {
+      held == Seat { ..was, flue: held.flue, flue_sequence: held.flue_sequence }
+    }
   }
 
   seat = @seats.get(reading.position) else return :unsynced

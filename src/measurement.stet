@@ -34,6 +34,37 @@ pub fn Measurement.abandon(edit self, refusal: Refusal) {
   @last_refusal = refusal
 }
 
+// Whether a fresh reading from the other end is waiting, that would make a draft with this one.
+pub spec fn Measurement.has_match_for(self, arrived: Dated, now: Millis, limits: Limits) -> Bool {
+  any other in @waiting {
+    other.reading.position != arrived.reading.position
+      and other.is_fresh(now, limits)
+      and Pair.of(arrived, other).deserves_draft(limits)
+  }
+}
+
+// Whether one is waiting that's from another flue, or whose clock may be too far from this one's.
+pub spec fn Measurement.conflicts_with(self, arrived: Dated, now: Millis, limits: Limits) -> Bool {
+  any other in @waiting {
+    other.reading.position != arrived.reading.position
+      and other.is_fresh(now, limits)
+      and (other.reading.flue != arrived.reading.flue
+        or other.offset.high - arrived.offset.low > limits.max_skew
+        or arrived.offset.high - other.offset.low > limits.max_skew)
+  }
+}
+
+// Whether every fresh reading that was waiting still is, or has been counted. If 128 were waiting,
+// the first to have arrived may be gone.
+pub spec fn Measurement.keeps_waiting(self, was: Measurement, now: Millis, limits: Limits) -> Bool {
+  every dated in was.waiting {
+    not dated.is_fresh(now, limits)
+      or @waiting.has(dated)
+      or @counted.has(dated.reading)
+      or (was.waiting.size == 128 and dated == was.waiting[0])
+  }
+}
+
 // Pairs a new reading with the nearest one from the other end, or else keeps it.
 pub fn Measurement.offer(edit self, arrived: Dated, now: Millis, limits: Limits) -> Offered {
   proved require arrived.reading.measurement == @number and not @counted.has(arrived.reading)
@@ -63,14 +94,13 @@ pub fn Measurement.offer(edit self, arrived: Dated, now: Millis, limits: Limits)
 
   // A reading is only left waiting if nothing that's there would make a draft with it.
   claim if result is :waiting {
-    @waiting.has(arrived) and every other in old @waiting {
-      if other.reading.position != arrived.reading.position and other.is_fresh(now, limits) {
-        not Pair.of(arrived, other).deserves_draft(limits)
-      }
-    }
+    @waiting.has(arrived) and not (old self).has_match_for(arrived, now, limits)
   }
 
+  claim if result is not :refused(_) { @keeps_waiting(old self, now, limits) }
+
   // It's only refused if there's something wrong.
+  claim if result is :refused(_) { (old self).conflicts_with(arrived, now, limits) }
   claim if result is :refused(refusal) {
     any other in old @waiting {
       other.reading.position != arrived.reading.position
