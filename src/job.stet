@@ -238,6 +238,33 @@ pub spec fn Job.owes_draft(
     and @current.has_match_for(arrived, now, limits)
 }
 
+// Whether the rules allow this pair's draft, when `reading` took the job from `was` to `self`. It
+// needs one fresh reading from each end of the flue that both meters are on. Both have to be from
+// the current measurement, and neither may have been in a draft before.
+pub spec fn Job.is_fair_draft(
+  self,
+  pair: Pair,
+  was: Job,
+  meter: Name,
+  reading: Reading,
+  now: Millis,
+  limits: Limits,
+) -> Bool {
+  admitted = was.admitted(meter, reading, now, limits)
+  pair.deserves_draft(limits)
+    and pair.roof.reading.position == :roof
+    and pair.hearth.reading.position == :hearth
+    and (pair.roof == admitted or pair.hearth == admitted)
+    and every dated in [pair.roof, pair.hearth] {
+      (dated == admitted or was.current.waiting.has(dated))
+        and dated.is_fresh(now, limits)
+        and @seats.are_still_on(dated.reading)
+        and dated.reading.measurement == @current.number
+        and not was.current.counted.has(dated.reading)
+        and @current.counted.has(dated.reading)
+    }
+}
+
 pub fn Job.receive(
   edit self,
   meter: Name,
@@ -276,38 +303,13 @@ pub fn Job.receive(
       and @current.last_refusal == refusal
   }
 
-  // A draft is from one fresh reading at each end of the flue that both meters are on.
-  claim if result is :paired(pair) {
-    pair.deserves_draft(limits)
-      and pair.roof.reading.position == :roof
-      and pair.hearth.reading.position == :hearth
-      and (pair.roof.reading == reading or pair.hearth.reading == reading)
-      and every dated in [pair.roof, pair.hearth] {
-        dated.is_fresh(now, limits) and @seats.are_still_on(dated.reading)
-      }
-  }
-
-  // Both are from the current measurement, and neither has been in a draft before.
-  claim if result is :paired(pair) {
-    every dated in [pair.roof, pair.hearth] {
-      dated.reading.measurement == @current.number
-        and not (old @current.counted).has(dated.reading)
-        and @current.counted.has(dated.reading)
-    }
-  }
-
+  claim if result is :paired(pair) { @is_fair_draft(pair, old self, meter, reading, now, limits) }
   claim @current.counted
     == old @current.counted
       + if result is :paired(pair) { [pair.roof.reading, pair.hearth.reading] } else { [] }
 
-  // A reading can only count, now or later, if it's admitted, and with its own meter's bounds.
+  // A reading only waits if it's admitted, and with its own meter's bounds.
   spec admitted = (old self).admitted(meter, reading, now, limits)
-  claim if result is :paired(pair) {
-    admitted is not none and every dated in [pair.roof, pair.hearth] {
-      dated == admitted or (old @current.waiting).has(dated)
-    }
-  }
-
   claim every dated in @current.waiting { dated == admitted or (old @current.waiting).has(dated) }
 
   // If nothing is wrong, the reading gets its draft, or else waits for one.

@@ -4,7 +4,7 @@ import net
 import shared_state { SharedState, Table, Visitor }
 import ./clocks { Millis, Sample }
 import ./job { Job, Name, Outcome }
-import ./pairing { Limits, Position, Reading, Sequence }
+import ./pairing { Limits, Pair, Position, Reading, Sequence }
 import ./wire { Origin, Rejection, Status }
 
 pub shared port Shared = SharedState<Relay>
@@ -154,6 +154,70 @@ pub fn Relay.receive(
   now: Millis,
   limits: Limits,
 ) -> List<Outgoing> {
+  spec before = (old @sites).get(origin.job)
+  spec is_from_holder = before?.addresses.get(reading.position) == sender
+    and before?.job.is_held_by(reading.position, origin.meter) == true
+
+  // A stranger changes nothing, and learns nothing of the job, not even that it exists.
+  claim if not is_from_holder {
+    result == reject(sender, origin, reading.sequence, :unsynced)
+      and identical(@sites.get(origin.job), before)
+  }
+
+  // A draft is only sent for a pair that deserves it, and then to both meters.
+  claim every reply in result {
+    if reply.line.starts_with("draft ") {
+      before is some(was) and @sites.get(origin.job) is some(updated) and any pair: Pair {
+        reply.line == wire.draft(origin.job, pair)
+          and updated.job.is_fair_draft(pair, was.job, origin.meter, reading, now, limits)
+          and was.sends_to_both(result, reply.line)
+      }
+    }
+  }
+
+  // If there's such a pair and nothing is wrong, a draft is sent.
+  claim if is_from_holder and before is some(was) {
+    if was.job.owes_draft(origin.meter, reading, now, limits) {
+      any reply in result { reply.line.starts_with("draft ") }
+    }
+  }
+
+  // A change of flue abandons the measurement, and both are told whenever one is abandoned.
+  claim if is_from_holder and before is some(was) and @sites.get(origin.job) is some(updated) {
+    if was.job.flue_left(origin.meter, reading) is some(from) {
+      updated.job.current.number > was.job.current.number
+        and updated.job.current.last_refusal == :flue_changed(reading.position, from, reading.flue)
+    }
+  }
+
+  claim if before is some(was) {
+    @sites.get(origin.job) is some(updated)
+      and if updated.job.current.number != was.job.current.number {
+        was.sends_to_both(result, wire.refused(origin.job, updated.job.current))
+      }
+  }
+
+  // A reading is only relayed to the partner, and always is if it's its meter's latest datagram.
+  claim every reply in result {
+    if reply.line.starts_with("relay ") {
+      reply.line == wire.relayed(origin.job, reading)
+        and before?.addresses.get(reading.position.partner()) == reply.to
+    }
+  }
+
+  claim if is_from_holder and before is some(was) {
+    was.job.has_passed(reading.position, origin.meter, reading.sequence)
+      or if was.addresses.get(reading.position.partner()) is some(to) {
+        result.has(Outgoing { to, line: wire.relayed(origin.job, reading) })
+      }
+  }
+
+  // No address changes, and nor does any other job.
+  claim identical(@sites.get(origin.job)?.addresses, before?.addresses)
+  claim every other: Name {
+    other == origin.job or identical(@sites.get(other), (old @sites).get(other))
+  }
+
   // Nobody hears of a reading but its sender and the meters in its job.
   claim every reply in result {
     reply.to == sender
@@ -181,6 +245,28 @@ fn Site.report(
   claim if outcome is :paired(pair) { @sends_to_both(result, wire.draft(origin.job, pair)) }
   claim if outcome is :refused(_) {
     @sends_to_both(result, wire.refused(origin.job, @job.current))
+  }
+
+  // A draft is only sent for a pair, and a reading only to the partner.
+  claim every reply in result {
+    if reply.line.starts_with("draft ") {
+      outcome is :paired(pair) and reply.line == wire.draft(origin.job, pair)
+    }
+  }
+
+  spec partner = @addresses.get(reading.position.partner())
+  claim every reply in result {
+    if reply.line.starts_with("relay ") {
+      reply.line == wire.relayed(origin.job, reading) and partner == reply.to
+    }
+  }
+
+  claim if outcome is not :unsynced | :late and partner is some(to) {
+    result.has(Outgoing { to, line: wire.relayed(origin.job, reading) })
+  }
+
+  claim every reply in result {
+    reply.to == sender or @addresses.get(:roof) == reply.to or @addresses.get(:hearth) == reply.to
   }
 
   (status, news): (Status, Text?) = match outcome {
