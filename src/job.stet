@@ -85,6 +85,8 @@ pub type Job { seats: Seats = Seats {}, pub readonly current: Measurement }
 
 pub fn Job.new(first_measurement: Int) -> Job { Job { current: Measurement(first_measurement) } }
 
+pub spec fn Job.is_held(self, position: Position) -> Bool { @seats.get(position) is not none }
+
 pub spec fn Job.is_held_by(self, position: Position, meter: Name) -> Bool {
   @seats.get(position)?.meter == meter
 }
@@ -100,6 +102,10 @@ pub spec fn Job.has_passed(self, position: Position, meter: Name, sequence: Sequ
 }
 
 pub fn Job.is_idle(self, now: Millis) -> Bool {
+  claim result == every position: Position {
+    if @seats.get(position) is some(held) { held.heard_at + 600_000 <= now }
+  }
+
   Position.all.all(position => {
     seat = @seats.get(position) else return true
     now - seat.heard_at >= idle_ms

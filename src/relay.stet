@@ -13,6 +13,8 @@ pub data Outgoing { to: net.Peer, line: Text }
 
 // A job, and the address from which each of its meters last answered a probe.
 type Site { job: Job, opened_from: Network, addresses: Map<Position, net.Peer> = Map() }
+  // Every meter in the job can be told things.
+  claim every position: Position { @addresses.has(position) == @job.is_held(position) }
 
 // One IPv4 address or one IPv6 /48, since one sender often has all the addresses in that.
 type Network = addr.Addr
@@ -53,6 +55,8 @@ pub fn reject(
   sequence: Sequence,
   why: Rejection,
 ) -> List<Outgoing> {
+  claim result.size == 1 and result[0].to == sender and result[0].line.starts_with("error ")
+
   [Outgoing { to: sender, line: wire.rejected(origin.job, sequence, why) }]
 }
 
@@ -115,6 +119,15 @@ pub fn Relay.sync(
   claim if before is none and @sites.get(origin.job) is some(opened) {
     any Random.below(count) returned first {
       count >= 1_000_000_000 and opened.job.current.number == first
+    }
+  }
+
+  // Nothing is sent but the sender's reply, and a refusal for the job's meters.
+  claim every reply in result {
+    if reply.line.starts_with("refused ") {
+      any position: Position { @sites.get(origin.job)?.addresses.get(position) == reply.to }
+    } else {
+      reply.to == sender and (reply.line.starts_with("ack ") or reply.line.starts_with("error "))
     }
   }
 
@@ -247,7 +260,11 @@ fn Site.report(
     @sends_to_both(result, wire.refused(origin.job, @job.current))
   }
 
-  // A draft is only sent for a pair, and a reading only to the partner.
+  // A draft is sent for a pair and nothing else, and a reading only goes to the partner.
+  claim if outcome is :paired(_) and @addresses.has(reading.position) {
+    any reply in result { reply.line.starts_with("draft ") }
+  }
+
   claim every reply in result {
     if reply.line.starts_with("draft ") {
       outcome is :paired(pair) and reply.line == wire.draft(origin.job, pair)
