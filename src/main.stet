@@ -9,6 +9,12 @@ import ./pairing { Limits }
 import ./relay { Quotas }
 import ./server
 
+// There's no way around the claims on these two functions.
+claim never uses Udp.reply except [server.handle]
+claim never uses Udp.reply_all
+claim never uses relay.Relay.receive except [server.respond]
+claim never uses relay.Relay.sync except [server.respond]
+
 type Span = Duration where 1ms <= it <= 24h
 
 // Pairs pressure readings from a chimney's roof and hearth, and reports the draft.

@@ -6,7 +6,7 @@ import tasks
 import ./clocks
 import ./pairing { Limits }
 import ./probes
-import ./relay { Outgoing, Quotas, Shared }
+import ./relay { Outgoing, Quotas, Relay, Shared }
 import ./wire
 
 const sweep_period = 10s
@@ -14,6 +14,36 @@ const sweep_period = 10s
 data Datagram { sender: net.Peer, bytes: List<u8> }
 
 fn respond(key: Key, limits: Limits, datagram: Datagram) -> List<Outgoing> {
+  spec parsed = wire.parse(datagram.bytes)
+
+  // The relay is given the datagram's own sender and contents, the time and the limits.
+  claim before Relay.receive(_, from, named, given, now, applied) {
+    from == datagram.sender
+      and parsed == (named, :reading(given))
+      and last clocks.now returned now
+      and applied == limits
+  }
+
+  // A meter only gets a position if its token is good for its address, and that dates its clock.
+  claim before Relay.sync(_, from, named, number, sample) {
+    from == datagram.sender
+      and parsed is some((parsed_origin, :clock(parsed_number, parsed_stamp, parsed_token)))
+      and (named, number, sample.stamp) == (parsed_origin, parsed_number, parsed_stamp)
+      and probes.time_sent(origin: named, sender: from, token: parsed_token) returned some(
+        sample.sent
+      )
+      and last clocks.now returned sample.received
+  }
+
+  // The replies to a reading are the relay's, and so is anything else but a probe or an error.
+  claim if succeeds and parsed is some((_, :reading(_))) { Relay.receive returned result }
+  claim if succeeds and parsed is not some((_, :reading(_))) {
+    Relay.sync returned result or every reply in result {
+      reply.to == datagram.sender
+        and (reply.line.starts_with("probe ") or reply.line.starts_with("error "))
+    }
+  }
+
   sender = datagram.sender
 
   // Two servers that answered each other's nonsense would never stop.
@@ -42,6 +72,19 @@ fn respond(key: Key, limits: Limits, datagram: Datagram) -> List<Outgoing> {
 }
 
 fn handle(socket: net.Socket, key: Key, limits: Limits, datagram: Datagram) {
+  claim respond.calls.size == 1
+  claim before respond(_, applied, given) { applied == limits and given == datagram }
+
+  // It sends the replies that it's given, each once and in order, and nothing else.
+  claim before Udp.reply(_, to, bytes) {
+    last respond returned given
+      and given.get(Udp.reply.calls.size) is some(next)
+      and next.to == to
+      and next.line.bytes == bytes
+  }
+
+  claim every respond(_, _, _) returned given { Udp.reply.calls.size == given.size }
+
   replies = respond(key, limits, datagram) catch e {
     if not tasks.is_canceled() { Log.line("couldn't make or check a probe: {e}") }
     return
