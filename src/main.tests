@@ -1,42 +1,20 @@
 // These tests run the real main on a simulated network and clock.
 import sim
 import tasks
-import server/scenarios {
-  checkpoint, kill, move_clock, send_sigterm, start, udp_connect_to, wait, write_bytes,
-}
+import server/scenarios { checkpoint, kill, move_clock, send_sigterm, start, udp_connect_to, wait }
+import ./datagrams { inbox, send, token_for }
+import ./two_crews
 
 with scenarios
 
 // Each of these names is a UDP socket with an address of its own.
-const sockets: List<Text> = ["ann", "bob", "cat", "dan"]
+const sockets: List<Text> = ["ann", "bob", "cat", "dan", "eve"]
 
 fn with_server(flags: [Str] = [], scenario: fn()) {
   scenarios.run(main, settings: ["--listen", "127.0.0.1:8090"] + flags, () => {
     for socket in sockets { udp_connect_to(socket, 8090) }
     scenario()
   })
-}
-
-// Sends a datagram, unless it's empty, and returns the next one that arrives in time, or else "".
-fn send(socket: Str, line: Str, limit: Duration = 1s) -> Text {
-  write_bytes(socket, line, limit).bytes().utf8_lossy().trim_suffix("\n")
-}
-
-// Returns all the datagrams that a socket hasn't read yet.
-fn inbox(socket: Str) -> List<Text> {
-  var lines = List<Text>()
-  loop {
-    line = send(socket, "", limit: 10ms)
-    if line.is_empty() { return lines }
-    lines.push(line)
-  }
-}
-
-// `origin` is a job, a position and a meter's name.
-fn token_for(socket: Str, origin: Str) -> Text {
-  probe = send(socket, "sync {origin}".pad_end(160))
-  ["probe", _, token] = probe.words().list() else panic("that isn't a probe: {probe}")
-  token
 }
 
 fn sync(socket: Str, origin: Str, sequence: Int) -> Text {
@@ -346,6 +324,24 @@ test "a measurement doesn't come back once the server has restarted or forgotten
 
     expect roof.measure(flue: 2) == "waiting" and hearth.news().is_empty()
     expect hearth.measure(flue: 2) == "paired"
+  })
+}
+
+test "two crews on a bad network keep every rule, and get drafts afterward" (seed: u64) {
+  set_time_limit(120s)
+  with_server(() => { _ = two_crews.play(seed, steps: 300) })
+}
+
+test "the crews' runs have plenty of each thing to judge" {
+  set_time_limit(120s)
+  with_server(() => {
+    seen = two_crews.play(1, steps: 3000)
+    for word in [
+      "paired", "late", "abandoned", "expired", "flue-changed", "different-flues", "clocks-differ",
+      "clocks-unknown", "taken", "overtaken-change",
+    ] {
+      expect (seen.get(word) else 0) >= 3
+    }
   })
 }
 
