@@ -77,11 +77,13 @@ pub type Job { seats: Seats = Seats {}, pub readonly current: Measurement }
       or (reading.measurement == @current.number and @seats.have_reached(reading))
   }
 
-  // An abandoned measurement never comes back, and what has been counted is never forgotten.
-  claim every method { @current.number >= old @current.number }
-  claim every method {
-    every reading in old @current.counted { @current.counted.has(reading) }
-  }
+  claim every method { @follows(old self) }
+
+// An abandoned measurement never comes back, and what has been counted is never forgotten.
+pub spec fn Job.follows(self, was: Job) -> Bool {
+  @current.number >= was.current.number
+    and every reading in was.current.counted { @current.counted.has(reading) }
+}
 
 pub fn Job.new(first_measurement: Int) -> Job { Job { current: Measurement(first_measurement) } }
 

@@ -108,6 +108,11 @@ pub fn Relay.sync(
       and updated.addresses.get(origin.position) == sender
   }
 
+  // The job isn't started afresh, which would let old readings count again.
+  claim if before is some(was) {
+    @sites.get(origin.job) is some(updated) and updated.job.follows(was.job)
+  }
+
   // The partner's address is left alone, and so is every other job.
   spec partner = origin.position.partner()
   claim @sites.get(origin.job)?.addresses.get(partner) == before?.addresses.get(partner)
@@ -223,6 +228,11 @@ pub fn Relay.receive(
       or if was.addresses.get(reading.position.partner()) is some(to) {
         result.has(Outgoing { to, line: wire.relayed(origin.job, reading) })
       }
+  }
+
+  // The job isn't started afresh, which would let old readings count again.
+  claim if before is some(was) {
+    @sites.get(origin.job) is some(updated) and updated.job.follows(was.job)
   }
 
   // No address changes, and nor does any other job.
