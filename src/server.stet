@@ -27,11 +27,9 @@ fn respond(key: Key, limits: Limits, datagram: Datagram) -> List<Outgoing> {
   // A meter only gets a position if its token is good for its address, and that dates its clock.
   claim before Relay.sync(_, from, named, number, sample) {
     from == datagram.sender
-      and parsed is some((parsed_origin, :clock(parsed_number, parsed_stamp, parsed_token)))
-      and (named, number, sample.stamp) == (parsed_origin, parsed_number, parsed_stamp)
-      and probes.time_sent(origin: named, sender: from, token: parsed_token) returned some(
-        sample.sent
-      )
+      and parsed is some((_, :clock(_, _, sealed)))
+      and parsed == (named, :clock(number, sample.stamp, sealed))
+      and probes.time_sent(key, named, from, sealed) returned some(sample.sent)
       and last clocks.now returned sample.received
   }
 
