@@ -3,7 +3,8 @@
 ## Open questions
 - **When does a measurement end?** The spec doesn't say. Here it lasts until something is refused, and may give many drafts. So moving to the next flue is always refused once for each meter, even just after a draft, since the partner's next reading may already be on its way.
 - **Which way round is the draft?** Here it's the roof's pressure less the hearth's, so a flue that draws has a positive draft.
-- **Who may join a job?** The spec has no accounts, so anyone who can reach the server and knows a job's name may take a free position in it. Nothing is encrypted.
+- **When do the clocks have to agree?** Here each is judged as it was when its reading was taken. So a waiting reading can still be in a draft after its meter's clock has been set wrong, since its timestamp was right.
+- **Who may join a job?** The spec has no accounts, so anyone who can reach the server and knows a job's name may take a free position in it, or a held one if they know its meter's name too. Nothing is encrypted.
 
 ## Rules that must always hold
 1. We're only given a draft when both of us are on the same flue.
@@ -20,7 +21,7 @@
 - A reading is judged against the partner's waiting reading with the nearest timestamp. Different flues and clocks are reported then, even if the two are outside the window.
 - A meter that has never synced has no position, so only it is told, and its readings aren't relayed.
 - If a meter's sync is over a minute old, or its timestamps run backward or into the future, its readings are refused as `clocks-unknown` until it syncs again. A clock that's set by a little without a sync can go unnoticed until the next one.
-- A probe has to be answered within 5 seconds, from the address that it was sent to. A meter whose address changes syncs again under the same name, and keeps its position.
+- A probe has to be answered within 5 seconds, from the address that it was sent to. A meter whose address changes syncs again under the same name, and keeps its position. A reading from any address but the one that it last synced from is as good as lost.
 - An address that hasn't answered a probe is never sent more bytes than it sent, so a `sync` without its padding may get no reply.
 - Another meter can take a position once its holder has been silent for 30 seconds, which abandons the measurement.
 - A job keeps its newest 128 unpaired readings. Nobody is told when a waiting reading expires or is dropped.

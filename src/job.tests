@@ -121,6 +121,15 @@ test "putting a clock right doesn't vouch for the readings that it stamped befor
   expect job.measure(:hearth, 1200) == :refused(:clocks_differ(996))
 }
 
+test "setting a clock wrong leaves the readings that it stamped before, but spoils later ones" {
+  var job = synced_job()
+  expect job.measure(:roof, 100) == :waiting
+  expect job.sync_at(:roof, 200, ahead: 1000) == :synced
+  expect job.measure(:hearth, 300) is :paired(_)
+  expect job.deliver(Reading { ..job.reading(:roof, 400), stamp: 1400 }, 400) == :waiting
+  expect job.measure(:hearth, 500) == :refused(:clocks_differ(996))
+}
+
 test "a new meter abandons the measurement, and the old one is then a stranger" {
   var job = synced_job()
   _ = job.measure(:roof, 100)
