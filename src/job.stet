@@ -390,6 +390,25 @@ fn refuse(edit current: Measurement, refusal: Refusal) -> Outcome {
   :refused(refusal)
 }
 
+// A claim can't call a method that edits, so the relay's claims use these two.
+pub fn Job.after_sync(
+  self,
+  position: Position,
+  meter: Name,
+  sequence: Sequence,
+  clock: Sample,
+) -> Job {
+  var job = copy self
+  _ = job.sync(position, meter, sequence, clock)
+  job
+}
+
+pub fn Job.after_reading(self, meter: Name, reading: Reading, now: Millis, limits: Limits) -> Job {
+  var job = copy self
+  _ = job.receive(meter, reading, now, limits)
+  job
+}
+
 // No clock answer can hide a change of flue, whatever its number. This makes the calls for a proof.
 pub fn sync_hides_no_change_of_flue(
   job: Job,

@@ -113,6 +113,11 @@ pub fn Relay.sync(
     @sites.get(origin.job) is some(updated) and updated.job.follows(was.job)
   }
 
+  // All that Job.sync claims is true of the job that's kept.
+  claim if before is some(was) and @sites.get(origin.job) is some(updated) {
+    identical(updated.job, was.job.after_sync(origin.position, origin.meter, sequence, clock))
+  }
+
   // The partner's address is left alone, and so is every other job.
   spec partner = origin.position.partner()
   claim @sites.get(origin.job)?.addresses.get(partner) == before?.addresses.get(partner)
@@ -123,7 +128,12 @@ pub fn Relay.sync(
   // A new job's first measurement is drawn from about a billion numbers.
   claim if before is none and @sites.get(origin.job) is some(opened) {
     any Random.below(count) returned first {
-      count >= 1_000_000_000 and opened.job.current.number == first
+      count >= 1_000_000_000
+        and identical(
+          opened.job,
+          Job(first).after_sync(origin.position, origin.meter, sequence, clock),
+        )
+        and opened.job.current.number == first
     }
   }
 
@@ -233,6 +243,11 @@ pub fn Relay.receive(
   // The job isn't started afresh, which would let old readings count again.
   claim if before is some(was) {
     @sites.get(origin.job) is some(updated) and updated.job.follows(was.job)
+  }
+
+  // All that Job.receive claims is true of the job that's kept.
+  claim if is_from_holder and before is some(was) and @sites.get(origin.job) is some(updated) {
+    identical(updated.job, was.job.after_reading(origin.meter, reading, now, limits))
   }
 
   // No address changes, and nor does any other job.
