@@ -56,18 +56,37 @@ The network can delay or repeat the server's datagrams too. So a meter should sh
 
 ## What's proved
 
-These hold for a job as long as the server remembers it, whatever order its datagrams arrive in.
+These hold for a job as long as the server remembers it, whatever order its datagrams arrive in. They cover the way from a parsed datagram to the lines that are handed to the socket, and nothing else in the program sends.
 
-- A draft's two readings are one from each end, from the flue that both meters last reported, within the window and unexpired. The draft is the difference of their pressures.
-- Their clocks' ranges are within the limit in the worst case. A range holds the true offset for any network delay, if the clock wasn't set and drifts by at most 200 parts per million.
-- A meter's newest reading, if it's from another flue than its last, is refused with that reason. Every refusal voids the waiting readings, and after it no reading that's marked with an earlier measurement is in a draft.
-- A reading that's repeated, or overtaken by a later one, changes nothing, and no reading is in two drafts.
-- The replies to a reading include its draft or refusal for both meters' addresses, and go to nobody but the sender and those addresses.
-- Parsing a datagram never panics.
+**Drafts**
+- A draft is only sent for one reading from each end, from the flue of both meters' newest readings, within the window and unexpired. It's sent to both. The draft is the difference of their pressures.
+- The ranges that their clocks had when the readings arrived are within the limit in the worst case. A range holds the true offset for any network delay, if the clock wasn't set and drifts by at most 200 parts per million. A reading never counts if, when it arrives, its meter's sync is over a minute old, or its timestamp runs backward or lies in the future.
+- A draft is sent if a reading has a match waiting and nothing is wrong. That means it's its meter's latest datagram, is unexpired, is from the current measurement and its meter's flue, and has a known clock, and that no unexpired reading of the partner's is waiting with another flue or a clock that may be too far off. With no match it waits, until it's paired, expires, is voided or is the oldest of 128.
+
+**Changes of flue, and late datagrams**
+- A meter's newest reading, if it's from another flue than its last, is refused with that reason, even if a clock answer has overtaken it.
+- Both are told of every refusal. It voids the waiting readings, and after it no reading that's marked with an earlier measurement is in a draft.
+- A reading that's repeated or overtaken never counts, and no reading is in two drafts. If a later reading overtook it, it changes nothing.
+- A job's first measurement is drawn at random from at least a billion numbers.
+
+**Who hears what**
+- A reading is only relayed to the partner's address, and always is if it's its meter's latest datagram and there's a partner. Drafts and refusals go only to the job's meters or the sender, and no datagram changes another job.
+- A position's address only changes when a meter syncs from there with a token that passes the check. That meter has to be the position's holder with a higher SEQ, unless the position is free or its holder has been silent for 30 seconds.
+- A meter that's turned away is only told `taken`. A reading from anyone but a position's holder, at its address, only gets `unsynced`, whatever the job holds. Neither changes the job.
+
+Parsing a datagram never panics.
+
+**Where the proofs stop.** They take a datagram's words as the parser gives them, and know a reply by its first word and the function that wrote it. They believe the server's clock, its random numbers and the check of a token, and leave out the sweep that forgets idle jobs. They don't say that a reply arrives, or how long it takes, and other than the parser's, they don't rule out a panic. A panic while the relay handles a datagram drops that datagram and changes no job.
 
 ## What's only tested
 
-The wording and parsing of messages, the probes' tokens and timing, which address a meter has, the relaying of readings, and that good readings do get a draft. So are noticing a clock that has jumped, the quotas, forgetting idle jobs, and that old datagrams stay dead after a restart. One test plays two meters through a network that loses, repeats and reorders, and judges each draft by what really happened. Another fills the built server with 10,000 jobs and 1.3 million readings.
+- The wording and parsing of messages, including the numbers in a `draft` line.
+- That the options and their defaults reach the server.
+- The probes: that a token is only good for its own meter and address, for five seconds, and that a stranger is sent no more than it sent.
+- That different flues, or clocks that are or may be too far apart, get a refusal with the right reason. It's proved that they get no draft.
+- The quotas, forgetting idle jobs, and that old measurements stay dead after a restart or once their job is forgotten. That rests on the random first number, so it's very likely and not certain.
+
+Two tests play meters through a network that loses, repeats and reorders, and judge each draft and change of flue by what really happened. One runs the rules alone. The other runs the whole server with two crews and a stranger, and also checks who hears each line. A script fills the built server with 10,000 jobs and 1.3 million readings.
 
 ## The code
 
