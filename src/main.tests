@@ -135,6 +135,24 @@ test "both are told of a change of flue that a clock answer overtook" {
   })
 }
 
+test "both are told of a visit to another flue that a later reading overtook, and only once" {
+  with_server(() => {
+    var roof = join("ann", "elm", "roof"), hearth = join("bob", "elm", "hearth")
+    first = roof.measurement
+    expect roof.measure(flue: 1) == "waiting"
+    before_visit = hearth.reading(flue: 1)
+    visit = roof.reading(flue: 2)
+    expect roof.measure(flue: 1) == "waiting"
+    expect roof.submit(visit) == "refused"
+    expect shared_news(edit roof, edit hearth) == "refused elm {first + 1} flue-changed roof 2 1"
+    expect hearth.submit(before_visit) == "abandoned"
+
+    expect roof.measure(flue: 1) == "waiting"
+    expect roof.news().is_empty() and roof.submit(visit) == "late"
+    expect hearth.news().is_empty() and hearth.measure(flue: 1) == "paired"
+  })
+}
+
 test "a meter that missed a refusal learns the reason from its next acknowledgment" {
   with_server(() => {
     var roof = join("ann", "elm", "roof"), hearth = join("bob", "elm", "hearth")
