@@ -15,7 +15,14 @@ type Datagram =
   | reading(Reading)
 
 // The truth about a reading. Each has a different pressure, which is its index in `World.facts`.
-type Fact { flue: Flue, time: Int, ahead: Int, refusals_before: Int, is_counted: Bool = false }
+type Fact {
+  flue: Flue,
+  time: Int,
+  ahead: Int,
+  refusals_before: Int,
+  has_arrived: Bool = false,
+  is_counted: Bool = false,
+}
 
 type World {
   job: Job = Job(1),
@@ -56,6 +63,12 @@ fn World.check_draft(edit self, pair: Pair) {
   hearth = copy @facts[indexes[1]]
   expect roof.flue == hearth.flue
   expect @newest.all(newest => newest?.flue == roof.flue)
+
+  // Since the last refusal, nobody has been on another flue, as far as any reading has shown.
+  for fact in @facts {
+    if fact.has_arrived and fact.refusals_before == @refusals { expect fact.flue == roof.flue }
+  }
+
   expect (roof.ahead - hearth.ahead).abs() <= 500
   expect (roof.time - hearth.time).abs() <= 2500
   for index in indexes {
@@ -72,6 +85,7 @@ fn World.check_draft(edit self, pair: Pair) {
 // Returns the refusal that's due if this is its meter's newest reading, and is from another flue.
 fn World.note_arrival(edit self, reading: Reading) -> Refusal? {
   if reading.sequence < try @joined_with[Int(reading.position)] { return none }
+  @facts[Int(reading.pressure)].has_arrived = true
   previous = copy @newest[Int(reading.position)]
   if previous is some(newest) and newest.sequence >= reading.sequence { return none }
   @newest[Int(reading.position)] = reading

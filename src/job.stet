@@ -409,6 +409,24 @@ pub fn Job.after_reading(self, meter: Name, reading: Reading, now: Millis, limit
   job
 }
 
+// If two of a meter's readings name different flues, the measurement is abandoned, whichever of
+// them was taken first.
+pub proof fn order_hides_no_change_of_flue(
+  job: Job,
+  meter: Name,
+  one: Reading,
+  other: Reading,
+  now: Millis,
+  later: Millis,
+  limits: Limits,
+) {
+  require job.is_newest(meter, one) and job.is_newest(meter, other)
+  require one.position == other.position and one.flue != other.flue
+
+  spec between = job.after_reading(meter, one, now, limits)
+  claim between.after_reading(meter, other, later, limits).current.number > job.current.number
+}
+
 // No clock answer can hide a change of flue, whatever its number. This makes the calls for a proof.
 pub fn sync_hides_no_change_of_flue(
   job: Job,
