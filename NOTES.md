@@ -15,8 +15,8 @@
 6. Our readings go to our partner and nobody else.
 
 ## Other rules
-- The server learns of a change of flue only from readings. If every reading from a short visit to another flue is lost, or overtaken by a later reading, nothing is refused.
-- A reading that only a clock answer has overtaken never counts, but still gives its meter's flue. Readings from before a meter took its position give nothing.
+- The server learns of a change of flue only from readings. If every reading from a short visit to another flue is lost, nothing is refused. If one arrives late, the measurement is refused then, and drafts that were sent meanwhile aren't taken back.
+- An overtaken reading never counts, but still shows which flue its meter was on. Readings from before a meter took its position, or from before its last refused change of flue, show nothing.
 - The reading that shows a change of flue doesn't count. Its operator needs a fresh one too.
 - A reading is judged against the partner's waiting reading with the nearest timestamp. Different flues and clocks are reported then, even if the two are outside the window.
 - A meter that has never synced has no position, so only it is told, and its readings aren't relayed.

@@ -46,7 +46,7 @@ A meter syncs before its first reading, about every 20 seconds after that, and a
 | `draft JOB MEASUREMENT FLUE DRAFT ROOF_SEQ HEARTH_SEQ` | both | The roof's pressure less the hearth's |
 | `refused JOB MEASUREMENT REASON` | both | All readings so far are void, and fresh ones need this new number |
 
-STATUS is `synced`, `waiting`, `paired`, `refused`, `expired`, `abandoned` (it isn't from the current measurement) or `late` (the server already has this SEQ or a higher one). But a meter's newest reading is `refused` if it shows a change of flue, even when a `clock` has overtaken it.
+STATUS is `synced`, `waiting`, `paired`, `refused`, `expired`, `abandoned` (it isn't from the current measurement) or `late` (the server already has this SEQ or a higher one). But a reading that shows a change of flue is `refused`, once, even when a later datagram has overtaken it.
 
 REASON is `flue-changed POSITION FROM TO`, `different-flues ROOF HEARTH`, `clocks-differ AT_LEAST_MS`, `clocks-unknown` or `meter-changed POSITION`.
 
@@ -64,9 +64,9 @@ These hold for a job as long as the server remembers it, whatever order its data
 - A draft is sent if a reading has a match waiting and nothing is wrong. That means it's its meter's latest datagram, is unexpired, is from the current measurement and its meter's flue, and has a known clock, and that no unexpired reading of the partner's is waiting with another flue or a clock that may be too far off. With no match it waits, until it's paired, expires, is voided or is the oldest of 128.
 
 **Changes of flue, and late datagrams**
-- A meter's newest reading, if it's from another flue than its last, is refused with that reason, even if a clock answer has overtaken it.
+- If two of a meter's readings name different flues, that's refused as a change of flue, whichever arrives first, and even if a clock answer has overtaken them. Readings from before its last refused change, or from before it took its position, are left out.
 - Both are told of every refusal. It voids the waiting readings, and after it no reading that's marked with an earlier measurement is in a draft.
-- A reading that's repeated or overtaken never counts, and no reading is in two drafts. If a later reading overtook it, it changes nothing.
+- A reading that's repeated or overtaken never counts, and no reading is in two drafts. If a later reading overtook it, it changes nothing unless it shows a change of flue.
 - A job's first measurement is drawn at random from at least a billion numbers.
 
 **Who hears what**

@@ -30,14 +30,35 @@ type Seat {
   // The number of its newest reading, or else of the answer with which it took the position. Later
   // answers don't move this, since they say nothing of the flue.
   flue_sequence: Sequence,
+
+  // What flue_sequence was when its last change of flue was refused, or when it took the position.
+  // That voided all that came before, so only a later reading can show another change.
+  flue_since: Sequence,
 }
-  claim @flue_sequence <= @sequence
+  claim @flue_since <= @flue_sequence <= @sequence
 
 // The offset of the clock behind this meter's next timestamp, if the server can tell. Timestamps
 // that run backward or lie in the future don't come from the clock that was sampled.
 fn Seat.offset(self, stamp: Millis, now: Millis) -> Offset? {
   offset = try (try @clock).offset(now)
   if @stamp <= stamp <= now + offset.high { offset } else { none }
+}
+
+// Keeps the flue of the newest reading, and returns the change that this one shows, if any.
+fn Seat.note_flue(edit self, reading: Reading) -> Refusal? {
+  proved require reading.sequence <= @sequence
+
+  known = @flue else reading.flue
+  is_newest = reading.sequence > @flue_sequence
+  if is_newest {
+    @flue = reading.flue
+    @flue_sequence = reading.sequence
+  }
+
+  if known == reading.flue { return none }
+  @flue_since = @flue_sequence
+  (from, to) = if is_newest { (known, reading.flue) } else { (reading.flue, known) }
+  :flue_changed(reading.position, from, to)
 }
 
 type Seats { roof: Seat? = none, hearth: Seat? = none }
@@ -145,9 +166,11 @@ pub fn Job.sync(
   // A meter that stays keeps its flue, and a newcomer has none until it sends a later reading.
   claim if result is :synced | :replaced and @seats.get(position) is some(held) {
     if holder is some(known) and known.meter == meter {
-      held.flue == known.flue and held.flue_sequence == known.flue_sequence
+      held.flue == known.flue
+        and held.flue_sequence == known.flue_sequence
+        and held.flue_since == known.flue_since
     } else {
-      held.flue is none and held.flue_sequence == sequence
+      held.flue is none and held.flue_sequence == sequence and held.flue_since == sequence
     }
   }
 
@@ -163,12 +186,13 @@ pub fn Job.sync(
       and known.meter != meter
   }
 
-  var outcome = Synced.synced, flue: Flue? = none, flue_sequence = sequence
+  var outcome = Synced.synced, flue: Flue? = none, flue_sequence = sequence, flue_since = sequence
   if @seats.get(position) is some(seat) {
     if seat.meter == meter {
       if sequence <= seat.sequence { return :late }
       flue = seat.flue
       flue_sequence = seat.flue_sequence
+      flue_since = seat.flue_since
     } else {
       if clock.received - seat.heard_at < seat_hold_ms { return :taken }
       @current.abandon(:meter_changed(position))
@@ -184,6 +208,7 @@ pub fn Job.sync(
     clock,
     flue,
     flue_sequence,
+    flue_since,
   })
 
   outcome
@@ -206,10 +231,18 @@ spec fn Job.is_newest(self, meter: Name, reading: Reading) -> Bool {
     and seat.flue_sequence < reading.sequence
 }
 
-// Returns the flue that its meter was on, if this is its newest reading and is from another.
-pub spec fn Job.flue_left(self, meter: Name, reading: Reading) -> Flue? {
-  from = try @seats.get(reading.position)?.flue
-  if @is_newest(meter, reading) and from != reading.flue { from } else { none }
+// Returns the change of flue that a reading shows, if it was taken since its meter's last one. An
+// overtaken reading shows the flue that its meter left, and not the one that it went to.
+pub spec fn Job.change_of_flue(self, meter: Name, reading: Reading) -> Refusal? {
+  seat = try @seats.get(reading.position)
+  flue = try seat.flue
+  if seat.meter != meter or reading.flue == flue or reading.sequence <= seat.flue_since {
+    none
+  } else if @is_newest(meter, reading) {
+    :flue_changed(reading.position, flue, reading.flue)
+  } else {
+    :flue_changed(reading.position, reading.flue, flue)
+  }
 }
 
 // Returns the bounds on the clock behind a reading, if its meter has a recent sample, and its
@@ -284,26 +317,33 @@ pub fn Job.receive(
   spec is_holder = (old self).is_held_by(reading.position, meter)
   spec is_newest = (old self).is_newest(meter, reading)
   spec is_new = is_holder and not (old self).has_passed(reading.position, meter, reading.sequence)
-  spec left = (old self).flue_left(meter, reading)
+  spec change = (old self).change_of_flue(meter, reading)
 
-  // A stranger's reading changes nothing, and nor does a repeat or one that another has overtaken.
+  // A stranger's reading changes nothing. Nor does one that's no later than its meter's newest,
+  // unless it shows a change of flue.
   claim (result is :unsynced) == not is_holder
-  claim if not is_newest { identical(self, old self) }
+  claim if not is_newest and change is none { identical(self, old self) }
 
-  // One that a clock answer has overtaken never counts, and can only be news of the flue.
-  claim (result is :late) == (is_holder and not is_new and left is none)
+  // An overtaken reading never counts, and can only be news of the flue.
+  claim (result is :late) == (is_holder and not is_new and change is none)
   claim if result is :late { identical(@current, old @current) }
 
   // A change of flue is always refused, and a refusal leaves nothing of the measurement.
-  claim if left is some(from) {
-    result == :refused(:flue_changed(reading.position, from, reading.flue))
-  }
+  claim if change is some(refusal) { result == :refused(refusal) }
 
   claim if is_newest {
     @seats.are_still_on(reading)
       and @seats.have_reached(reading)
       and @seats.get(reading.position)?.flue_sequence == reading.sequence
   }
+
+  // An older reading doesn't move its meter back, and no change is refused twice.
+  claim if sender is some(was) and @seats.get(reading.position) is some(held) {
+    (is_newest or (held.flue == was.flue and held.flue_sequence == was.flue_sequence))
+      and held.flue_since == if change is none { was.flue_since } else { held.flue_sequence }
+  }
+
+  claim @change_of_flue(meter, reading) is none
 
   claim if result is :refused(refusal) {
     @current.number > old @current.number
@@ -330,7 +370,7 @@ pub fn Job.receive(
   claim if result is not :refused(_) { @current.keeps_waiting(old @current, now, limits) }
 
   // If the server can't tell what its clock says, it's refused.
-  claim if is_new and left is none and reading.measurement == old @current.number {
+  claim if is_new and change is none and reading.measurement == old @current.number {
     if (old self).dating(reading, now) is none { result == :refused(:clocks_unknown) }
   }
 
@@ -347,18 +387,22 @@ pub fn Job.receive(
         and held.heard_at == now
         and held.clock == if (old self).dating(reading, now) is none { none } else { was.clock }
     } else {
-      held == Seat { ..was, flue: held.flue, flue_sequence: held.flue_sequence }
+      held == Seat {
+        ..was,
+        flue: held.flue,
+        flue_sequence: held.flue_sequence,
+        flue_since: held.flue_since,
+      }
     }
   }
 
   seat = @seats.get(reading.position) else return :unsynced
   if seat.meter != meter { return :unsynced }
-  if reading.sequence <= seat.flue_sequence { return :late }
+  if reading.sequence <= seat.flue_since { return :late }
 
-  previous_flue = seat.flue
   offset = seat.offset(reading.stamp, now)
   is_overtaken = reading.sequence <= seat.sequence
-  var updated = Seat { ..seat, flue: reading.flue, flue_sequence: reading.sequence }
+  var updated = copy seat
   if not is_overtaken {
     updated.sequence = reading.sequence
     updated.stamp = reading.stamp
@@ -366,12 +410,11 @@ pub fn Job.receive(
     if offset is none { updated.clock = none }
   }
 
+  flue_change = updated.note_flue(reading)
   @seats.put(reading.position, updated)
 
-  // This comes first. Even a reading that can't count is the latest news of its operator's flue.
-  if previous_flue is some(from) and from != reading.flue {
-    return refuse(edit @current, :flue_changed(reading.position, from, reading.flue))
-  }
+  // This comes first. Even a reading that can't count is news of its operator's flue.
+  if flue_change is some(refusal) { return refuse(edit @current, refusal) }
 
   // The clock that stamped it may have been set before the answer that overtook it.
   if is_overtaken { return :late }

@@ -45,11 +45,23 @@ test "after a change of flue and back, a reading that was on its way doesn't cou
   expect job.measure(:hearth, 600) is :paired(_)
 }
 
-test "a late reading from the old flue doesn't move its meter back" {
+test "a late reading from the old flue shows the change, but doesn't move its meter back" {
   var job = synced_job()
   delayed = job.reading(:roof, 100)
   expect job.measure(:roof, 200, flue: 2) == :waiting
-  expect job.deliver(delayed, 300) == :late
+  expect job.deliver(delayed, 300) == :refused(:flue_changed(:roof, 1, 2))
+  expect job.measure(:roof, 350, flue: 2) == :waiting
+  expect job.deliver(delayed, 380) == :late
+  expect job.measure(:hearth, 400, flue: 2) is :paired(_)
+}
+
+test "a late reading from before a change that was refused leaves the new measurement alone" {
+  var job = synced_job()
+  expect job.measure(:roof, 100) == :waiting
+  delayed = job.reading(:roof, 150, flue: each(1, 2, 3))
+  expect job.measure(:roof, 200, flue: 2) == :refused(:flue_changed(:roof, 1, 2))
+  expect job.measure(:roof, 300, flue: 2) == :waiting
+  expect job.deliver(delayed, 350) == :late
   expect job.measure(:hearth, 400, flue: 2) is :paired(_)
 }
 
@@ -77,7 +89,8 @@ test "of the readings that a clock answer overtook, the newest gives the flue an
   older = job.reading(:roof, 100, flue: 2)
   newer = job.reading(:roof, 200)
   expect job.sync_at(:roof, 300) == :synced
-  expect job.deliver(newer, 400) == :late and job.deliver(older, 400) == :late
+  expect job.deliver(newer, 400) == :late
+  expect job.deliver(older, 400) == :refused(:flue_changed(:roof, 2, 1))
   expect job.measure(:hearth, 500) == :waiting
   expect job.measure(:roof, 600, flue: 2) == :refused(:flue_changed(:roof, 1, 2))
 }

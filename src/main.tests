@@ -145,10 +145,9 @@ test "both are told of a visit to another flue that a later reading overtook, an
     expect roof.measure(flue: 1) == "waiting"
     expect roof.submit(visit) == "refused"
     expect shared_news(edit roof, edit hearth) == "refused elm {first + 1} flue-changed roof 2 1"
-    expect hearth.submit(before_visit) == "abandoned"
+    expect hearth.submit(before_visit) == "abandoned" and roof.news().is_empty()
 
-    expect roof.measure(flue: 1) == "waiting"
-    expect roof.news().is_empty() and roof.submit(visit) == "late"
+    expect roof.measure(flue: 1) == "waiting" and roof.submit(visit) == "late"
     expect hearth.news().is_empty() and hearth.measure(flue: 1) == "paired"
   })
 }

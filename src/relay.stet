@@ -212,9 +212,9 @@ pub fn Relay.receive(
 
   // A change of flue abandons the measurement, and both are told whenever one is abandoned.
   claim if is_from_holder and before is some(was) and @sites.get(origin.job) is some(updated) {
-    if was.job.flue_left(origin.meter, reading) is some(from) {
+    if was.job.change_of_flue(origin.meter, reading) is some(refusal) {
       updated.job.current.number > was.job.current.number
-        and updated.job.current.last_refusal == :flue_changed(reading.position, from, reading.flue)
+        and updated.job.current.last_refusal == refusal
     }
   }
 
