@@ -143,6 +143,24 @@ test "setting a clock wrong leaves the readings that it stamped before, but spoi
   expect job.measure(:hearth, 500) == :refused(:clocks_differ(996))
 }
 
+test "a waiting reading gives no draft once its meter's clock is unknown" {
+  var job = synced_job()
+  _ = job.sync_at(:hearth, 59_000)
+  expect job.measure(:roof, 59_500) == :waiting
+  match each("old", "slow", "jumped") {
+    "old" => expect job.measure(:hearth, 60_001) == :refused(:clocks_unknown)
+    "slow" => {
+      _ = job.sync(:roof, "roof", 60_000, Sample { sent: 59_000, stamp: 59_900, received: 60_000 })
+      expect job.measure(:hearth, 60_000) == :refused(:clocks_unknown)
+    }
+    else => {
+      jumped = Reading { ..job.reading(:roof, 59_600), measurement: 0, stamp: 3_600_000 }
+      expect job.deliver(jumped, 59_600) == :abandoned
+      expect job.measure(:hearth, 59_700) == :refused(:clocks_unknown)
+    }
+  }
+}
+
 test "a new meter abandons the measurement, and the old one is then a stranger" {
   var job = synced_job()
   _ = job.measure(:roof, 100)

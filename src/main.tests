@@ -190,6 +190,20 @@ test "clocks that differ by more than the limit are refused, until one is put ri
   })
 }
 
+test "a waiting reading gives no draft once a sync has shown that its meter's clock is wrong" {
+  with_server(() => {
+    var roof = join("ann", "elm", "roof"), hearth = join("bob", "elm", "hearth")
+    wait(2s)
+
+    // A clock that slips back looks like a slow network, until its next sync.
+    roof.ahead = -1500ms
+    expect roof.measure() == "waiting" and hearth.news().is_empty()
+    expect roof.sync() == "synced"
+    expect hearth.measure() == "refused"
+    expect shared_news(edit roof, edit hearth).contains(" clocks-differ ")
+  })
+}
+
 test "after a slow answer to a probe, the server can't tell whether the clocks agree" {
   with_server(() => {
     var roof = join("ann", "elm", "roof"), hearth = join("bob", "elm", "hearth")
