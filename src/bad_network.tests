@@ -70,6 +70,7 @@ fn World.check_draft(edit self, pair: Pair) {
   }
 
   expect (roof.ahead - hearth.ahead).abs() <= 500
+  expect (@meters[0].ahead - @meters[1].ahead).abs() <= 500
   expect (roof.time - hearth.time).abs() <= 2500
   for index in indexes {
     edit fact = @facts[index]

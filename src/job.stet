@@ -87,6 +87,14 @@ spec fn Seats.are_still_on(self, reading: Reading) -> Bool {
   @get(reading.position) is some(seat) and seat.flue == reading.flue
 }
 
+// Whether both meters' latest samples still hold, and put their clocks within the limit.
+spec fn Seats.have_close_clocks(self, now: Millis, limits: Limits) -> Bool {
+  @roof?.clock?.offset(now) is some(roof)
+    and @hearth?.clock?.offset(now) is some(hearth)
+    and roof.high - hearth.low <= limits.max_skew
+    and hearth.high - roof.low <= limits.max_skew
+}
+
 pub type Job { seats: Seats = Seats {}, pub readonly current: Measurement }
   claim every dated in @current.waiting {
     @seats.have_reached(dated.reading) and @seats.are_still_on(dated.reading)
@@ -281,7 +289,8 @@ pub spec fn Job.owes_draft(
 
 // Whether the rules allow this pair's draft, when `reading` took the job from `was` to `self`. It
 // needs one fresh reading from each end of the flue that both meters are on. Both have to be from
-// the current measurement, and neither may have been in a draft before.
+// the current measurement, and neither may have been in a draft before. The clocks have to agree
+// both as they were at the readings and as they are now.
 pub spec fn Job.is_fair_draft(
   self,
   pair: Pair,
@@ -293,6 +302,7 @@ pub spec fn Job.is_fair_draft(
 ) -> Bool {
   admitted = was.admitted(meter, reading, now, limits)
   pair.deserves_draft(limits)
+    and @seats.have_close_clocks(now, limits)
     and pair.roof.reading.position == :roof
     and pair.hearth.reading.position == :hearth
     and (pair.roof == admitted or pair.hearth == admitted)

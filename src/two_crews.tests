@@ -112,6 +112,7 @@ fn World.check_draft(edit self, crew: Int, line: Str, arrival: Int) {
   hearth = @count_reading(crew * 2 + 1, number(line, 6), number(line, 3), arrival)
   expect number(line, 4) == roof.pressure - hearth.pressure
   expect (roof.ahead - hearth.ahead).abs() <= 500
+  expect (@meters[crew * 2].ahead - @meters[crew * 2 + 1].ahead).abs() <= 500
   expect (roof.time + roof.ahead - hearth.time - hearth.ahead).abs() <= 2000
 }
 
