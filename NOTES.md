@@ -3,7 +3,6 @@
 ## Open questions
 - **When does a measurement end?** The spec doesn't say. Here it lasts until something is refused, and may give many drafts. So moving to the next flue is always refused once for each meter, even just after a draft, since the partner's next reading may already be on its way.
 - **Which way round is the draft?** Here it's the roof's pressure less the hearth's, so a flue that draws has a positive draft.
-- **When do the clocks have to agree?** Here each is judged as it was when its reading was taken. So a waiting reading can still be in a draft after its meter's clock has been set wrong, since its timestamp was right.
 - **Who may join a job?** The spec has no accounts, so anyone who can reach the server and knows a job's name may take a free position in it, or a held one if they know its meter's name too. Nothing is encrypted.
 
 ## Rules that must always hold
@@ -18,7 +17,7 @@
 - The server learns of a change of flue only from readings. If every reading from a short visit to another flue is lost, nothing is refused. If one arrives late, the measurement is refused then, and drafts that were sent meanwhile aren't taken back.
 - An overtaken reading never counts, but still shows which flue its meter was on. Readings from before a meter took its position, or from before its last refused change of flue, show nothing.
 - The reading that shows a change of flue doesn't count. Its operator needs a fresh one too.
-- A reading is judged against the partner's waiting reading with the nearest timestamp. Different flues and clocks are reported then, even if the two are outside the window.
+- A reading is judged against the partner's waiting reading with the nearest timestamp. Different flues and clocks are reported then, even if the two are outside the window. If they'd make a draft, the meters' latest syncs are judged too, so a sync that's slow or over a minute old spoils a reading that was already waiting.
 - A meter that has never synced has no position, so only it is told, and its readings aren't relayed.
 - If a meter's sync is over a minute old, or its timestamps run backward or into the future, its readings are refused as `clocks-unknown` until it syncs again. A clock that's set by a little without a sync can go unnoticed until the next one.
 - A probe has to be answered within 5 seconds, from the address that it was sent to. A meter whose address changes syncs again under the same name, and keeps its position. A reading from any address but the one that it last synced from is as good as lost.

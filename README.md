@@ -52,7 +52,7 @@ REASON is `flue-changed POSITION FROM TO`, `different-flues ROOF HEARTH`, `clock
 
 The network can delay or repeat the server's datagrams too. So a meter should show a draft only if it's from the current measurement, and only once for its two SEQs.
 
-**Clock skew.** A meter read its clock at some moment between the probe and its answer, which gives a range for how far that clock is from the server's. The range widens by 200 parts per million for drift, and is dropped after a minute. Two clocks agree if they're within the limit wherever in their ranges they are, and differ if they can't be. Otherwise the server can't tell.
+**Clock skew.** A meter read its clock at some moment between the probe and its answer, which gives a range for how far that clock is from the server's. The range widens by 200 parts per million for drift, and is dropped after a minute. Two clocks agree if they're within the limit wherever in their ranges they are, and differ if they can't be. Otherwise the server can't tell. A draft needs them to agree both as they were at its readings and by their latest syncs.
 
 ## What's proved
 
@@ -60,8 +60,8 @@ These hold for a job as long as the server remembers it, whatever order its data
 
 **Drafts**
 - A draft is only sent for one reading from each end, from the flue of both meters' newest readings, within the window and unexpired. It's sent to both. The draft is the difference of their pressures.
-- The ranges that their clocks had when the readings arrived are within the limit in the worst case. A range holds the true offset for any network delay, if the clock wasn't set and drifts by at most 200 parts per million. A reading never counts if, when it arrives, its meter's sync is over a minute old, or its timestamp runs backward or lies in the future.
-- A draft is sent if a reading has a match waiting and nothing is wrong. That means it's its meter's latest datagram, is unexpired, is from the current measurement and its meter's flue, and has a known clock, and that no unexpired reading of the partner's is waiting with another flue or a clock that may be too far off. With no match it waits, until it's paired, expires, is voided or is the oldest of 128.
+- The ranges that their clocks had when the readings arrived are within the limit in the worst case, and so are the ranges from both meters' latest syncs, which are at most a minute old. A range holds the true offset for any network delay, if the clock wasn't set and drifts by at most 200 parts per million. A reading never counts if, when it arrives, its meter's sync is over a minute old, or its timestamp runs backward or lies in the future.
+- A draft is sent if a reading has a match waiting and nothing is wrong. That means it's its meter's latest datagram, is unexpired, is from the current measurement and its meter's flue, and has a known clock, that the latest syncs agree, and that no unexpired reading of the partner's is waiting with another flue or a clock that may be too far off. With no match it waits, until it's paired, expires, is voided or is the oldest of 128.
 
 **Changes of flue, and late datagrams**
 - If two of a meter's readings name different flues, that's refused as a change of flue, whichever arrives first, and even if a clock answer has overtaken them. Readings from before its last refused change, or from before it took its position, are left out.

@@ -77,6 +77,14 @@ fn Seats.put(edit self, position: Position, take seat: Seat) {
   }
 }
 
+// Judges the clocks by their latest samples. One may have been set, or found to be wrong, since it
+// stamped a reading that's waiting.
+fn Seats.clock_refusal(self, now: Millis, limits: Limits) -> Refusal? {
+  roof = @roof?.clock?.offset(now) else return :clocks_unknown
+  hearth = @hearth?.clock?.offset(now) else return :clocks_unknown
+  pairing.clock_refusal(roof, hearth, limits)
+}
+
 // Whether the reading's meter has got as far as that reading.
 spec fn Seats.have_reached(self, reading: Reading) -> Bool {
   @get(reading.position) is some(seat) and seat.sequence >= reading.sequence
@@ -283,6 +291,7 @@ pub spec fn Job.owes_draft(
   limits: Limits,
 ) -> Bool {
   @admitted(meter, reading, now, limits) is some(arrived)
+    and @seats.have_close_clocks(now, limits)
     and not @current.conflicts_with(arrived, now, limits)
     and @current.has_match_for(arrived, now, limits)
 }
@@ -370,10 +379,15 @@ pub fn Job.receive(
   spec admitted = (old self).admitted(meter, reading, now, limits)
   claim every dated in @current.waiting { dated == admitted or (old @current.waiting).has(dated) }
 
-  // If nothing is wrong, the reading gets its draft, or else waits for one.
+  // If nothing is wrong, the reading gets its draft, or else waits for one. Only the clocks as they
+  // are now can stop a match, and then that's the reason given.
   claim if (old self).owes_draft(meter, reading, now, limits) { result is :paired(_) }
   claim if admitted is some(arrived) and not (old @current).conflicts_with(arrived, now, limits) {
-    result is :paired(_) or (result is :waiting and @current.waiting.has(arrived))
+    if (old @current).has_match_for(arrived, now, limits) {
+      result is :paired(_) | :refused(:clocks_differ(_) | :clocks_unknown)
+    } else {
+      result is :waiting and @current.waiting.has(arrived)
+    }
   }
 
   claim if result is not :refused(_) { @current.number == old @current.number }
@@ -431,7 +445,7 @@ pub fn Job.receive(
   if reading.measurement != @current.number { return :abandoned }
   dated = Dated { reading, offset: offset else return refuse(edit @current, :clocks_unknown) }
   if not dated.is_fresh(now, limits) { return :expired }
-  match @current.offer(dated, now, limits) {
+  match @current.offer(dated, now, limits, @seats.clock_refusal(now, limits)) {
     :waiting => :waiting
     :paired(pair) => :paired(pair)
     :refused(refusal) => :refused(refusal)

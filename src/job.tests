@@ -134,13 +134,20 @@ test "putting a clock right doesn't vouch for the readings that it stamped befor
   expect job.measure(:hearth, 1200) == :refused(:clocks_differ(996))
 }
 
-test "setting a clock wrong leaves the readings that it stamped before, but spoils later ones" {
+test "setting a clock wrong spoils the readings that it stamped before, and later ones" {
   var job = synced_job()
   expect job.measure(:roof, 100) == :waiting
   expect job.sync_at(:roof, 200, ahead: 1000) == :synced
-  expect job.measure(:hearth, 300) is :paired(_)
+  expect job.measure(:hearth, 300) == :refused(:clocks_differ(996))
   expect job.deliver(Reading { ..job.reading(:roof, 400), stamp: 1400 }, 400) == :waiting
   expect job.measure(:hearth, 500) == :refused(:clocks_differ(996))
+}
+
+test "a sync that finds the clock right leaves a waiting reading its draft" {
+  var job = synced_job()
+  expect job.measure(:roof, 100) == :waiting
+  expect job.sync_at(:roof, 200, ahead: each(0, 496)) == :synced
+  expect job.measure(:hearth, 300) is :paired(_)
 }
 
 test "a waiting reading gives no draft once its meter's clock is unknown" {

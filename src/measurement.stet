@@ -65,13 +65,21 @@ pub spec fn Measurement.keeps_waiting(self, was: Measurement, now: Millis, limit
   }
 }
 
-// Pairs a new reading with the nearest one from the other end, or else keeps it.
-pub fn Measurement.offer(edit self, arrived: Dated, now: Millis, limits: Limits) -> Offered {
+// Pairs a new reading with the nearest one from the other end, or else keeps it. A pair that's
+// good in itself is still refused if there's a `clock_refusal`, which is for the clocks as they are
+// now.
+pub fn Measurement.offer(
+  edit self,
+  arrived: Dated,
+  now: Millis,
+  limits: Limits,
+  clock_refusal: Refusal?,
+) -> Offered {
   proved require arrived.reading.measurement == @number and not @counted.has(arrived.reading)
   proved require every dated in @waiting { dated.reading != arrived.reading }
 
   claim if result is :paired(pair) {
-    pair.deserves_draft(limits) and any other in old @waiting {
+    clock_refusal is none and pair.deserves_draft(limits) and any other in old @waiting {
       other.reading.position != arrived.reading.position
         and other.is_fresh(now, limits)
         and pair == Pair.of(arrived, other)
@@ -100,9 +108,13 @@ pub fn Measurement.offer(edit self, arrived: Dated, now: Millis, limits: Limits)
   claim if result is not :refused(_) { @keeps_waiting(old self, now, limits) }
 
   // It's only refused if there's something wrong.
-  claim if result is :refused(_) { (old self).conflicts_with(arrived, now, limits) }
   claim if result is :refused(refusal) {
-    any other in old @waiting {
+    (old self).conflicts_with(arrived, now, limits)
+      or (refusal == clock_refusal and (old self).has_match_for(arrived, now, limits))
+  }
+
+  claim if result is :refused(refusal) {
+    refusal == clock_refusal or any other in old @waiting {
       other.reading.position != arrived.reading.position
         and Pair.of(arrived, other).judge(limits) == :refused(refusal)
     }
@@ -113,6 +125,11 @@ pub fn Measurement.offer(edit self, arrived: Dated, now: Millis, limits: Limits)
     pair = Pair.of(arrived, other)
     match pair.judge(limits) {
       :good => {
+        if clock_refusal is some(refusal) {
+          @abandon(refusal)
+          return :refused(refusal)
+        }
+
         @waiting.retain(dated => dated.reading != other.reading)
         @counted = proof_only(@counted + [pair.roof.reading, pair.hearth.reading])
         return :paired(pair)

@@ -14,7 +14,7 @@ fn dated(position: Position, stamp: Millis, flue: Flue = 1) -> Dated {
 fn with_roof_readings(stamps: [Millis]) -> Measurement {
   var measurement = Measurement(7)
   for stamp in stamps {
-    expect measurement.offer(dated(:roof, stamp), stamp, limits) == :waiting
+    expect measurement.offer(dated(:roof, stamp), stamp, limits, clock_refusal: none) == :waiting
   }
 
   measurement
@@ -26,20 +26,23 @@ fn paired(roof: Millis, hearth: Millis) -> Offered {
 
 test "readings from a slow link pair with those taken at the same time, once each" {
   var measurement = with_roof_readings([1000, 2000, 6000])
-  expect measurement.offer(dated(:hearth, 1900), 6000, limits) == paired(2000, 1900)
-  expect measurement.offer(dated(:hearth, 2100), 6000, limits) == paired(1000, 2100)
-  expect measurement.offer(dated(:hearth, 2200), 6000, limits) == :waiting
+  expect measurement.offer(dated(:hearth, 1900), 6000, limits, clock_refusal: none)
+    == paired(2000, 1900)
+  expect measurement.offer(dated(:hearth, 2100), 6000, limits, clock_refusal: none)
+    == paired(1000, 2100)
+  expect measurement.offer(dated(:hearth, 2200), 6000, limits, clock_refusal: none) == :waiting
 }
 
 test "an unpaired reading expires" {
   var in_time = with_roof_readings([1000]), too_late = with_roof_readings([1000])
-  expect in_time.offer(dated(:hearth, 2000), 11_000, limits) == paired(1000, 2000)
-  expect too_late.offer(dated(:hearth, 2000), 11_001, limits) == :waiting
+  expect in_time.offer(dated(:hearth, 2000), 11_000, limits, clock_refusal: none)
+    == paired(1000, 2000)
+  expect too_late.offer(dated(:hearth, 2000), 11_001, limits, clock_refusal: none) == :waiting
 }
 
 test "a refusal drops every reading and starts a new measurement" {
   var measurement = with_roof_readings([1000, 2000])
-  expect measurement.offer(dated(:hearth, 2000, flue: 2), 2000, limits)
+  expect measurement.offer(dated(:hearth, 2000, flue: 2), 2000, limits, clock_refusal: none)
     == :refused(:different_flues(1, 2))
   expect measurement.number == 8 and measurement.waiting.is_empty()
 }
@@ -47,5 +50,5 @@ test "a refusal drops every reading and starts a new measurement" {
 test "when too many readings wait, the oldest is dropped" {
   var measurement = with_roof_readings(List.filled_by(129, i => Millis(i)))
   expect measurement.waiting.size == 128
-  expect measurement.offer(dated(:hearth, 0), 200, limits) == paired(1, 0)
+  expect measurement.offer(dated(:hearth, 0), 200, limits, clock_refusal: none) == paired(1, 0)
 }

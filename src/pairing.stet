@@ -71,6 +71,15 @@ pub spec fn Pair.deserves_draft(self, limits: Limits) -> Bool {
     and @hearth.reading.stamp - @roof.reading.stamp <= limits.window
 }
 
+// Returns none if the two clocks agree.
+pub fn clock_refusal(roof: Offset, hearth: Offset, limits: Limits) -> Refusal? {
+  match clocks.compare(roof, hearth, limits.max_skew) {
+    :close => none
+    :apart(ms) => :clocks_differ(ms)
+    :unknown => :clocks_unknown
+  }
+}
+
 // The window is tested last. Readings from clocks that are an hour apart never look close
 // together, and their operators have to be told why.
 pub fn Pair.judge(self, limits: Limits) -> Verdict {
@@ -80,11 +89,11 @@ pub fn Pair.judge(self, limits: Limits) -> Verdict {
     return :refused(:different_flues(@roof.reading.flue, @hearth.reading.flue))
   }
 
-  match clocks.compare(@roof.offset, @hearth.offset, limits.max_skew) {
-    :apart(ms) => :refused(:clocks_differ(ms))
-    :unknown => :refused(:clocks_unknown)
-    :close => if gap(@roof, @hearth) <= limits.window { :good } else { :too_far_apart }
+  if clock_refusal(@roof.offset, @hearth.offset, limits) is some(refusal) {
+    return :refused(refusal)
   }
+
+  if gap(@roof, @hearth) <= limits.window { :good } else { :too_far_apart }
 }
 
 // In millipascals. It's positive when the pressure at the hearth is the lower one.
