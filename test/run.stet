@@ -1,5 +1,6 @@
 // Fills the built server to its limits over real sockets: 10,000 jobs, each with as many unpaired
-// readings as it keeps. Every job then has to give the right draft.
+// readings as it keeps. Every job then has to give the right draft. A second server shows that a
+// request for a new job doesn't slow down as jobs are added.
 import exec
 import net
 import settings
@@ -7,6 +8,7 @@ import tasks
 
 const job_count = 10_000
 const readings_per_job = 129
+const large_quota = 30_000
 
 // Datagrams are sent this many at a time, so that the sockets' buffers don't overflow.
 const burst = 43
@@ -58,32 +60,55 @@ fn inspect(roof: net.Socket, hearth: net.Socket, job: Str) {
   _ = receive(roof, "draft {job} {number} 1 12000 ")
 }
 
-fn main() {
+fn with_server(flags: [Text], scenario: fn(net.Port)) {
   program = Env.get("PROGRAM") else panic("PROGRAM isn't set")
   port = settings.port("PORT") else panic("PORT isn't set")
-
-  // The time limits are wide, so that a pause on a busy machine doesn't cause a refusal.
-  command = exec.any_program(program, [
-    "--listen",
-    "127.0.0.1:{port}",
-    "--max-jobs-per-address",
-    "20000",
-    "--max-skew",
-    "10s",
-    "--window",
-    "30s",
-    "--expiry",
-    "30s",
-  ])
+  command = exec.any_program(program, ["--listen", "127.0.0.1:{port}"] + flags)
   :started(server) = exec.start(command, exec.Start { output: :pipe, error: :inherit })
     else panic("the server didn't start")
   if Exec.stream(server, :output)?.next() is none { panic("the server didn't start") }
+  scenario(port)
+  if exec.stop(server, :term, 10s) is not :exited(0) { panic("the server didn't stop cleanly") }
+}
 
+fn fill_to_the_limits(port: net.Port) {
   roof = connect(port)
   hearth = connect(port)
   for index in 0..job_count { inspect(roof, hearth, index.zero_pad(32)) }
 
   answer_probe(roof, "one-more", "roof")
   _ = receive(roof, "error one-more 0 full")
-  if exec.stop(server, :term, 10s) is not :exited(0) { panic("the server didn't stop cleanly") }
+}
+
+fn time_sync(socket: net.Socket, job: Str, reply: Str) -> Duration {
+  start = Clock.monotonic()
+  answer_probe(socket, job, "roof")
+  _ = receive(socket, reply)
+  Clock.monotonic() - start
+}
+
+// The two kinds of sync take turns, and only the fastest of each counts, so a busy machine can't
+// make one look slower than the other.
+fn time_the_quota(port: net.Port) {
+  socket = connect(port)
+  for index in 0..large_quota { _ = time_sync(socket, "{index}", "ack {index} 0 synced") }
+
+  var old_job = 1h, new_job = 1h
+  for _ in 0..1000 {
+    old_job = min(old_job, time_sync(socket, "0", "ack 0 0 late"))
+    new_job = min(new_job, time_sync(socket, "one-more", "error one-more 0 full"))
+  }
+
+  if new_job > old_job * 3 {
+    panic("a new job's sync took {new_job}, and an old one's {old_job}")
+  }
+}
+
+fn main() {
+  // The time limits are wide, so that a pause on a busy machine doesn't cause a refusal.
+  with_server(
+    ["--max-jobs-per-address", "20000", "--max-skew", "10s", "--window", "30s", "--expiry", "30s"],
+    fill_to_the_limits,
+  )
+  with_server(["--max-jobs", "100000", "--max-jobs-per-address", "{large_quota}"], time_the_quota)
 }
