@@ -420,6 +420,25 @@ test "by default, one address can open a thousand jobs" {
   })
 }
 
+test "an address's quota counts each job that it opened once, until that job is forgotten" {
+  with_server(["--max-jobs-per-address", "2"], () => {
+    _ = join("ann", "elm", "roof")
+    _ = join("bob", "elm", "hearth")
+    wait(5m)
+    _ = join("cat", "oak", "roof")
+    expect sync("dan", "ash roof dan", 1) == "error ash 1 full"
+
+    wait(320s)
+    _ = join("dan", "ash", "roof")
+    expect sync("eve", "yew roof eve", 1) == "error yew 1 full"
+
+    wait(620s)
+    _ = join("eve", "yew", "roof")
+    _ = join("ann", "fir", "roof")
+    expect sync("bob", "box roof bob", 1) == "error box 1 full"
+  })
+}
+
 test "a job is forgotten ten minutes after both fall silent, and its readings stay dead" {
   with_server(["--max-jobs", "1"], () => {
     var roof = join("ann", "elm", "roof")

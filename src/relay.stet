@@ -22,9 +22,16 @@ type Network = addr.Addr
 
 pub data Quotas { jobs: Size, jobs_per_network: Size }
 
-pub type Relay { quotas: Quotas, sites: Table<Name, Site> = Table() }
+pub type Relay {
+  quotas: Quotas,
+  sites: Table<Name, Site> = Table(),
+  jobs_opened: Table<Network, Int> = Table(),  // how many of the sites each network opened, if any
+}
 
-fn Relay.visit_tables(edit self, edit visitor: Visitor) { @sites.visit(edit visitor) }
+fn Relay.visit_tables(edit self, edit visitor: Visitor) {
+  @sites.visit(edit visitor)
+  @jobs_opened.visit(edit visitor)
+}
 
 pub fn new(quotas: Quotas) -> SharedState<Relay> {
   shared_state.new(Relay { quotas }, Relay.visit_tables)
@@ -45,12 +52,24 @@ fn Relay.has_room(self, network: Network) -> Bool {
   // Anyone can ask, so the work mustn't grow with the number of jobs.
   claim cost.steps() <= 100
 
-  @sites.size() < @quotas.jobs
-    and @sites.count((_, site) => site.opened_from == network) < @quotas.jobs_per_network
+  @sites.size() < @quotas.jobs and (@jobs_opened.get(network) else 0) < @quotas.jobs_per_network
 }
 
 pub fn Relay.forget_idle_jobs(edit self, now: Millis) {
-  @sites.retain((_, site) => not site.job.is_idle(now))
+  // A job that's in use is left as it is.
+  claim every name: Name {
+    identical(@sites.get(name), (old @sites).get(name))
+      or ((old @sites).get(name)?.job.is_idle(now) == true and not @sites.has(name))
+  }
+
+  for name in @sites.keys() {
+    site = @sites.at(name)
+    if not site.job.is_idle(now) { continue }
+    network = site.opened_from
+    @sites.remove(name)
+    left = @jobs_opened.at(network) - 1
+    if left == 0 { @jobs_opened.remove(network) } else { @jobs_opened.put(network, left) }
+  }
 }
 
 pub fn reject(
@@ -164,6 +183,7 @@ pub fn Relay.sync(
 
     // A random start keeps a job's numbers apart from those that it had before it was forgotten.
     @sites.put(origin.job, Site { job: Job(Random.below(1 << 30)), opened_from: network })
+    @jobs_opened.get_or_insert(network, 0) += 1
   }
 
   edit site = @sites.at_to_edit(origin.job)

@@ -102,6 +102,8 @@ fn next_datagram(socket: net.Socket) -> tasks.Next<Datagram> {
 }
 
 fn forget_idle_jobs() {
+  claim before Relay.forget_idle_jobs(_, now) { last clocks.now returned now }
+
   while tasks.sleep(sweep_period) is :woke {
     shared_state.change(Shared, (state, _) => state.forget_idle_jobs(clocks.now()))
   }
