@@ -33,7 +33,7 @@ A datagram is one line of words, of at most 512 bytes. One that can't be read ge
 - JOB and METER are 1 to 32 letters, digits, `-`, `_` or `.`. A meter picks a new random name whenever it starts.
 - POSITION is `roof` or `hearth`, and FLUE is a whole number.
 - SEQ rises with each `clock` or `reading`. A datagram that's sent again has to be unchanged.
-- MEASUREMENT is the number in the last `ack` or `refused` that the meter had **when it took the reading**.
+- MEASUREMENT is the meter's current measurement (see below) **when it took the reading**.
 - TIME is the meter's clock in milliseconds since 1970, and PRESSURE is in millipascals, as a signed 32-bit integer.
 
 A meter syncs before its first reading, about every 20 seconds after that, and after `unsynced` or `clocks-unknown`. If its clock is set, it has to get `synced` again before it takes another reading.
@@ -50,7 +50,9 @@ STATUS is `synced`, `waiting`, `paired`, `refused`, `expired`, `abandoned` (it i
 
 REASON is `flue-changed POSITION FROM TO`, `different-flues ROOF HEARTH`, `clocks-differ AT_LEAST_MS`, `clocks-unknown` or `meter-changed POSITION`.
 
-The network can delay or repeat the server's datagrams too. So a meter should show a draft only if it's from the current measurement, and only once for its two SEQs.
+The network can delay or repeat the server's datagrams too. So a meter should show a draft only if it's from its current measurement, and only once for its two SEQs. That measurement is the highest number that it has had in an `ack` or `refused`.
+
+A job's numbers start afresh if the server restarts or forgets it. So a meter does take a lower number from the `ack` of a datagram that it first sent after it got its current one. It never goes back to a number that it has left.
 
 **Clock skew.** A meter read its clock at some moment between the probe and its answer, which gives a range for how far that clock is from the server's. The range widens by 200 parts per million for drift, and is dropped after a minute. Two clocks agree if they're within the limit wherever in their ranges they are, and differ if they can't be. Otherwise the server can't tell. A draft needs them to agree both as they were at its readings and by their latest syncs.
 
