@@ -12,7 +12,7 @@ In another terminal, `./demo.sh 7400` plays both meters and prints every datagra
 | Option | Default | Meaning |
 |-|-|-|
 | `--listen HOST:PORT` | | Where meters send their datagrams |
-| `--max-skew` | `500ms` | The most that the two clocks may differ by. It has to be more than about the sum of the two meters' round trips, or the server can never tell |
+| `--max-skew` | `500ms` | The most that the two clocks may differ by. It has to be more than the sum of the two meters' round trips, and up to 28 ms for rounding and drift, or the server can never tell |
 | `--window` | `2s` | The most that a pair's timestamps may differ by |
 | `--expiry` | `10s` | How long after it's taken a reading can be paired |
 | `--max-jobs` | 10000 | How many jobs can be in progress |
