@@ -76,7 +76,7 @@ These hold for a job as long as the server remembers it, whatever order its data
 - A position's address only changes when a meter syncs from there with a token that passes the check. That meter has to be the position's holder with a higher SEQ, unless the position is free or its holder has been silent for 30 seconds.
 - A meter that's turned away is only told `taken`. A reading from anyone but a position's holder, at its address, only gets `unsynced`, whatever the job holds. Neither changes the job.
 
-The sweep for idle jobs only forgets one whose meters have both been silent for ten minutes, and changes no other. Checking the quotas takes no longer with more jobs. Parsing a datagram never panics.
+The sweep for idle jobs only forgets one whose meters have both been silent for ten minutes, and changes no other. Parsing a datagram never panics.
 
 **Where the proofs stop.** They take a datagram's words as the parser gives them, and know a reply by its first word and the function that wrote it. They believe the server's clock, its random numbers and the check of a token. They don't say that a reply arrives, or how long it takes, and other than the parser's, they don't rule out a panic. A panic while the relay handles a datagram drops that datagram and changes no job.
 
@@ -88,7 +88,7 @@ The sweep for idle jobs only forgets one whose meters have both been silent for 
 - That different flues, or clocks that are or may be too far apart, get a refusal with the right reason. It's proved that they get no draft.
 - The quotas, that idle jobs do get forgotten, and that old measurements stay dead after a restart or once their job is forgotten. That rests on the random first number, so it's very likely and not certain.
 
-Two tests play meters through a network that loses, repeats and reorders, and judge each draft and change of flue by what really happened. One runs the rules alone. The other runs the whole server with two crews and a stranger, and also checks who hears each line. A script fills the built server with 10,000 jobs and 1.3 million readings, and times a request for a new job among 30,000.
+Two tests play meters through a network that loses, repeats and reorders, and judge each draft and change of flue by what really happened. One runs the rules alone. The other runs the whole server with two crews and a stranger, and also checks who hears each line. A script fills the built server with 10,000 jobs and 1.3 million readings, and checks that a request for a new job is still quick among 30,000.
 
 ## The code
 

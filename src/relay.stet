@@ -1,6 +1,5 @@
 // All the jobs in progress, and who is told what.
 import addr
-import cost
 import net
 import shared_state { SharedState, Table, Visitor }
 import ./clocks { Millis, Sample }
@@ -48,10 +47,8 @@ expect network_of(:v6(0x1_ffff, 1)) == network_of(:v6(0x1_0000, 2))
 expect network_of(:v6(0x1_0000, 1)) != network_of(:v6(0x2_0000, 1))
 expect network_of(:v6(0, 0xffff_0a00_0001)) == :v4(0x0a00_0001)
 
+// Anyone can ask, so the work mustn't grow with the number of jobs. test/run.stet times it.
 fn Relay.has_room(self, network: Network) -> Bool {
-  // Anyone can ask, so the work mustn't grow with the number of jobs.
-  claim cost.steps() <= 100
-
   @sites.size() < @quotas.jobs and (@jobs_opened.get(network) else 0) < @quotas.jobs_per_network
 }
 
