@@ -5,6 +5,7 @@
 // late it comes and whatever its clock says.
 import ./clocks { Millis }
 import ./pairing { Dated, Limits, Pair, Reading, Refusal }
+import ./tally { Tally }
 
 const max_waiting = 128
 
@@ -12,6 +13,7 @@ pub type Measurement {
   pub readonly number: Int,
   pub readonly last_refusal: Refusal? = none,
   pub readonly waiting: List<Dated> = [],
+  pub readonly tally: Tally? = none,  // none until its first draft
 
   // Every reading that has been in one of the job's drafts.
   pub readonly counted: ProofOnly<List<Reading>> = proof_only([]),
@@ -30,6 +32,7 @@ pub fn Measurement.abandon(edit self, refusal: Refusal) {
   claim @waiting.is_empty() and @counted == old @counted
 
   @waiting.clear()
+  @tally = none
   @number += 1
   @last_refusal = refusal
 }
@@ -132,6 +135,7 @@ pub fn Measurement.offer(
 
         @waiting.retain(dated => dated.reading != other.reading)
         @counted = proof_only(@counted + [pair.roof.reading, pair.hearth.reading])
+        @tally = if @tally is some(so_far) { so_far.plus(pair) } else { Tally.of(pair) }
         return :paired(pair)
       }
       :refused(refusal) => {

@@ -52,3 +52,15 @@ test "when too many readings wait, the oldest is dropped" {
   expect measurement.waiting.size == 128
   expect measurement.offer(dated(:hearth, 0), 200, limits, clock_refusal: none) == paired(1, 0)
 }
+
+test "each draft is tallied, until a refusal" {
+  var measurement = with_roof_readings([1000, 2000, 3000])
+  expect measurement.tally is none
+  for count in 1..=2 {
+    _ = measurement.offer(dated(:hearth, 3000 + count), 3000, limits, clock_refusal: none)
+    expect measurement.tally?.count == count
+  }
+
+  measurement.abandon(:clocks_unknown)
+  expect measurement.tally is none
+}
