@@ -6,7 +6,7 @@ import ./clocks { Millis, Sample }
 import ./job { Job, Outcome }
 import ./pairing { Flue, Limits, Pair, Position, Reading, Refusal }
 
-const limits = Limits { max_skew: 500, window: 2000, lifetime: 10_000 }
+const limits = Limits { max_skew: 500, window: 2000, lifetime: 10_000, min_drafts: 3 }
 
 type Meter { flue: Flue = 1, ahead: Int = 0, sequence: Int = 0, measurement: Int = 1 }
 

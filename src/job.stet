@@ -2,6 +2,7 @@
 import ./clocks { Millis, Offset, Sample }
 import ./measurement { Measurement }
 import ./pairing { Dated, Flue, Limits, Pair, Position, Reading, Refusal, Sequence }
+import ./tally { Summary }
 
 pub type Name = Text where is_name(it)
 
@@ -28,7 +29,7 @@ type Seat {
   flue: Flue?,     // none until its first reading
 
   // The number of its newest reading, or else of the answer with which it took the position. Later
-  // answers don't move this, since they say nothing of the flue.
+  // answers and finishes don't move this, since they say nothing of the flue.
   flue_sequence: Sequence,
 
   // What flue_sequence was when its last change of flue was refused, or when it took the position.
@@ -116,7 +117,7 @@ pub type Job { seats: Seats = Seats {}, pub readonly current: Measurement }
 
   claim every method { @follows(old self) }
 
-// An abandoned measurement never comes back, and what has been counted is never forgotten.
+// A measurement that has ended never comes back, and what has been counted is never forgotten.
 pub spec fn Job.follows(self, was: Job) -> Bool {
   @current.number >= was.current.number
     and every reading in was.current.counted { @current.counted.has(reading) }
@@ -197,7 +198,7 @@ pub fn Job.sync(
 
   claim if result is :replaced {
     @current.number > old @current.number
-      and @current.last_refusal == :meter_changed(position)
+      and @current.last_ending == :refused(:meter_changed(position))
       and holder is some(known)
       and known.meter != meter
   }
@@ -367,7 +368,7 @@ pub fn Job.receive(
   claim if result is :refused(refusal) {
     @current.number > old @current.number
       and @current.waiting.is_empty()
-      and @current.last_refusal == refusal
+      and @current.last_ending == :refused(refusal)
   }
 
   claim if result is :paired(pair) { @is_fair_draft(pair, old self, meter, reading, now, limits) }
@@ -455,6 +456,29 @@ pub fn Job.receive(
 fn refuse(edit current: Measurement, refusal: Refusal) -> Outcome {
   current.abandon(refusal)
   :refused(refusal)
+}
+
+// What became of a request to finish a measurement.
+pub type Finish = unsynced | late | abandoned | too_few | finished(Summary)
+
+pub fn Job.finish(
+  edit self,
+  position: Position,
+  meter: Name,
+  sequence: Sequence,
+  number: Int,
+  now: Millis,
+  limits: Limits,
+) -> Finish {
+  seat = @seats.get(position) else return :unsynced
+  if seat.meter != meter { return :unsynced }
+  if sequence <= seat.sequence { return :late }
+  @seats.put(position, Seat { ..seat, sequence, heard_at: now })
+
+  if number != @current.number { return :abandoned }
+  summary = @current.summary(limits) else return :too_few
+  @current.finish(summary.flue)
+  :finished(summary)
 }
 
 // A claim can't call a method that edits, so the relay's claims use these two.

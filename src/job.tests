@@ -1,4 +1,4 @@
-const limits = Limits { max_skew: 500, window: 2000, lifetime: 10_000 }
+const limits = Limits { max_skew: 500, window: 2000, lifetime: 10_000, min_drafts: 3 }
 
 // Syncs a meter that's named after its position, over a network with no delay.
 fn Job.sync_at(edit self, position: Position, now: Millis, ahead: Millis = 0) -> Synced {
@@ -174,6 +174,6 @@ test "a new meter abandons the measurement, and the old one is then a stranger" 
   expect job.sync(:roof, "spare", 1, Sample { sent: 30_099, stamp: 0, received: 30_099 }) == :taken
   expect job.sync(:roof, "spare", 2, Sample { sent: 30_100, stamp: 0, received: 30_100 })
     == :replaced
-  expect job.current.number == 2 and job.current.last_refusal == :meter_changed(:roof)
+  expect job.current.number == 2 and job.current.last_ending == :refused(:meter_changed(:roof))
   expect job.measure(:roof, 30_200) == :unsynced
 }

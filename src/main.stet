@@ -5,14 +5,15 @@ import net
 import serving
 import tasks
 import ./clocks { Millis }
-import ./pairing { Limits }
+import ./pairing { DraftCount, Limits }
 import ./relay { Quotas }
 import ./server
 
-// There's no way around the claims on these two functions.
+// There's no way around the claims on these functions.
 claim never uses Udp.reply except [server.handle]
 claim never uses Udp.reply_all
 claim never uses relay.Relay.receive except [server.respond]
+claim never uses relay.Relay.finish except [server.respond]
 claim never uses relay.Relay.sync except [server.respond]
 
 type Span = Duration where 1ms <= it <= 24h
@@ -23,6 +24,7 @@ data Options is cli.Cli {
   max_skew: Span = 500ms,             // the most that the two meters' clocks may differ by
   window: Span = 2s,                  // the most that a pair's timestamps may differ by
   expiry: Span = 10s,                 // how long after it's taken a reading can be paired
+  min_drafts: DraftCount = 3,         // how many drafts a measurement needs to be finished
   max_jobs: Size = 10_000,            // how many jobs can be in progress
   max_jobs_per_address: Size = 1000,  // how many of them one IP address can have opened
 }
@@ -30,11 +32,13 @@ data Options is cli.Cli {
 fn Options.limits(self) -> Limits {
   claim result.max_skew == @max_skew.ms()
   claim result.window == @window.ms() and result.lifetime == @expiry.ms()
+  claim result.min_drafts == @min_drafts
 
   Limits {
     max_skew: Millis(@max_skew.ms()),
     window: Millis(@window.ms()),
     lifetime: Millis(@expiry.ms()),
+    min_drafts: @min_drafts,
   }
 }
 

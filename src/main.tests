@@ -58,13 +58,25 @@ fn Meter.measure(edit self, flue: Int = 1, pressure: Int = 0) -> Text {
   @submit(line)
 }
 
+// Returns the datagram that finishes a measurement, without sending it.
+fn Meter.finishing(edit self, number: Int) -> Text {
+  @sequence += 1
+  "finish {@origin} {@sequence} {number}"
+}
+
+fn Meter.finish(edit self) -> Text {
+  line = @finishing(@measurement)
+  @submit(line)
+}
+
 // Reads the meter's inbox, and returns all but the relayed readings.
 fn Meter.news(edit self) -> List<Text> {
   lines = inbox(@socket).filter(line => not line.starts_with("relay "))
   for line in lines {
-    if line.words().list() is ["refused", _, number, ..] {
-      @measurement = number.to_int() else panic("that isn't a number: {line}")
-    }
+    [kind, _, field, ..] = line.words().list() else panic("too short: {line}")
+    number = field.to_int() else panic("that isn't a number: {line}")
+    if kind == "refused" { @measurement = number }
+    if kind == "result" and number == @measurement { @measurement = number + 1 }
   }
 
   lines
@@ -76,11 +88,20 @@ fn join(socket: Str, job_name: Str, position: Str, ahead: Duration = 0s) -> Mete
   meter
 }
 
-// Returns the one draft or refusal that both have been sent.
+// Returns the one line, other than a reading, that both have been sent.
 fn shared_news(edit roof: Meter, edit hearth: Meter) -> Text {
   lines = roof.news()
   expect lines.size == 1 and hearth.news() == lines
   lines[0]
+}
+
+// Both take a reading for each of these drafts.
+fn take_drafts(edit roof: Meter, edit hearth: Meter, flue: Int, drafts: [Int]) {
+  for draft in drafts {
+    expect roof.measure(flue, pressure: draft) == "waiting" and hearth.news().is_empty()
+    expect hearth.measure(flue) == "paired"
+    expect shared_news(edit roof, edit hearth).starts_with("draft ")
+  }
 }
 
 test "each reading is relayed to the partner, both get the draft, and another job hears nothing" {
@@ -505,7 +526,7 @@ test "a sync needs padding, and 160 bytes is enough for the longest name" {
 
 test "the shortest request from a stranger gets a reply that's no longer" {
   with_server(() => {
-    line = each("clock j roof m 0 0 t", "reading j roof m 0 0 0 0 0")
+    line = each("clock j roof m 0 0 t", "reading j roof m 0 0 0 0 0", "finish j roof m 0 0")
     expect send("ann", line) == "error j 0 unsynced"
     expect "error j 0 unsynced\n".size <= line.size
   })
@@ -525,5 +546,81 @@ test "a shutdown is prompt" {
     since = checkpoint()
     send_sigterm()
     expect since.exit_codes() == [0] and checkpoint().at - since.at < 1000
+  })
+}
+
+test "a finish sends both the result, once" {
+  with_server(() => {
+    var roof = join("ann", "j", "roof"), hearth = join("bob", "j", "hearth")
+    first = roof.measurement
+    take_drafts(edit roof, edit hearth, 1, [12_000, 12_500, 11_001])
+    line = hearth.finishing(first)
+    expect send("bob", line) == "ack j 5 finished {first + 1} finished 1"
+    expect shared_news(edit roof, edit hearth) == "result j {first} 1 3 11834 11001 12500"
+    expect send("bob", line) == "ack j 5 late {first + 1} finished 1"
+    expect send("ann", roof.finishing(first)) == "ack j 5 abandoned {first + 1} finished 1"
+    expect inbox("ann").is_empty() and inbox("bob").is_empty()
+  })
+}
+
+test "a finish with too few drafts lets the measurement go on, and its copy never finishes it" {
+  (flags, needed): (List<Str>, Int) = each(([], 3), (["--min-drafts", "1"], 1))
+  with_server(flags, () => {
+    var roof = join("ann", "j", "roof"), hearth = join("bob", "j", "hearth")
+    first = roof.measurement
+    take_drafts(edit roof, edit hearth, 1, List.filled(needed - 1, 7))
+    early = hearth.finishing(first)
+    expect send("bob", early) == "ack j {hearth.sequence} too-few {first}"
+    take_drafts(edit roof, edit hearth, 1, [7])
+    expect hearth.submit(early) == "late" and hearth.finish() == "finished"
+    expect shared_news(edit roof, edit hearth) == "result j {first} 1 {needed} 7 7 7"
+  })
+}
+
+test "a finish that's overtaken, or isn't from the holder at its address, finishes nothing" {
+  with_server(() => {
+    var roof = join("ann", "j", "roof"), hearth = join("bob", "j", "hearth")
+    take_drafts(edit roof, edit hearth, 1, [1, 2, 3])
+    line = roof.finishing(roof.measurement)
+    expect send(each("bob", "eve"), line) == "error j 5 unsynced"
+    expect send("ann", line.replace("ann", "eve")) == "error j 5 unsynced"
+    expect send("ann", line.replace(" j ", " k ")) == "error k 5 unsynced"
+    expect roof.sync() == "synced" and roof.submit(line) == "late"
+    expect inbox("bob").is_empty() and roof.finish() == "finished"
+  })
+}
+
+test "a result leaves out refused drafts, and a finish voids the waiting readings" {
+  with_server(() => {
+    var roof = join("ann", "j", "roof"), hearth = join("bob", "j", "hearth")
+    first = roof.measurement
+    take_drafts(edit roof, edit hearth, 1, [900, 900, 900])
+    for flue in [2, 1] {
+      expect roof.measure(flue) == "refused"
+      _ = shared_news(edit roof, edit hearth)
+    }
+
+    take_drafts(edit roof, edit hearth, 1, [1, 2, 3])
+    expect roof.measure() == "waiting" and roof.finish() == "finished"
+    expect shared_news(edit roof, edit hearth) == "result j {first + 2} 1 3 2 1 3"
+    expect hearth.measure() == "waiting" and hearth.finish() == "too-few"
+  })
+}
+
+test "finishes and their copies that arrive together give each operator one result" {
+  with_server(() => {
+    var roof = join("ann", "j", "roof"), hearth = join("bob", "j", "hearth")
+    first = roof.measurement
+    take_drafts(edit roof, edit hearth, 1, [1, 2, 3])
+    datagrams = [("ann", roof.finishing(first)), ("bob", hearth.finishing(first))]
+    heard = simulate(only: [], () => tasks.map(datagrams, ((socket, line)) => {
+      replies = [send(socket, line), send(socket, line)]
+      _ = tasks.sleep(1s)  // The partner's task may start late.
+      replies + inbox(socket)
+    }))
+
+    for lines in heard {
+      expect lines.filter(line => not line.starts_with("ack ")) == ["result j {first} 1 3 2 1 3"]
+    }
   })
 }

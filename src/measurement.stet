@@ -1,24 +1,26 @@
 // A job's current measurement, with the readings that are waiting for a partner.
 //
-// Each refusal gives the measurement a new number, and a meter marks each reading with the number
-// that it knew at the time. So a reading from before a refusal is known by its number, however
-// late it comes and whatever its clock says.
+// Each refusal or finish gives the measurement a new number, and a meter marks each reading with
+// the number that it knew at the time. So a reading from a measurement that has ended is known by
+// its number, however late it comes and whatever its clock says.
 import ./clocks { Millis }
-import ./pairing { Dated, Limits, Pair, Reading, Refusal }
-import ./tally { Tally }
+import ./pairing { Dated, Flue, Limits, Pair, Reading, Refusal }
+import ./tally { Summary, Tally }
 
 const max_waiting = 128
 
+pub type Ending = refused(Refusal) | finished(Flue)
+
 pub type Measurement {
   pub readonly number: Int,
-  pub readonly last_refusal: Refusal? = none,
+  pub readonly last_ending: Ending? = none,
   pub readonly waiting: List<Dated> = [],
   pub readonly tally: Tally? = none,  // none until its first draft
 
   // Every reading that has been in one of the job's drafts.
   pub readonly counted: ProofOnly<List<Reading>> = proof_only([]),
 }
-  // Nothing waits that is from an abandoned measurement, or has been counted.
+  // Nothing waits that is from an earlier measurement, or has been counted.
   claim every dated in @waiting { dated.reading.measurement == @number }
   claim every dated in @waiting { not @counted.has(dated.reading) }
   claim @waiting.size <= max_waiting
@@ -28,13 +30,30 @@ pub type Offered = waiting | paired(Pair) | refused(Refusal)
 pub fn Measurement.new(number: Int) -> Measurement { Measurement { number } }
 
 pub fn Measurement.abandon(edit self, refusal: Refusal) {
-  claim @number == old @number + 1 and @last_refusal == refusal
+  claim @number == old @number + 1 and @last_ending == :refused(refusal)
   claim @waiting.is_empty() and @counted == old @counted
 
+  @end(:refused(refusal))
+}
+
+fn Measurement.end(edit self, ending: Ending) {
   @waiting.clear()
   @tally = none
   @number += 1
-  @last_refusal = refusal
+  @last_ending = ending
+}
+
+// Returns the result that finishing would give, or none if there are too few drafts.
+pub fn Measurement.summary(self, limits: Limits) -> Summary? {
+  so_far = try @tally
+  if so_far.count >= limits.min_drafts { so_far.summary(@number) } else { none }
+}
+
+pub fn Measurement.finish(edit self, flue: Flue) {
+  claim @number == old @number + 1 and @last_ending == :finished(flue)
+  claim @waiting.is_empty() and @counted == old @counted
+
+  @end(:finished(flue))
 }
 
 // Whether a fresh reading from the other end is waiting, that would make a draft with this one.
@@ -96,7 +115,7 @@ pub fn Measurement.offer(
   }
 
   claim if result is :refused(refusal) {
-    @number == old @number + 1 and @last_refusal == refusal and @waiting.is_empty()
+    @number == old @number + 1 and @last_ending == :refused(refusal) and @waiting.is_empty()
   } else {
     @number == old @number
   }

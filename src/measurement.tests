@@ -1,7 +1,7 @@
 import ./clocks { Offset }
 import ./pairing { Flue, Position }
 
-const limits = Limits { max_skew: 500, window: 2000, lifetime: 10_000 }
+const limits = Limits { max_skew: 500, window: 2000, lifetime: 10_000, min_drafts: 3 }
 
 // The meters' clocks match the server's exactly.
 fn dated(position: Position, stamp: Millis, flue: Flue = 1) -> Dated {

@@ -20,7 +20,9 @@ pub data Reading {
 // A reading keeps the offset of the clock that stamped it, since that clock may be set later.
 pub data Dated { reading: Reading, offset: Offset }
 
-pub data Limits { max_skew: Millis, window: Millis, lifetime: Millis }
+pub type DraftCount = Int where it >= 1
+
+pub data Limits { max_skew: Millis, window: Millis, lifetime: Millis, min_drafts: DraftCount }
 
 // Why a measurement was abandoned.
 pub type Refusal =

@@ -1,4 +1,4 @@
-const limits = Limits { max_skew: 500, window: 2000, lifetime: 10_000 }
+const limits = Limits { max_skew: 500, window: 2000, lifetime: 10_000, min_drafts: 3 }
 
 fn dated(position: Position, stamp: Millis, flue: Flue = 1, pressure: Millipascals = 0) -> Dated {
   Dated {

@@ -3,7 +3,7 @@ import addr
 import net
 import shared_state { SharedState, Table, Visitor }
 import ./clocks { Millis, Sample }
-import ./job { Job, Name, Outcome }
+import ./job { Finish, Job, Name, Outcome }
 import ./pairing { Limits, Pair, Position, Reading, Sequence }
 import ./wire { Origin, Rejection, Status }
 
@@ -235,7 +235,7 @@ pub fn Relay.receive(
   claim if is_from_holder and before is some(was) and @sites.get(origin.job) is some(updated) {
     if was.job.change_of_flue(origin.meter, reading) is some(refusal) {
       updated.job.current.number > was.job.current.number
-        and updated.job.current.last_refusal == refusal
+        and updated.job.current.last_ending == :refused(refusal)
     }
   }
 
@@ -287,13 +287,13 @@ pub fn Relay.receive(
   if edit @sites.get_to_edit(origin.job) is some(site)
       and site.addresses.get(reading.position) == sender {
     outcome = site.job.receive(origin.meter, reading, now, limits)
-    return site.report(sender, origin, reading, outcome)
+    return site.answer_reading(sender, origin, reading, outcome)
   }
 
   reject(sender, origin, reading.sequence, :unsynced)
 }
 
-fn Site.report(
+fn Site.answer_reading(
   self,
   sender: net.Peer,
   origin: Origin,
@@ -346,4 +346,39 @@ fn Site.report(
   replies += @tell(reading.position.partner(), wire.relayed(origin.job, reading))
   if news is some(line) { replies += @tell_both(line) }
   replies
+}
+
+pub fn Relay.finish(
+  edit self,
+  sender: net.Peer,
+  origin: Origin,
+  sequence: Sequence,
+  number: Int,
+  now: Millis,
+  limits: Limits,
+) -> List<Outgoing> {
+  if edit @sites.get_to_edit(origin.job) is some(site)
+      and site.addresses.get(origin.position) == sender {
+    outcome = site.job.finish(origin.position, origin.meter, sequence, number, now, limits)
+    return site.answer_finish(sender, origin, sequence, outcome)
+  }
+
+  reject(sender, origin, sequence, :unsynced)
+}
+
+fn Site.answer_finish(
+  self,
+  sender: net.Peer,
+  origin: Origin,
+  sequence: Sequence,
+  outcome: Finish,
+) -> List<Outgoing> {
+  match outcome {
+    :unsynced => reject(sender, origin, sequence, :unsynced)
+    :late => @ack(sender, origin, sequence, :late)
+    :abandoned => @ack(sender, origin, sequence, :abandoned)
+    :too_few => @ack(sender, origin, sequence, :too_few)
+    :finished(summary) =>
+      @ack(sender, origin, sequence, :finished) + @tell_both(wire.result_line(origin.job, summary))
+  }
 }

@@ -24,6 +24,13 @@ fn respond(key: Key, limits: Limits, datagram: Datagram) -> List<Outgoing> {
       and applied == limits
   }
 
+  claim before Relay.finish(_, from, named, given, marked, now, applied) {
+    from == datagram.sender
+      and parsed == (named, :finish(given, marked))
+      and last clocks.now returned now
+      and applied == limits
+  }
+
   // A meter only gets a position if its token is good for its address, and that dates its clock.
   claim before Relay.sync(_, from, named, number, sample) {
     from == datagram.sender
@@ -33,9 +40,10 @@ fn respond(key: Key, limits: Limits, datagram: Datagram) -> List<Outgoing> {
       and last clocks.now returned sample.received
   }
 
-  // The replies to a reading are the relay's, and so is anything else but a probe or an error.
+  // The replies are the relay's, unless they're a probe or an error.
   claim if succeeds and parsed is some((_, :reading(_))) { Relay.receive returned result }
-  claim if succeeds and parsed is not some((_, :reading(_))) {
+  claim if succeeds and parsed is some((_, :finish(_, _))) { Relay.finish returned result }
+  claim if succeeds and parsed is not some((_, :reading(_) | :finish(_, _))) {
     Relay.sync returned result or every reply in result {
       reply.to == datagram.sender
         and (reply.line.starts_with("probe ") or reply.line.starts_with("error "))
@@ -65,6 +73,9 @@ fn respond(key: Key, limits: Limits, datagram: Datagram) -> List<Outgoing> {
     }
     :reading(reading) => shared_state.change(Shared, (state, _) => {
       state.receive(sender, origin, reading, clocks.now(), limits)
+    })
+    :finish(sequence, number) => shared_state.change(Shared, (state, _) => {
+      state.finish(sender, origin, sequence, number, clocks.now(), limits)
     })
   }
 }

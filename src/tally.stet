@@ -1,10 +1,8 @@
 // The running figures of a measurement's drafts. They take the same room however many there are.
-import ./pairing { Flue, Pair }
+import ./pairing { DraftCount, Flue, Pair }
 
 // The total is wide, since two billion of the largest drafts would overflow an Int.
-pub data Tally { flue: Flue, count: Count, total: i128, lowest: Int, highest: Int }
-
-type Count = Int where it >= 1
+pub data Tally { flue: Flue, count: DraftCount, total: i128, lowest: Int, highest: Int }
 
 // A finished measurement's result.
 pub data Summary { measurement: Int, flue: Flue, count: Int, mean: Int, lowest: Int, highest: Int }

@@ -3,16 +3,31 @@ import ./clocks { Millis }
 import ./job { Name }
 import ./measurement { Measurement }
 import ./pairing { Flue, Millipascals, Pair, Position, Reading, Refusal, Sequence }
+import ./tally { Summary }
 
 pub const max_datagram_size = 512
 
 // Who a datagram says that it's from.
 pub data Origin { job: Name, position: Position, meter: Name }
 
-pub type Request = sync | clock(sequence: Sequence, stamp: Millis, token: Text) | reading(Reading)
+pub type Request =
+  | sync
+  | clock(sequence: Sequence, stamp: Millis, token: Text)
+  | reading(Reading)
+  | finish(sequence: Sequence, measurement: Int)
 
-// What became of a clock answer or a reading.
-pub type Status = synced | late | abandoned | expired | waiting | paired | refused
+// What became of a clock answer, a reading or a finish.
+pub table Status | word: Str {
+  synced         | "synced"
+  late           | "late"
+  abandoned      | "abandoned"
+  expired        | "expired"
+  waiting        | "waiting"
+  paired         | "paired"
+  refused        | "refused"
+  too_few        | "too-few"
+  finished       | "finished"
+}
 
 // Why a datagram had no effect on any job.
 pub type Rejection = unsynced | taken | full
@@ -44,15 +59,17 @@ fn parse_request(verb: Str, position: Position, fields: [Str]) -> Request? {
       stamp: try Millis.of(try stamp.to_int()),
       pressure: try Millipascals.of(try pressure.to_int()),
     })
+    ("finish", [sequence, number]) =>
+      :finish(try Sequence.of(try sequence.to_int()), try number.to_int())
     else => none
   }
 }
 
 pub fn probe(job_name: Name, token: Str) -> Text { "probe {job_name} {token}\n" }
 
-// Every acknowledgment repeats the latest refusal, so a meter that missed it still learns why.
+// Every acknowledgment repeats how the last measurement ended, for a meter that missed it.
 pub fn ack(job_name: Name, sequence: Sequence, status: Status, current: Measurement) -> Text {
-  "ack {job_name} {sequence} {status.name} {describe(current)}\n"
+  "ack {job_name} {sequence} {status.word} {describe(current)}\n"
 }
 
 pub fn rejected(job_name: Name, sequence: Sequence, rejection: Rejection) -> Text {
@@ -74,9 +91,17 @@ pub fn refused(job_name: Name, current: Measurement) -> Text {
   "refused {job_name} {describe(current)}\n"
 }
 
+pub fn result_line(job_name: Name, summary: Summary) -> Text {
+  Summary { measurement: number, flue, count, mean, lowest, highest } = summary
+  "result {job_name} {number} {flue} {count} {mean} {lowest} {highest}\n"
+}
+
 fn describe(current: Measurement) -> Text {
-  refusal = current.last_refusal else return "{current.number}"
-  "{current.number} {reason(refusal)}"
+  ending = current.last_ending else return "{current.number}"
+  match ending {
+    :refused(refusal) => "{current.number} {reason(refusal)}"
+    :finished(flue) => "{current.number} finished {flue}"
+  }
 }
 
 fn reason(refusal: Refusal) -> Text {
