@@ -30,20 +30,23 @@ const sample_lifetime_ms = 60_000
 // A meter's clock may gain or lose a millisecond in this many, which is 200 parts per million.
 const drift_period_ms = 5000
 
-// Bounds the offset at every moment from the probe until `now`. Returns none if the sample is too
-// old to rely on.
+// Bounds the offset at every moment from the probe until `now`, however long ago that was.
+fn Sample.range(self, now: Millis) -> Offset {
+  require @received <= now
+
+  // Both clocks are rounded down to a millisecond, and so is the drift.
+  margin = (now - @sent) / drift_period_ms + 2
+  Offset { low: @stamp - @received - margin, high: @stamp - @sent + margin }
+}
+
+// Returns the sample's range, or none if it's too old to vouch for a clock.
 pub fn Sample.offset(self, now: Millis) -> Offset? {
   claim (result is not none) == (@received <= now <= @sent + 60_000)
 
   // The range is hardly wider than the round trip.
   claim if result is some(offset) { offset.high - offset.low <= @received - @sent + 28 }
 
-  age = now - @sent
-  if now < @received or age > sample_lifetime_ms { return none }
-
-  // Both clocks are rounded down to a millisecond, and so is the drift.
-  margin = age / drift_period_ms + 2
-  Offset { low: @stamp - @received - margin, high: @stamp - @sent + margin }
+  if now < @received or now - @sent > sample_lifetime_ms { none } else { @range(now) }
 }
 
 // The range holds the true offset, whatever the delays were. Times ending in _us are exact.
@@ -74,6 +77,13 @@ pub fn compare(a: Offset, b: Offset, max_skew: Millis) -> Agreement {
   least = max(a.low - b.high, b.low - a.high)
   most = max(a.high - b.low, b.high - a.low)
   if most <= max_skew { :close } else if least > max_skew { :apart(least) } else { :unknown }
+}
+
+// Returns the least that two samples show their clocks to differ by, if that's over the limit.
+// They're compared as of the later one, so what they show doesn't fade as they get old.
+pub fn shown_skew(a: Sample, b: Sample, max_skew: Millis) -> Int? {
+  later = max(a.received, b.received)
+  if compare(a.range(later), b.range(later), max_skew) is :apart(ms) { ms } else { none }
 }
 
 // Clocks that are too far apart are never passed, and clocks that agree are never blamed.

@@ -25,8 +25,9 @@ type Seat {
   sequence: Sequence,
   stamp: Millis,
   heard_at: Millis,
-  clock: Sample?,  // none once a timestamp has shown that the clock was set
-  flue: Flue?,     // none until its first reading
+  last_sync: Sample,
+  needs_sync: Bool,  // whether that sample has failed to date a reading, as when the clock was set
+  flue: Flue?,       // none until its first reading
 
   // The number of its newest reading, or else of the answer with which it took the position. Later
   // answers and finishes don't move this, since they say nothing of the flue.
@@ -38,10 +39,14 @@ type Seat {
 }
   claim @flue_since <= @flue_sequence <= @sequence
 
+fn Seat.clock(self) -> Sample? {
+  if @needs_sync { none } else { @last_sync }
+}
+
 // The offset of the clock behind this meter's next timestamp, if the server can tell. Timestamps
 // that run backward or lie in the future don't come from the clock that was sampled.
 fn Seat.offset(self, stamp: Millis, now: Millis) -> Offset? {
-  offset = try (try @clock).offset(now)
+  offset = try (try @clock()).offset(now)
   if @stamp <= stamp <= now + offset.high { offset } else { none }
 }
 
@@ -81,9 +86,14 @@ fn Seats.put(edit self, position: Position, take seat: Seat) {
 // Judges the clocks by their latest samples. One may have been set, or found to be wrong, since it
 // stamped a reading that's waiting.
 fn Seats.clock_refusal(self, now: Millis, limits: Limits) -> Refusal? {
-  roof = @roof?.clock?.offset(now) else return :clocks_unknown
-  hearth = @hearth?.clock?.offset(now) else return :clocks_unknown
+  roof = @roof?.clock()?.offset(now) else return :clocks_unknown
+  hearth = @hearth?.clock()?.offset(now) else return :clocks_unknown
   pairing.clock_refusal(roof, hearth, limits)
+}
+
+// Returns the least that the latest syncs show the clocks to differ by, if that's over the limit.
+fn Seats.shown_skew(self, limits: Limits) -> Int? {
+  clocks.shown_skew(try @roof?.last_sync, try @hearth?.last_sync, limits.max_skew)
 }
 
 // Whether the reading's meter has got as far as that reading.
@@ -98,8 +108,8 @@ spec fn Seats.are_still_on(self, reading: Reading) -> Bool {
 
 // Whether both meters' latest samples still hold, and put their clocks within the limit.
 spec fn Seats.have_close_clocks(self, now: Millis, limits: Limits) -> Bool {
-  @roof?.clock?.offset(now) is some(roof)
-    and @hearth?.clock?.offset(now) is some(hearth)
+  @roof?.clock()?.offset(now) is some(roof)
+    and @hearth?.clock()?.offset(now) is some(hearth)
     and roof.high - hearth.low <= limits.max_skew
     and hearth.high - roof.low <= limits.max_skew
 }
@@ -177,7 +187,7 @@ pub fn Job.sync(
       and held.sequence == sequence
       and held.heard_at == clock.received
       and held.stamp == clock.stamp
-      and held.clock == clock
+      and held.clock() == clock
   }
 
   // A meter that stays keeps its flue, and a newcomer has none until it sends a later reading.
@@ -222,7 +232,8 @@ pub fn Job.sync(
     sequence,
     stamp: clock.stamp,
     heard_at: clock.received,
-    clock,
+    last_sync: clock,
+    needs_sync: false,
     flue,
     flue_sequence,
     flue_since,
@@ -266,7 +277,7 @@ pub spec fn Job.change_of_flue(self, meter: Name, reading: Reading) -> Refusal? 
 // timestamp has neither run backward nor lies in the future.
 spec fn Job.dating(self, reading: Reading, now: Millis) -> Offset? {
   seat = try @seats.get(reading.position)
-  offset = try seat.clock?.offset(now)
+  offset = try seat.clock()?.offset(now)
   if reading.stamp < seat.stamp or reading.stamp - offset.high > now { none } else { offset }
 }
 
@@ -410,7 +421,8 @@ pub fn Job.receive(
       held.sequence == reading.sequence
         and held.stamp == reading.stamp
         and held.heard_at == now
-        and held.clock == if (old self).dating(reading, now) is none { none } else { was.clock }
+        and held.last_sync == was.last_sync
+        and held.clock() == if (old self).dating(reading, now) is none { none } else { was.clock() }
     } else {
       held == Seat {
         ..was,
@@ -432,7 +444,7 @@ pub fn Job.receive(
     updated.sequence = reading.sequence
     updated.stamp = reading.stamp
     updated.heard_at = now
-    if offset is none { updated.clock = none }
+    if offset is none { updated.needs_sync = true }
   }
 
   flue_change = updated.note_flue(reading)
@@ -459,7 +471,7 @@ fn refuse(edit current: Measurement, refusal: Refusal) -> Outcome {
 }
 
 // What became of a request to finish a measurement.
-pub type Finish = unsynced | late | abandoned | too_few | finished(Summary)
+pub type Finish = unsynced | late | abandoned | too_few | refused | finished(Summary)
 
 pub fn Job.finish(
   edit self,
@@ -477,6 +489,11 @@ pub fn Job.finish(
 
   if number != @current.number { return :abandoned }
   summary = @current.summary(limits) else return :too_few
+  if @seats.shown_skew(limits) is some(ms) {
+    @current.abandon(:clocks_differ(ms))
+    return :refused
+  }
+
   @current.finish(summary.flue)
   :finished(summary)
 }

@@ -177,3 +177,56 @@ test "a new meter abandons the measurement, and the old one is then a stranger" 
   expect job.current.number == 2 and job.current.last_ending == :refused(:meter_changed(:roof))
   expect job.measure(:roof, 30_200) == :unsynced
 }
+
+// Gives three drafts, which takes from `start` until 5 ms later.
+fn Job.take_drafts(edit self, start: Millis, flue: Flue = 1) {
+  for time in start..start + 6 by 2 {
+    expect @measure(:roof, time, flue) == :waiting
+    expect @measure(:hearth, time + 1, flue) is :paired(_)
+  }
+}
+
+fn Job.finish_at(edit self, position: Position, now: Millis) -> Finish {
+  @finish(position, position.name, now, @current.number, now, limits)
+}
+
+test "a sync that's only slow or old doesn't stop a finish" {
+  var job = synced_job()
+  job.take_drafts(100)
+  if each(true, false) {
+    _ = job.sync(:roof, "roof", 5200, Sample { sent: 200, stamp: 5200, received: 5200 })
+  }
+
+  expect job.finish_at(:hearth, each(5300, 70_000, 40_000_000)) is :finished(_)
+}
+
+test "syncs that show the clocks to differ stop a finish, however long it waits" {
+  var job = synced_job()
+  job.take_drafts(100)
+  _ = job.sync_at(:roof, 200, ahead: 505)
+  if each(true, false) {
+    undated = Reading { ..job.reading(:roof, 300), measurement: 0 }
+    expect job.deliver(undated, 300) == :abandoned
+  }
+
+  expect job.finish_at(:hearth, each(400, 70_000, 500_000)) == :refused
+  expect job.current.number == 2 and job.current.last_ending == :refused(:clocks_differ(501))
+}
+
+test "a finish with too few drafts isn't judged by the clocks, and nor is one after they're right" {
+  var job = synced_job()
+  _ = job.sync_at(:roof, 50, ahead: 3_600_000)
+  expect job.finish_at(:hearth, 60) == :too_few
+  _ = job.sync_at(:roof, 70)
+  job.take_drafts(100)
+  _ = job.sync_at(:roof, 200, ahead: 3_600_000)
+  _ = job.sync_at(:roof, 300)
+  expect job.finish_at(:hearth, 400) is :finished(_)
+}
+
+test "a finish counts as hearing from its meter, unless it's late" {
+  var job = synced_job()
+  expect job.finish_at(:roof, 1000) == :too_few
+  expect job.finish(:roof, "roof", 1000, 1, 2000, limits) == :late
+  expect not job.is_idle(600_999) and job.is_idle(601_000)
+}

@@ -624,3 +624,28 @@ test "finishes and their copies that arrive together give each operator one resu
     }
   })
 }
+
+test "a finish is refused if the latest syncs show that the clocks differ" {
+  with_server(() => {
+    var roof = join("ann", "j", "roof"), hearth = join("bob", "j", "hearth")
+    first = roof.measurement
+    take_drafts(edit roof, edit hearth, 1, [1, 2, 3])
+    roof.ahead = 1h
+    expect roof.sync() == "synced" and hearth.finish() == "refused"
+    (refusal, skew) = shared_news(edit roof, edit hearth).cut_last(' ')
+    expect refusal == "refused j {first + 1} clocks-differ"
+    expect skew?.to_int() is some(ms) and 3_599_900 <= ms <= 3_600_000
+    expect hearth.finish() == "too-few"
+  })
+}
+
+test "the hearth can finish after the roof has been silent for 70 seconds" {
+  with_server(() => {
+    var roof = join("ann", "j", "roof"), hearth = join("bob", "j", "hearth")
+    first = roof.measurement
+    take_drafts(edit roof, edit hearth, 1, [1, 2, 3])
+    wait(70s)
+    expect hearth.finish() == "finished"
+    expect shared_news(edit roof, edit hearth) == "result j {first} 1 3 2 1 3"
+  })
+}

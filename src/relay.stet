@@ -378,6 +378,8 @@ fn Site.answer_finish(
     :late => @ack(sender, origin, sequence, :late)
     :abandoned => @ack(sender, origin, sequence, :abandoned)
     :too_few => @ack(sender, origin, sequence, :too_few)
+    :refused =>
+      @ack(sender, origin, sequence, :refused) + @tell_both(wire.refused(origin.job, @job.current))
     :finished(summary) =>
       @ack(sender, origin, sequence, :finished) + @tell_both(wire.result_line(origin.job, summary))
   }
