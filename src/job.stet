@@ -27,13 +27,13 @@ type Seat {
   heard_at: Millis,
   last_sync: Sample,
   needs_sync: Bool,  // whether that sample has failed to date a reading, as when the clock was set
-  flue: Flue?,       // none until its first reading
+  flue: Flue?,       // none until its first reading, and again after each finish
 
-  // The number of its newest reading, or else of the answer with which it took the position. Later
-  // answers and finishes don't move this, since they say nothing of the flue.
+  // The number of the newest reading that gave its flue. With no flue, it's the highest number that
+  // it had sent when it took the position, or at the last finish.
   flue_sequence: Sequence,
 
-  // What flue_sequence was when its last change of flue was refused, or when it took the position.
+  // What flue_sequence was when its last change of flue was refused, or when it last had no flue.
   // That voided all that came before, so only a later reading can show another change.
   flue_since: Sequence,
 }
@@ -67,6 +67,13 @@ fn Seat.note_flue(edit self, reading: Reading) -> Refusal? {
   :flue_changed(reading.position, from, to)
 }
 
+// Lets the meter go on to any flue.
+fn Seat.leave_flue(edit self) {
+  @flue = none
+  @flue_sequence = @sequence
+  @flue_since = @sequence
+}
+
 type Seats { roof: Seat? = none, hearth: Seat? = none }
 
 fn Seats.get(self, position: Position) -> read Seat? {
@@ -81,6 +88,11 @@ fn Seats.put(edit self, position: Position, take seat: Seat) {
     :roof => @roof = seat
     :hearth => @hearth = seat
   }
+}
+
+fn Seats.leave_flue(edit self) {
+  if edit @roof is some(seat) { seat.leave_flue() }
+  if edit @hearth is some(seat) { seat.leave_flue() }
 }
 
 // Judges the clocks by their latest samples. One may have been set, or found to be wrong, since it
@@ -264,6 +276,7 @@ spec fn Job.is_newest(self, meter: Name, reading: Reading) -> Bool {
 pub spec fn Job.change_of_flue(self, meter: Name, reading: Reading) -> Refusal? {
   seat = try @seats.get(reading.position)
   flue = try seat.flue
+  if @current.has_closed(reading) { return none }
   if seat.meter != meter or reading.flue == flue or reading.sequence <= seat.flue_since {
     none
   } else if @is_newest(meter, reading) {
@@ -348,6 +361,7 @@ pub fn Job.receive(
   spec is_holder = (old self).is_held_by(reading.position, meter)
   spec is_newest = (old self).is_newest(meter, reading)
   spec is_new = is_holder and not (old self).has_passed(reading.position, meter, reading.sequence)
+  spec is_closed = (old @current).has_closed(reading)
   spec change = (old self).change_of_flue(meter, reading)
 
   // A stranger's reading changes nothing. Nor does one that's no later than its meter's newest,
@@ -362,7 +376,7 @@ pub fn Job.receive(
   // A change of flue is always refused, and a refusal leaves nothing of the measurement.
   claim if change is some(refusal) { result == :refused(refusal) }
 
-  claim if is_newest {
+  claim if is_newest and not is_closed {
     @seats.are_still_on(reading)
       and @seats.have_reached(reading)
       and @seats.get(reading.position)?.flue_sequence == reading.sequence
@@ -370,11 +384,17 @@ pub fn Job.receive(
 
   // An older reading doesn't move its meter back, and no change is refused twice.
   claim if sender is some(was) and @seats.get(reading.position) is some(held) {
-    (is_newest or (held.flue == was.flue and held.flue_sequence == was.flue_sequence))
+    ((is_newest and not is_closed)
+        or (held.flue == was.flue and held.flue_sequence == was.flue_sequence))
       and held.flue_since == if change is none { was.flue_since } else { held.flue_sequence }
   }
 
   claim @change_of_flue(meter, reading) is none
+
+  // A reading from a finished measurement, or an earlier one, leaves the current one alone.
+  claim if is_closed {
+    result is :unsynced | :late | :abandoned and identical(@current, old @current)
+  }
 
   claim if result is :refused(refusal) {
     @current.number > old @current.number
@@ -447,7 +467,7 @@ pub fn Job.receive(
     if offset is none { updated.needs_sync = true }
   }
 
-  flue_change = updated.note_flue(reading)
+  flue_change = if @current.has_closed(reading) { none } else { updated.note_flue(reading) }
   @seats.put(reading.position, updated)
 
   // This comes first. Even a reading that can't count is news of its operator's flue.
@@ -495,6 +515,7 @@ pub fn Job.finish(
   }
 
   @current.finish(summary.flue)
+  @seats.leave_flue()
   :finished(summary)
 }
 
@@ -529,6 +550,7 @@ pub proof fn order_hides_no_change_of_flue(
   limits: Limits,
 ) {
   require job.is_newest(meter, one) and job.is_newest(meter, other)
+  require not job.current.has_closed(one) and not job.current.has_closed(other)
   require one.position == other.position and one.flue != other.flue
 
   spec between = job.after_reading(meter, one, now, limits)

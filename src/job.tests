@@ -230,3 +230,52 @@ test "a finish counts as hearing from its meter, unless it's late" {
   expect job.finish(:roof, "roof", 1000, 1, 2000, limits) == :late
   expect not job.is_idle(600_999) and job.is_idle(601_000)
 }
+
+// Measurement 1 has been finished on flue 1, by the hearth's datagram 200.
+fn finished_job() -> Job {
+  var job = synced_job()
+  job.take_drafts(100)
+  expect job.finish_at(:hearth, 200) is :finished(_)
+  job
+}
+
+test "after a finish, only a meter's first reading may name another flue" {
+  var job = finished_job()
+  flue = each(1, 2)
+  expect job.measure(:roof, 300, flue) == :waiting
+  expect job.measure(:roof, 400, flue: 3) == :refused(:flue_changed(:roof, flue, 3))
+  expect job.measure(:hearth, 500, flue: 3) == :waiting
+}
+
+test "after a finish, a change of flue is noticed even if the first reading is overtaken" {
+  var job = finished_job()
+  delayed = job.reading(:roof, 300)
+  expect job.measure(:roof, 400, flue: 2) == :waiting
+  expect job.deliver(delayed, 500) == :refused(:flue_changed(:roof, 1, 2))
+}
+
+test "a reading from a finished or earlier measurement doesn't disturb the new one" {
+  var job = finished_job()
+  stale = Reading { ..job.reading(:roof, 300, flue: each(1, 3)), measurement: each(0, 1) }
+  is_overtaken = each(true, false)
+  if not is_overtaken { expect job.deliver(stale, 300) == :abandoned }
+  expect job.measure(:roof, 400, flue: 2) == :waiting
+  expect job.deliver(stale, 450) == :late
+  expect job.deliver(Reading { ..stale, sequence: 500, stamp: 500 }, 500) == :abandoned
+  expect job.measure(:hearth, 600, flue: 2) is :paired(_)
+}
+
+test "a reading from a finished measurement still shows that its meter's clock was set" {
+  var job = finished_job()
+  jumped = Reading { ..job.reading(:roof, 300), measurement: 1, stamp: 3_600_000 }
+  expect job.deliver(jumped, 300) == :abandoned
+  expect job.measure(:roof, 400) == :refused(:clocks_unknown)
+}
+
+test "a finish that fails doesn't free a meter to change flue, or hide that it did" {
+  var job = synced_job()
+  expect job.measure(:roof, 100) == :waiting
+  moved = job.reading(:roof, 200, flue: 2)
+  expect job.finish_at(:roof, 300) == :too_few
+  expect job.deliver(moved, 400) == :refused(:flue_changed(:roof, 1, 2))
+}

@@ -549,7 +549,7 @@ test "a shutdown is prompt" {
   })
 }
 
-test "a finish sends both the result, once" {
+test "a finish sends both the result, once, and they go on to the next flue with no refusal" {
   with_server(() => {
     var roof = join("ann", "j", "roof"), hearth = join("bob", "j", "hearth")
     first = roof.measurement
@@ -560,6 +560,14 @@ test "a finish sends both the result, once" {
     expect send("bob", line) == "ack j 5 late {first + 1} finished 1"
     expect send("ann", roof.finishing(first)) == "ack j 5 abandoned {first + 1} finished 1"
     expect inbox("ann").is_empty() and inbox("bob").is_empty()
+
+    roof.measurement = first
+    expect roof.measure(flue: 1) == "abandoned"
+    take_drafts(edit roof, edit hearth, 2, [-1, -2])
+    expect roof.finish() == "too-few"
+    take_drafts(edit roof, edit hearth, 2, [-3, -4])
+    expect roof.finish() == "finished"
+    expect shared_news(edit roof, edit hearth) == "result j {first + 1} 2 4 -3 -4 -1"
   })
 }
 

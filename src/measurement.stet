@@ -14,6 +14,7 @@ pub type Ending = refused(Refusal) | finished(Flue)
 pub type Measurement {
   pub readonly number: Int,
   pub readonly last_ending: Ending? = none,
+  pub readonly last_finished: Int? = none,  // the number of the last one that gave a result
   pub readonly waiting: List<Dated> = [],
   pub readonly tally: Tally? = none,  // none until its first draft
 
@@ -24,6 +25,7 @@ pub type Measurement {
   claim every dated in @waiting { dated.reading.measurement == @number }
   claim every dated in @waiting { not @counted.has(dated.reading) }
   claim @waiting.size <= max_waiting
+  claim if @last_finished is some(finished) { finished < @number }
 
 pub type Offered = waiting | paired(Pair) | refused(Refusal)
 
@@ -53,7 +55,13 @@ pub fn Measurement.finish(edit self, flue: Flue) {
   claim @number == old @number + 1 and @last_ending == :finished(flue)
   claim @waiting.is_empty() and @counted == old @counted
 
+  @last_finished = @number
   @end(:finished(flue))
+}
+
+// Whether the reading is marked with a measurement that was finished, or with an earlier one.
+pub fn Measurement.has_closed(self, reading: Reading) -> Bool {
+  @last_finished is some(finished) and reading.measurement <= finished
 }
 
 // Whether a fresh reading from the other end is waiting, that would make a draft with this one.
