@@ -2,6 +2,7 @@
 import ./clocks { Millis, Offset, Sample }
 import ./measurement { Measurement }
 import ./pairing { Dated, Flue, Limits, Pair, Position, Reading, Refusal, Sequence }
+import ./results { Results }
 import ./tally { Summary }
 
 pub type Name = Text where is_name(it)
@@ -11,6 +12,7 @@ const seat_hold_ms = 30_000
 
 // A job is forgotten once both meters have been silent for this long.
 const idle_ms = 600_000
+const idle_with_results_ms = 43_200_000
 
 const name_characters =
   ascii_set_where(c => c is 'a'..='z' | 'A'..='Z' | '0'..='9' | '-' | '_' | '.')
@@ -126,7 +128,11 @@ spec fn Seats.have_close_clocks(self, now: Millis, limits: Limits) -> Bool {
     and hearth.high - roof.low <= limits.max_skew
 }
 
-pub type Job { seats: Seats = Seats {}, pub readonly current: Measurement }
+pub type Job {
+  seats: Seats = Seats {},
+  pub readonly current: Measurement,
+  pub readonly results: Results = Results(),
+}
   claim every dated in @current.waiting {
     @seats.have_reached(dated.reading) and @seats.are_still_on(dated.reading)
   }
@@ -149,7 +155,7 @@ pub fn Job.new(first_measurement: Int) -> Job { Job { current: Measurement(first
 
 pub spec fn Job.is_held(self, position: Position) -> Bool { @seats.get(position) is not none }
 
-pub spec fn Job.is_held_by(self, position: Position, meter: Name) -> Bool {
+pub fn Job.is_held_by(self, position: Position, meter: Name) -> Bool {
   @seats.get(position)?.meter == meter
 }
 
@@ -164,13 +170,15 @@ pub spec fn Job.has_passed(self, position: Position, meter: Name, sequence: Sequ
 }
 
 pub fn Job.is_idle(self, now: Millis) -> Bool {
+  spec minutes = if @results.is_empty() { 10 } else { 12 * 60 }
   claim result == every position: Position {
-    if @seats.get(position) is some(held) { held.heard_at + 600_000 <= now }
+    if @seats.get(position) is some(held) { held.heard_at + minutes * 60_000 <= now }
   }
 
+  limit = if @results.is_empty() { idle_ms } else { idle_with_results_ms }
   Position.all.all(position => {
     seat = @seats.get(position) else return true
-    now - seat.heard_at >= idle_ms
+    now - seat.heard_at >= limit
   })
 }
 
@@ -491,7 +499,7 @@ fn refuse(edit current: Measurement, refusal: Refusal) -> Outcome {
 }
 
 // What became of a request to finish a measurement.
-pub type Finish = unsynced | late | abandoned | too_few | refused | finished(Summary)
+pub type Finish = unsynced | late | abandoned | too_few | refused | full | finished(Summary)
 
 pub fn Job.finish(
   edit self,
@@ -514,6 +522,8 @@ pub fn Job.finish(
     return :refused
   }
 
+  if not @results.has_room_for(summary.flue) { return :full }
+  @results.keep(summary)
   @current.finish(summary.flue)
   @seats.leave_flue()
   :finished(summary)

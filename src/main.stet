@@ -14,6 +14,7 @@ claim never uses Udp.reply except [server.handle]
 claim never uses Udp.reply_all
 claim never uses relay.Relay.receive except [server.respond]
 claim never uses relay.Relay.finish except [server.respond]
+claim never uses relay.Relay.report except [server.respond]
 claim never uses relay.Relay.sync except [server.respond]
 
 type Span = Duration where 1ms <= it <= 24h

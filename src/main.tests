@@ -69,6 +69,11 @@ fn Meter.finish(edit self) -> Text {
   @submit(line)
 }
 
+fn Meter.report(self) -> List<Text> {
+  first = send(@socket, "report {@origin}")
+  if first.is_empty() { [] } else { [first] + inbox(@socket) }
+}
+
 // Reads the meter's inbox, and returns all but the relayed readings.
 fn Meter.news(edit self) -> List<Text> {
   lines = inbox(@socket).filter(line => not line.starts_with("relay "))
@@ -102,6 +107,13 @@ fn take_drafts(edit roof: Meter, edit hearth: Meter, flue: Int, drafts: [Int]) {
     expect hearth.measure(flue) == "paired"
     expect shared_news(edit roof, edit hearth).starts_with("draft ")
   }
+}
+
+// Measures a flue and finishes it. Returns the result that both are sent.
+fn finish_flue(edit roof: Meter, edit hearth: Meter, flue: Int, drafts: [Int]) -> Text {
+  take_drafts(edit roof, edit hearth, flue, drafts)
+  expect hearth.finish() == "finished"
+  shared_news(edit roof, edit hearth)
 }
 
 test "each reading is relayed to the partner, both get the draft, and another job hears nothing" {
@@ -655,5 +667,100 @@ test "the hearth can finish after the roof has been silent for 70 seconds" {
     wait(70s)
     expect hearth.finish() == "finished"
     expect shared_news(edit roof, edit hearth) == "result j {first} 1 3 2 1 3"
+  })
+}
+
+test "a job keeps each flue's latest result through refusals, and reports them to the asker" {
+  with_server(() => {
+    var roof = join("ann", "j", "roof"), hearth = join("bob", "j", "hearth")
+    first = roof.measurement
+    one = finish_flue(edit roof, edit hearth, 1, [12_000, 12_500, 11_001])
+    two = finish_flue(edit roof, edit hearth, 2, [-1, -2, -3, -4])
+    take_drafts(edit roof, edit hearth, 3, [1, 2, 3])
+    expect roof.measure(flue: 4) == "refused"
+    expect shared_news(edit roof, edit hearth) == "refused j {first + 3} flue-changed roof 3 4"
+    stale = roof.finishing(first + 2)
+    expect roof.submit(stale) == "abandoned" and roof.finish() == "too-few"
+    expect roof.report() == [one, two, "reported j 2"] and inbox("bob").is_empty()
+
+    expect roof.measure(flue: 1) == "refused"
+    _ = shared_news(edit roof, edit hearth)
+    expect hearth.measure(flue: 1) == "refused"
+    _ = shared_news(edit roof, edit hearth)
+    again = finish_flue(edit roof, edit hearth, 1, [9000, 9000, 9000])
+    expect again == "result j {first + 5} 1 3 9000 9000 9000"
+    expect hearth.report() == [again, two, "reported j 2"]
+  })
+}
+
+test "a report from anyone but the holder, at its address, gets no reply" {
+  with_server(() => {
+    var roof = join("ann", "j", "roof"), hearth = join("bob", "j", "hearth")
+    _ = finish_flue(edit roof, edit hearth, 1, [1, 2, 3])
+    (socket, origin) = each(
+      ("eve", "j roof ann"),
+      ("bob", "j roof ann"),
+      ("ann", "j roof eve"),
+      ("ann", "j hearth ann"),
+      ("ann", "k roof ann"),
+    )
+    expect send(socket, "report {origin}") == ""
+    expect inbox("ann").is_empty() and inbox("bob").is_empty()
+  })
+}
+
+test "a report doesn't keep a meter's position" {
+  with_server(() => {
+    roof = join("ann", "j", "roof")
+    wait(30s)
+    expect roof.report() == ["reported j 0"]
+    _ = join("cat", "j", "roof")
+    expect roof.report().is_empty()
+  })
+}
+
+test "a job has room for the results of 32 flues, which can be finished again" {
+  with_server(() => {
+    var roof = join("ann", "j", "roof"), hearth = join("bob", "j", "hearth")
+    var lines = List<Text>()
+    for flue in reverse 1..33 {
+      expect roof.sync() == "synced" and hearth.sync() == "synced"
+      lines.insert(0, finish_flue(edit roof, edit hearth, flue, [1, 2, 3]))
+    }
+
+    number = roof.measurement
+    take_drafts(edit roof, edit hearth, 33, [1, 2, 3])
+    line = roof.finishing(number)
+    expect send("ann", line) == "ack j {roof.sequence} full {number} finished 1"
+    take_drafts(edit roof, edit hearth, 33, [4])
+
+    expect roof.measure(flue: 7) == "refused"
+    _ = shared_news(edit roof, edit hearth)
+    expect hearth.measure(flue: 7) == "refused"
+    _ = shared_news(edit roof, edit hearth)
+    for _ in 0..3 {
+      expect roof.measure(flue: 7, pressure: 2_147_483_647) == "waiting"
+        and hearth.news().is_empty()
+      expect hearth.measure(flue: 7, pressure: -2_147_483_648) == "paired"
+      _ = shared_news(edit roof, edit hearth)
+    }
+
+    expect roof.finish() == "finished"
+    lines[6] = "result j {number + 2} 7 3 4294967295 4294967295 4294967295"
+    expect shared_news(edit roof, edit hearth) == lines[6]
+    expect roof.report() == lines + ["reported j 32"]
+  })
+}
+
+test "a job with a result is kept until both have been silent for 12 hours" {
+  with_server(() => {
+    var roof = join("ann", "j", "roof"), hearth = join("bob", "j", "hearth")
+    line = finish_flue(edit roof, edit hearth, 1, [1, 2, 3])
+    (silence, is_kept) = each((11h, true), (12h - 5s, true), (12h + 20s, false))
+    wait(silence)
+    var spare = join("cat", "j", "hearth")
+    _ = spare.news()
+    expected: List<Text> = if is_kept { [line, "reported j 1"] } else { ["reported j 0"] }
+    expect spare.report() == expected
   })
 }

@@ -380,7 +380,18 @@ fn Site.answer_finish(
     :too_few => @ack(sender, origin, sequence, :too_few)
     :refused =>
       @ack(sender, origin, sequence, :refused) + @tell_both(wire.refused(origin.job, @job.current))
+    :full => @ack(sender, origin, sequence, :full)
     :finished(summary) =>
       @ack(sender, origin, sequence, :finished) + @tell_both(wire.result_line(origin.job, summary))
   }
+}
+
+pub fn Relay.report(self, sender: net.Peer, origin: Origin) -> List<Outgoing> {
+  site = @sites.get(origin.job) else return []
+  if site.addresses.get(origin.position) != sender { return [] }
+  if not site.job.is_held_by(origin.position, origin.meter) { return [] }
+
+  summaries = site.job.results.in_order()
+  summaries.map(summary => Outgoing { to: sender, line: wire.result_line(origin.job, summary) })
+    + [Outgoing { to: sender, line: wire.reported(origin.job, summaries.size) }]
 }

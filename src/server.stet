@@ -31,6 +31,10 @@ fn respond(key: Key, limits: Limits, datagram: Datagram) -> List<Outgoing> {
       and applied == limits
   }
 
+  claim before Relay.report(_, from, named) {
+    from == datagram.sender and parsed == (named, :report)
+  }
+
   // A meter only gets a position if its token is good for its address, and that dates its clock.
   claim before Relay.sync(_, from, named, number, sample) {
     from == datagram.sender
@@ -43,7 +47,8 @@ fn respond(key: Key, limits: Limits, datagram: Datagram) -> List<Outgoing> {
   // The replies are the relay's, unless they're a probe or an error.
   claim if succeeds and parsed is some((_, :reading(_))) { Relay.receive returned result }
   claim if succeeds and parsed is some((_, :finish(_, _))) { Relay.finish returned result }
-  claim if succeeds and parsed is not some((_, :reading(_) | :finish(_, _))) {
+  claim if succeeds and parsed is some((_, :report)) { Relay.report returned result }
+  claim if succeeds and parsed is not some((_, :reading(_) | :finish(_, _) | :report)) {
     Relay.sync returned result or every reply in result {
       reply.to == datagram.sender
         and (reply.line.starts_with("probe ") or reply.line.starts_with("error "))
@@ -77,6 +82,7 @@ fn respond(key: Key, limits: Limits, datagram: Datagram) -> List<Outgoing> {
     :finish(sequence, number) => shared_state.change(Shared, (state, _) => {
       state.finish(sender, origin, sequence, number, clocks.now(), limits)
     })
+    :report => shared_state.read(Shared, state => state.report(sender, origin))
   }
 }
 

@@ -15,6 +15,7 @@ pub type Request =
   | clock(sequence: Sequence, stamp: Millis, token: Text)
   | reading(Reading)
   | finish(sequence: Sequence, measurement: Int)
+  | report
 
 // What became of a clock answer, a reading or a finish.
 pub table Status | word: Str {
@@ -26,6 +27,7 @@ pub table Status | word: Str {
   paired         | "paired"
   refused        | "refused"
   too_few        | "too-few"
+  full           | "full"
   finished       | "finished"
 }
 
@@ -61,6 +63,7 @@ fn parse_request(verb: Str, position: Position, fields: [Str]) -> Request? {
     })
     ("finish", [sequence, number]) =>
       :finish(try Sequence.of(try sequence.to_int()), try number.to_int())
+    ("report", []) => :report
     else => none
   }
 }
@@ -95,6 +98,8 @@ pub fn result_line(job_name: Name, summary: Summary) -> Text {
   Summary { measurement: number, flue, count, mean, lowest, highest } = summary
   "result {job_name} {number} {flue} {count} {mean} {lowest} {highest}\n"
 }
+
+pub fn reported(job_name: Name, count: Int) -> Text { "reported {job_name} {count}\n" }
 
 fn describe(current: Measurement) -> Text {
   ending = current.last_ending else return "{current.number}"

@@ -35,6 +35,7 @@ test "a finish with a field that's missing, extra or out of range isn't read" {
   expect parse("finish elm roof m {each("2", "2 3 4", "-1 3", "2 x")}") is none
 }
 
+expect parse("report elm roof m 1") is none
 expect parse("sync {"j".repeat(33)} roof m") is none
 expect parse([0xff]) is none
 expect parse("") is none
