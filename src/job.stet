@@ -2,7 +2,7 @@
 import ./clocks { Millis, Offset, Sample }
 import ./measurement { Measurement }
 import ./pairing { Dated, Flue, Limits, Pair, Position, Reading, Refusal, Sequence }
-import ./results { Results }
+import ./results { Kept, Progress, Results }
 import ./tally { Summary }
 
 pub type Name = Text where is_name(it)
@@ -90,6 +90,11 @@ fn Seats.put(edit self, position: Position, take seat: Seat) {
     :roof => @roof = seat
     :hearth => @hearth = seat
   }
+}
+
+fn Seats.progress(self, position: Position) -> Progress {
+  seat = @get(position) else panic("a measurement with a draft has both meters")
+  Progress { meter: seat.meter, sequence: seat.sequence }
 }
 
 fn Seats.leave_flue(edit self) {
@@ -271,6 +276,7 @@ pub type Outcome =
   | waiting
   | paired(Pair)
   | refused(Refusal)
+  | withdrawn(Summary)  // It's late, and shows a change of flue during this finished measurement.
 
 // Whether the reading is ahead of its meter's other readings. A clock answer may be ahead of it.
 spec fn Job.is_newest(self, meter: Name, reading: Reading) -> Bool {
@@ -463,6 +469,11 @@ pub fn Job.receive(
 
   seat = @seats.get(reading.position) else return :unsynced
   if seat.meter != meter { return :unsynced }
+  if @results.spoiled_by(meter, reading) is some(summary) {
+    @results.withdraw(summary.flue)
+    return :withdrawn(summary)
+  }
+
   if reading.sequence <= seat.flue_since { return :late }
 
   offset = seat.offset(reading.stamp, now)
@@ -523,7 +534,7 @@ pub fn Job.finish(
   }
 
   if not @results.has_room_for(summary.flue) { return :full }
-  @results.keep(summary)
+  @results.keep(Kept { summary, roof: @seats.progress(:roof), hearth: @seats.progress(:hearth) })
   @current.finish(summary.flue)
   @seats.leave_flue()
   :finished(summary)

@@ -764,3 +764,34 @@ test "a job with a result is kept until both have been silent for 12 hours" {
     expect spare.report() == expected
   })
 }
+
+test "a change of flue that comes to light after the finish withdraws the result, once" {
+  with_server(() => {
+    var roof = join("ann", "j", "roof"), hearth = join("bob", "j", "hearth")
+    first = roof.measurement
+    take_drafts(edit roof, edit hearth, 1, [1, 2])
+    held = roof.reading(flue: 2)
+    _ = finish_flue(edit roof, edit hearth, 1, [3])
+    take_drafts(edit roof, edit hearth, 3, [4, 5])
+    expect send("ann", held) == "ack j 4 late {first + 1} finished 1"
+    for socket in ["ann", "bob"] {
+      expect inbox(socket) == ["withdrawn j {first} flue-changed roof 2 1"]
+    }
+
+    expect roof.submit(held) == "late" and inbox("ann").is_empty() and inbox("bob").is_empty()
+    expect roof.report() == ["reported j 0"]
+    expect finish_flue(edit roof, edit hearth, 3, [6]) == "result j {first + 1} 3 3 5 4 6"
+  })
+}
+
+test "a move after all that the server had at the finish leaves the result standing" {
+  with_server(() => {
+    var roof = join("ann", "j", "roof"), hearth = join("bob", "j", "hearth")
+    take_drafts(edit roof, edit hearth, 1, [1, 2, 3])
+    held = roof.reading(flue: 2)
+    line = finish_flue(edit roof, edit hearth, 1, [])
+    take_drafts(edit roof, edit hearth, 3, [4, 5])
+    expect roof.submit(held) == "late" and inbox("bob").is_empty()
+    expect roof.report() == [line, "reported j 1"]
+  })
+}

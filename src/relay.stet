@@ -324,7 +324,7 @@ fn Site.answer_reading(
     }
   }
 
-  claim if outcome is not :unsynced | :late and partner is some(to) {
+  claim if outcome is not :unsynced | :late | :withdrawn(_) and partner is some(to) {
     result.has(Outgoing { to, line: wire.relayed(origin.job, reading) })
   }
 
@@ -335,6 +335,8 @@ fn Site.answer_reading(
   (status, news): (Status, Text?) = match outcome {
     :unsynced => return reject(sender, origin, reading.sequence, :unsynced)
     :late => return @ack(sender, origin, reading.sequence, :late)
+    :withdrawn(summary) => return @ack(sender, origin, reading.sequence, :late)
+      + @tell_both(wire.withdrawn(origin.job, summary, reading))
     :abandoned => (:abandoned, none)
     :expired => (:expired, none)
     :waiting => (:waiting, none)

@@ -99,6 +99,11 @@ pub fn result_line(job_name: Name, summary: Summary) -> Text {
   "result {job_name} {number} {flue} {count} {mean} {lowest} {highest}\n"
 }
 
+pub fn withdrawn(job_name: Name, summary: Summary, reading: Reading) -> Text {
+  change = reason(:flue_changed(reading.position, reading.flue, summary.flue))
+  "withdrawn {job_name} {summary.measurement} {change}\n"
+}
+
 pub fn reported(job_name: Name, count: Int) -> Text { "reported {job_name} {count}\n" }
 
 fn describe(current: Measurement) -> Text {
