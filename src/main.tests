@@ -409,6 +409,24 @@ test "the crews' runs have plenty of each thing to judge" {
   })
 }
 
+test "crews that finish flues on a bad network get exactly the results that are due" (seed: u64) {
+  set_time_limit(120s)
+  with_server(() => { _ = two_crews.play(seed, steps: 120, with_finishes: true) })
+}
+
+test "the runs with finishes have plenty of each thing to judge" {
+  set_time_limit(120s)
+  with_server(() => {
+    seen = two_crews.play(1, steps: 2500, with_finishes: true)
+    for word in [
+      "finish-late", "finish-abandoned", "finish-too-few", "finish-refused", "finish-finished",
+      "replaced", "withdrawn",
+    ] {
+      expect (seen.get(word) else 0) >= 3
+    }
+  })
+}
+
 test "readings and their copies that arrive together give each operator one draft" {
   with_server(() => {
     var roof = join("ann", "elm", "roof"), hearth = join("bob", "elm", "hearth")

@@ -10,16 +10,17 @@ const stranger = "eve"
 // What really happened when a reading was taken.
 type Fact {
   sequence: Int,
+  measurement: Int,
   flue: Int,
   pressure: Int,
   time: Int,
   ahead: Int,
-  refusals_before: Int,
+  endings_before: Int,
   relayed: Text,  // the line that the partner should get
   is_counted: Bool = false,
 }
 
-// `fact` is none for a clock answer.
+// `fact` is none for a clock answer or a finish.
 type Datagram { meter: Int, line: Text, fact: Fact? = none }
 
 type Meter {
@@ -32,12 +33,24 @@ type Meter {
   measurement: Int = 0,
   numbers_sent: List<Int> = [],   // the measurement in each ack or refusal that it was sent
   facts: Map<Int, Fact> = Map(),  // by SEQ
-  newest: Fact? = none,           // of its readings that have arrived
+  newest: Fact? = none,           // of its readings that have arrived, since the last finish
+  highest: Int = 0,               // of the SEQs that the server has acknowledged
   synced_at: Int = 0,
   synced_with: Int = 0,  // the SEQ of its last accepted clock answer
 }
 
 fn Meter.origin(self) -> Text { "{@job} {@position} {@socket}" }
+
+// A result that the job should have, and each meter's highest SEQ when it was finished.
+type Finished { measurement: Int, line: Text, highest: [Int; 2] }
+
+type Crew {
+  endings: Int = 0,  // how many measurements have been refused or finished
+  measurement: Int = 0,
+  last_finished: Int = -1,
+  drafts: List<(Int, Int)> = [],  // the flue and the draft, for each in the current measurement
+  results: Map<Int, Finished> = Map(),  // by flue
+}
 
 // A crew is a roof and the hearth after it.
 type World {
@@ -47,7 +60,7 @@ type World {
     Meter { socket: "cat", job: "oak", position: "roof" },
     Meter { socket: "dan", job: "oak", position: "hearth" },
   ],
-  refusals: [Int; 2] = [0, 0],
+  crews: [Crew; 2] = [Crew {}, Crew {}],
   sent: List<Datagram> = [],
   seen: Map<Text, Int> = Map(),  // how often each status and reason has come up
 }
@@ -75,11 +88,12 @@ fn World.take_reading(edit self, index: Int, pressure: Int) -> Datagram {
   fields = "{meter.sequence} {meter.measurement} {meter.flue} {time + meter.ahead} {pressure}"
   fact = Fact {
     sequence: meter.sequence,
+    measurement: meter.measurement,
     flue: meter.flue,
     pressure,
     time,
     ahead: meter.ahead,
-    refusals_before: @refusals[index / 2],
+    endings_before: @crews[index / 2].endings,
     relayed: "relay {meter.job} {meter.position} {fields}",
   }
 
@@ -87,8 +101,15 @@ fn World.take_reading(edit self, index: Int, pressure: Int) -> Datagram {
   Datagram { meter: index, line: "reading {meter.origin()} {fields}", fact }
 }
 
+fn World.ask_to_finish(edit self, index: Int) -> Datagram {
+  edit meter = @meters[index]
+  meter.sequence += 1
+  Datagram { meter: index, line: "finish {meter.origin()} {meter.sequence} {meter.measurement}" }
+}
+
 // Returns the reason that's due if this is its meter's newest reading, and is from another flue.
 fn World.note_arrival(edit self, index: Int, fact: Fact) -> Text? {
+  if fact.measurement <= @crews[index / 2].last_finished { return none }
   edit meter = @meters[index]
   if meter.newest is some(newest) and newest.sequence >= fact.sequence { return none }
   from = try replace(edit meter.newest, fact)?.flue
@@ -101,7 +122,7 @@ fn World.count_reading(edit self, index: Int, sequence: Int, flue: Int, arrival:
   edit meter = @meters[index]
   edit fact = meter.facts.get(sequence) else panic("no reading {sequence} was taken")
   expect fact.flue == flue and meter.newest?.flue == flue
-  expect not fact.is_counted and fact.refusals_before == @refusals[index / 2]
+  expect not fact.is_counted and fact.endings_before == @crews[index / 2].endings
   expect arrival - fact.time <= 10_000
   fact.is_counted = true
   fact
@@ -114,6 +135,64 @@ fn World.check_draft(edit self, crew: Int, line: Str, arrival: Int) {
   expect (roof.ahead - hearth.ahead).abs() <= 500
   expect (@meters[crew * 2].ahead - @meters[crew * 2 + 1].ahead).abs() <= 500
   expect (roof.time + roof.ahead - hearth.time - hearth.ahead).abs() <= 2000
+  @crews[crew].drafts.push((roof.flue, roof.pressure - hearth.pressure))
+}
+
+// The statuses that the ticket allows. A slow sync can hide a small difference between the clocks.
+fn World.finish_statuses(self, index: Int, line: Str) -> List<Text> {
+  crew = @crews[index / 2]
+  skew = (@meters[index].ahead - @meters[index ^ 1].ahead).abs()
+  if number(line, 4) <= @meters[index].highest { return ["late"] }
+  if number(line, 5) != crew.measurement { return ["abandoned"] }
+  if crew.drafts.size < 3 { return ["too-few"] }
+  if skew <= 500 {
+    ["finished"]
+  } else if skew > 11_000 {
+    ["refused"]
+  } else {
+    ["finished", "refused"]
+  }
+}
+
+// Works out the result from all the drafts, and returns its line.
+fn World.note_finish(edit self, roof: Int) -> Text {
+  edit crew = @crews[roof / 2]
+  flue = crew.drafts[0].0
+  expect crew.drafts.all(draft => draft.0 == flue)
+  drafts = crew.drafts.map(draft => draft.1).sorted()
+  mean = (F64(drafts.sum()) / F64(drafts.size)).round().to_int() else panic("it's small")
+  figures = "{drafts.size} {mean} {drafts[0]} {drafts[drafts.size - 1]}"
+  line = "result {@meters[roof].job} {crew.measurement} {flue} {figures}"
+  highest = [@meters[roof].highest, @meters[roof + 1].highest]
+  if crew.results.has(flue) { @seen.increment("replaced") }
+  crew.results[flue] = Finished { measurement: crew.measurement, line, highest }
+  crew.last_finished = crew.measurement
+  for index in [roof, roof + 1] { @meters[index].newest = none }
+  line
+}
+
+// Returns the line that's due if the reading was from another flue, during a finished measurement.
+fn World.note_withdrawal(edit self, index: Int, fact: Fact) -> Text? {
+  edit crew = @crews[index / 2]
+  for flue, finished in copy crew.results {
+    if finished.measurement != fact.measurement or flue == fact.flue { continue }
+    if fact.sequence >= finished.highest[index % 2] { continue }
+    _ = crew.results.swap_remove(flue)
+    change = "flue-changed {@meters[index].position} {fact.flue} {flue}"
+    return "withdrawn {@meters[index].job} {fact.measurement} {change}"
+  }
+
+  none
+}
+
+fn World.check_report(self, index: Int) {
+  meter = @meters[index]
+  results = @crews[index / 2].results
+  expected = results.keys().sorted().filter_map(flue => results.get(flue)?.line)
+  expect send(stranger, "report {meter.origin()}", limit: 10ms) == ""
+  first = send(meter.socket, "report {meter.origin()}")
+  expect [first] + inbox(meter.socket) == expected + ["reported {meter.job} {results.size}"]
+  @expect_silence()
 }
 
 fn World.expect_silence(self) {
@@ -134,14 +213,20 @@ fn World.deliver(edit self, datagram: Datagram) -> Text {
   // Only a clock answer can be too old to be acknowledged.
   sequence = number(datagram.line, 4)
   if reply == "error {job} {sequence} unsynced" {
-    expect datagram.fact is none and news.is_empty() and partner_heard.is_empty()
+    expect datagram.line.starts_with("clock ") and news.is_empty() and partner_heard.is_empty()
     return "unsynced"
   }
 
   expect reply.starts_with("ack {job} {sequence} ")
   status = word(reply, 3)
   measurement = number(reply, 4)
+  if datagram.line.starts_with("finish ") {
+    expect @finish_statuses(index, datagram.line).has(status)
+    @seen.increment("finish-{status}")
+  }
+
   @seen.increment(status)
+  @meters[index].highest = max(@meters[index].highest, sequence)
   @meters[index].numbers_sent.push(measurement)
 
   // The partner hears the reading, and then whatever the sender does.
@@ -156,18 +241,34 @@ fn World.deliver(edit self, datagram: Datagram) -> Text {
     expect news == ["refused {job} {measurement} {reason}"]
   }
 
-  if status == "paired" {
+  if datagram.fact is some(fact) and fact.measurement <= @crews[index / 2].last_finished {
+    expect status == "late" or status == "abandoned"
+  }
+
+  if datagram.fact is some(fact) and @note_withdrawal(index, fact) is some(line) {
+    expect status == "late" and news == [line]
+    @seen.increment("withdrawn")
+  } else if status == "finished" {
+    expect news == [@note_finish(index / 2 * 2)]
+  } else if status == "paired" {
     expect news.size == 1 and news[0].starts_with("draft {job} {measurement} ")
     @check_draft(index / 2, news[0], arrival)
   } else if status == "refused" {
     expect news == [reply.replace("ack {job} {sequence} refused", "refused {job}")]
-    @refusals[index / 2] += 1
-    @meters[partner].numbers_sent.push(measurement)
     @seen.increment(word(reply, 5))
   } else {
     expect news.is_empty()
   }
 
+  edit crew = @crews[index / 2]
+  if status == "refused" or status == "finished" {
+    expect measurement == crew.measurement + 1
+    crew.endings += 1
+    crew.drafts.clear()
+    @meters[partner].numbers_sent.push(measurement)
+  }
+
+  crew.measurement = measurement
   if status == "synced" {
     @meters[index].synced_at = arrival
     @meters[index].synced_with = sequence
@@ -238,12 +339,49 @@ fn World.step(edit self, edit rng: random.Rng) {
   }
 }
 
+// A crew measures one flue and tries to finish it. Someone may stray to another flue meanwhile, or
+// set their clock at the end.
+fn World.measure_flue(edit self, edit rng: random.Rng, finisher: Int) {
+  flue = 1 + rng.below(3)
+  for index in [finisher, finisher ^ 1] {
+    @meters[index].ahead = 0
+    @sync(index)
+  }
+
+  var held = List<Datagram>()
+  for turn in 0..6 + rng.below(10) {
+    index = finisher ^ (turn % 2)
+    @hear_from_server(edit rng, index, count: 1)
+    @meters[index].flue = if rng.below(12) == 0 { 4 } else { flue }
+    reading = @take_reading(index, rng.below(60_000) - 30_000)
+    if @meters[index].flue != flue { held.push(reading) } else { @transmit(edit rng, reading) }
+  }
+
+  if rng.below(5) == 0 {
+    @meters[finisher].ahead = 60_000
+    @sync(finisher)
+  }
+
+  @transmit(edit rng, @ask_to_finish(finisher))
+  for reading in held { @transmit(edit rng, reading) }
+}
+
+fn World.step_toward_results(edit self, edit rng: random.Rng) {
+  index = rng.below(4)
+  match rng.below(3) {
+    0 => @measure_flue(edit rng, index)
+    1 => @transmit(edit rng, @ask_to_finish(index))
+    else => @check_report(index)
+  }
+}
+
 // Once the trouble is over and both are on one flue, a crew's next two readings make a draft.
 fn World.recover(edit self, edit rng: random.Rng, roof: Int, hearth: Int) {
   for index in [roof, hearth] {
     @meters[index].ahead = 0
     @meters[index].flue = 3
     @sync(index)
+    if @crews[index / 2].last_finished >= 0 { @hear_from_server(edit rng, index, count: 1) }
     _ = @deliver(@take_reading(index, 0))
   }
 
@@ -255,14 +393,19 @@ fn World.recover(edit self, edit rng: random.Rng, roof: Int, hearth: Int) {
 }
 
 // Returns how often each status and reason came up.
-pub fn play(seed: u64, steps: Int) -> Map<Text, Int> {
+pub fn play(seed: u64, steps: Int, with_finishes: Bool = false) -> Map<Text, Int> {
   var world = World {}, rng = random.new(seed)
   for index in 0..4 {
     world.sync(index)
     world.hear_from_server(edit rng, index, count: 1)
   }
 
-  for _ in 0..steps { world.step(edit rng) }
+  for _ in 0..steps {
+    if with_finishes and rng.below(4) == 0 { world.step_toward_results(edit rng) }
+    world.step(edit rng)
+  }
+
+  for index in 0..4 { world.check_report(index) }
   for roof in [0, 2] { world.recover(edit rng, roof, roof + 1) }
   world.seen
 }
