@@ -42,9 +42,22 @@ measure() {
   fi
 }
 
+finish() {
+  echo
+  send "$1" "finish $job $1 m-$1 $((++sequence)) $measurement"
+  hear "$1"
+  hear roof
+  hear hearth
+}
+
 sync_clock roof
 sync_clock hearth
 measure roof hearth 1 -500
 measure roof hearth 2 -400
 measure roof hearth 2 -400
 measure hearth roof 2 -12900
+measure roof hearth 2 -450
+measure hearth roof 2 -12450
+measure roof hearth 2 -500
+measure hearth roof 2 -11501
+finish hearth

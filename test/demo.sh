@@ -14,4 +14,5 @@ cat demo.log
 for position in roof hearth; do
   grep -q "$position < refused .* flue-changed roof 1 2$" demo.log
   grep -q "$position < draft .* 2 12500 5 6$" demo.log
+  tail -n 2 demo.log | grep -q "$position < result .* 2 3 11834 11001 12500$"
 done
