@@ -65,6 +65,10 @@ pub proof fn offset_is_sound(
   claim if sample.offset(now) is some(offset) {
     offset.low * 1000 <= offset_later_us <= offset.high * 1000
   }
+
+  claim if sample.received <= now {
+    sample.range(now).low * 1000 <= offset_later_us <= sample.range(now).high * 1000
+  }
 }
 
 // `apart` holds the least that the clocks can differ by.
@@ -82,6 +86,22 @@ pub fn compare(a: Offset, b: Offset, max_skew: Millis) -> Agreement {
 // Returns the least that two samples show their clocks to differ by, if that's over the limit.
 // They're compared as of the later one, so what they show doesn't fade as they get old.
 pub fn shown_skew(a: Sample, b: Sample, max_skew: Millis) -> Int? {
+  // Waiting never hides a difference that would refuse a draft.
+  claim every now: Millis {
+    if a.offset(now) is some(one) and b.offset(now) is some(other) {
+      (compare(one, other, max_skew) is not :apart(_) or result is not none)
+    }
+  }
+
+  // Samples that are only slow or old show nothing.
+  claim if result is some(ms) {
+    ms > max_skew
+      and ms <= max(
+        (a.stamp - a.received) - (b.stamp - b.sent),
+        (b.stamp - b.received) - (a.stamp - a.sent),
+      )
+  }
+
   later = max(a.received, b.received)
   if compare(a.range(later), b.range(later), max_skew) is :apart(ms) { ms } else { none }
 }

@@ -112,6 +112,10 @@ fn Seats.clock_refusal(self, now: Millis, limits: Limits) -> Refusal? {
 
 // Returns the least that the latest syncs show the clocks to differ by, if that's over the limit.
 fn Seats.shown_skew(self, limits: Limits) -> Int? {
+  claim if @roof is some(roof) and @hearth is some(hearth) {
+    result == clocks.shown_skew(roof.last_sync, hearth.last_sync, limits.max_skew)
+  }
+
   clocks.shown_skew(try @roof?.last_sync, try @hearth?.last_sync, limits.max_skew)
 }
 
@@ -146,6 +150,18 @@ pub type Job {
   claim every reading in @current.counted {
     reading.measurement < @current.number
       or (reading.measurement == @current.number and @seats.have_reached(reading))
+  }
+
+  // Both stay on the flue of a measurement's drafts for as long as it lasts.
+  claim if @current.tally is some(so_far) {
+    @seats.roof?.flue == so_far.flue and @seats.hearth?.flue == so_far.flue
+  }
+
+  // Only a finished measurement has a result.
+  claim if @current.last_finished is some(number) {
+    @results.precede(number + 1)
+  } else {
+    @results.is_empty()
   }
 
   claim every method { @follows(old self) }
@@ -203,6 +219,7 @@ pub fn Job.sync(
   claim (result is :taken) == (old self).turns_away(position, meter, clock.received)
   claim (result is :late) == (old self).has_passed(position, meter, sequence)
   claim if result is :late | :taken { identical(self, old self) }
+  claim identical(@results, old @results) and @current.last_finished == old @current.last_finished
   claim identical(@seats.get(position.partner()), (old @seats).get(position.partner()))
 
   // The meter now has the position, and its next readings are dated by this sample.
@@ -213,6 +230,7 @@ pub fn Job.sync(
       and held.heard_at == clock.received
       and held.stamp == clock.stamp
       and held.clock() == clock
+      and held.last_sync == clock
   }
 
   // A meter that stays keeps its flue, and a newcomer has none until it sends a later reading.
@@ -233,6 +251,7 @@ pub fn Job.sync(
 
   claim if result is :replaced {
     @current.number > old @current.number
+      and @current.drafts.is_empty()
       and @current.last_ending == :refused(:meter_changed(position))
       and holder is some(known)
       and known.meter != meter
@@ -350,6 +369,7 @@ pub spec fn Job.is_fair_draft(
 ) -> Bool {
   admitted = was.admitted(meter, reading, now, limits)
   pair.deserves_draft(limits)
+    and @current.drafts == was.current.drafts + [pair]
     and @seats.have_close_clocks(now, limits)
     and pair.roof.reading.position == :roof
     and pair.hearth.reading.position == :hearth
@@ -379,13 +399,34 @@ pub fn Job.receive(
   spec change = (old self).change_of_flue(meter, reading)
 
   // A stranger's reading changes nothing. Nor does one that's no later than its meter's newest,
-  // unless it shows a change of flue.
+  // unless it shows a change of flue, in this measurement or a finished one.
   claim (result is :unsynced) == not is_holder
-  claim if not is_newest and change is none { identical(self, old self) }
+  claim if not is_newest and change is none and result is not :withdrawn(_) {
+    identical(self, old self)
+  }
 
   // An overtaken reading never counts, and can only be news of the flue.
-  claim (result is :late) == (is_holder and not is_new and change is none)
-  claim if result is :late { identical(@current, old @current) }
+  claim (result is :late | :withdrawn(_)) == (is_holder and not is_new and change is none)
+  claim if result is :late | :withdrawn(_) { identical(@current, old @current) }
+
+  // A result is withdrawn just when a late reading shows a change of flue. No other one changes.
+  claim every flue: Flue {
+    if is_holder and not is_new and (old @results).must_withdraw(flue, meter, reading) {
+      result is :withdrawn(summary) and summary.flue == flue
+    }
+  }
+
+  claim if result is :withdrawn(summary) {
+    (old @results).must_withdraw(summary.flue, meter, reading)
+      and (old @results).get(summary.flue)?.summary == summary
+      and @results.get(summary.flue) is none
+      and @results.differ_only_in(summary.flue, old @results)
+      and identical(@seats, old @seats)
+  } else {
+    identical(@results, old @results)
+  }
+
+  claim @current.last_finished == old @current.last_finished
 
   // A change of flue is always refused, and a refusal leaves nothing of the measurement.
   claim if change is some(refusal) { result == :refused(refusal) }
@@ -407,12 +448,13 @@ pub fn Job.receive(
 
   // A reading from a finished measurement, or an earlier one, leaves the current one alone.
   claim if is_closed {
-    result is :unsynced | :late | :abandoned and identical(@current, old @current)
+    result is :unsynced | :late | :withdrawn(_) | :abandoned and identical(@current, old @current)
   }
 
   claim if result is :refused(refusal) {
     @current.number > old @current.number
       and @current.waiting.is_empty()
+      and @current.drafts.is_empty()
       and @current.last_ending == :refused(refusal)
   }
 
@@ -420,6 +462,8 @@ pub fn Job.receive(
   claim @current.counted
     == old @current.counted
       + if result is :paired(pair) { [pair.roof.reading, pair.hearth.reading] } else { [] }
+
+  claim if result is not :paired(_) | :refused(_) { @current.drafts == old @current.drafts }
 
   // A reading only waits if it's admitted, and with its own meter's bounds.
   spec admitted = (old self).admitted(meter, reading, now, limits)
@@ -469,7 +513,8 @@ pub fn Job.receive(
 
   seat = @seats.get(reading.position) else return :unsynced
   if seat.meter != meter { return :unsynced }
-  if @results.spoiled_by(meter, reading) is some(summary) {
+  is_overtaken = reading.sequence <= seat.sequence
+  if is_overtaken and @results.spoiled_by(meter, reading) is some(summary) {
     @results.withdraw(summary.flue)
     return :withdrawn(summary)
   }
@@ -477,7 +522,6 @@ pub fn Job.receive(
   if reading.sequence <= seat.flue_since { return :late }
 
   offset = seat.offset(reading.stamp, now)
-  is_overtaken = reading.sequence <= seat.sequence
   var updated = copy seat
   if not is_overtaken {
     updated.sequence = reading.sequence
@@ -521,6 +565,76 @@ pub fn Job.finish(
   now: Millis,
   limits: Limits,
 ) -> Finish {
+  spec drafts = old @current.drafts
+  spec skew = (old @seats).shown_skew(limits)
+
+  // The outcome is the first that applies.
+  claim if not (old self).is_held_by(position, meter) {
+    result is :unsynced
+  } else if (old self).has_passed(position, meter, sequence) {
+    result is :late
+  } else if number != old @current.number {
+    result is :abandoned
+  } else if drafts.size < limits.min_drafts {
+    result is :too_few
+  } else if skew is some(ms) {
+    result is :refused and @current.last_ending == :refused(:clocks_differ(ms))
+  } else if (old @results).size() == 32
+      and (old @results).get(drafts[0].roof.reading.flue) is none {
+    result is :full
+  } else {
+    result is :finished(_)
+  }
+
+  claim if result is :unsynced | :late { identical(self, old self) }
+
+  // A copy of this datagram would be late.
+  claim result is :unsynced or @has_passed(position, meter, sequence)
+
+  // Only a refusal or a result ends the measurement.
+  claim @current.counted == old @current.counted
+  claim if result is :refused | :finished(_) {
+    @current.number == number + 1 and @current.waiting.is_empty() and @current.drafts.is_empty()
+  } else {
+    identical(@current, old @current)
+  }
+
+  // The result is of that measurement's drafts, and replaces only its own flue's.
+  claim if result is :finished(summary) {
+    summary.measurement == number
+      and summary.describes(drafts)
+      and @current.last_ending == :finished(summary.flue)
+      and @current.last_finished == number
+      and @results.differ_only_in(summary.flue, old @results)
+      and @results.get(summary.flue) is some(kept)
+      and kept.summary == summary
+      and kept.roof.meter == @seats.roof?.meter
+      and kept.roof.sequence == @seats.roof?.sequence
+      and kept.hearth.meter == @seats.hearth?.meter
+      and kept.hearth.sequence == @seats.hearth?.sequence
+  } else {
+    identical(@results, old @results) and @current.last_finished == old @current.last_finished
+  }
+
+  // Both keep their positions and clocks. They may go on to any flue, but only after a result.
+  claim every side: Position { @is_held(side) == (old self).is_held(side) }
+  claim every side: Position {
+    if (old @seats).get(side) is some(was) and @seats.get(side) is some(held) {
+      heard = if side == position and result is not :unsynced | :late {
+        Seat { ..was, sequence, heard_at: now }
+      } else {
+        was
+      }
+
+      held
+        == if result is :finished(_) {
+          Seat { ..heard, flue: none, flue_sequence: heard.sequence, flue_since: heard.sequence }
+        } else {
+          heard
+        }
+    }
+  }
+
   seat = @seats.get(position) else return :unsynced
   if seat.meter != meter { return :unsynced }
   if sequence <= seat.sequence { return :late }
@@ -540,7 +654,7 @@ pub fn Job.finish(
   :finished(summary)
 }
 
-// A claim can't call a method that edits, so the relay's claims use these two.
+// A claim can't call a method that edits, so the relay's claims use these three.
 pub fn Job.after_sync(
   self,
   position: Position,
@@ -559,8 +673,22 @@ pub fn Job.after_reading(self, meter: Name, reading: Reading, now: Millis, limit
   job
 }
 
-// If two of a meter's readings name different flues, the measurement is abandoned, whichever of
-// them was taken first.
+pub fn Job.after_finish(
+  self,
+  position: Position,
+  meter: Name,
+  sequence: Sequence,
+  number: Int,
+  now: Millis,
+  limits: Limits,
+) -> (Job, Finish) {
+  var job = copy self
+  outcome = job.finish(position, meter, sequence, number, now, limits)
+  (job, outcome)
+}
+
+// If two of a meter's readings since the last finish name different flues, the measurement is
+// abandoned, whichever of them was taken first.
 pub proof fn order_hides_no_change_of_flue(
   job: Job,
   meter: Name,

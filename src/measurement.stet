@@ -20,12 +20,21 @@ pub type Measurement {
 
   // Every reading that has been in one of the job's drafts.
   pub readonly counted: ProofOnly<List<Reading>> = proof_only([]),
+
+  // The pair behind each of this measurement's drafts.
+  pub readonly drafts: ProofOnly<List<Pair>> = proof_only([]),
 }
   // Nothing waits that is from an earlier measurement, or has been counted.
   claim every dated in @waiting { dated.reading.measurement == @number }
   claim every dated in @waiting { not @counted.has(dated.reading) }
   claim @waiting.size <= max_waiting
   claim if @last_finished is some(finished) { finished < @number }
+
+  // The tally is of this measurement's drafts, and no others.
+  claim if @tally is some(so_far) { so_far.covers(@drafts) } else { @drafts.is_empty() }
+  claim every pair in @drafts {
+    pair.roof.reading.measurement == @number and pair.hearth.reading.measurement == @number
+  }
 
 pub type Offered = waiting | paired(Pair) | refused(Refusal)
 
@@ -34,6 +43,7 @@ pub fn Measurement.new(number: Int) -> Measurement { Measurement { number } }
 pub fn Measurement.abandon(edit self, refusal: Refusal) {
   claim @number == old @number + 1 and @last_ending == :refused(refusal)
   claim @waiting.is_empty() and @counted == old @counted
+  claim @drafts.is_empty() and @last_finished == old @last_finished
 
   @end(:refused(refusal))
 }
@@ -41,12 +51,18 @@ pub fn Measurement.abandon(edit self, refusal: Refusal) {
 fn Measurement.end(edit self, ending: Ending) {
   @waiting.clear()
   @tally = none
+  @drafts = proof_only([])
   @number += 1
   @last_ending = ending
 }
 
 // Returns the result that finishing would give, or none if there are too few drafts.
 pub fn Measurement.summary(self, limits: Limits) -> Summary? {
+  claim (result is none) == (@drafts.size < limits.min_drafts)
+  claim if result is some(summary) {
+    summary.measurement == @number and summary.describes(@drafts)
+  }
+
   so_far = try @tally
   if so_far.count >= limits.min_drafts { so_far.summary(@number) } else { none }
 }
@@ -54,13 +70,21 @@ pub fn Measurement.summary(self, limits: Limits) -> Summary? {
 pub fn Measurement.finish(edit self, flue: Flue) {
   claim @number == old @number + 1 and @last_ending == :finished(flue)
   claim @waiting.is_empty() and @counted == old @counted
+  claim @drafts.is_empty() and @last_finished == old @number
 
-  @last_finished = @number
+  number = @number
   @end(:finished(flue))
+  @last_finished = number
 }
 
 // Whether the reading is marked with a measurement that was finished, or with an earlier one.
 pub fn Measurement.has_closed(self, reading: Reading) -> Bool {
+  claim if @last_finished is some(last) {
+    result == (last >= reading.measurement)
+  } else {
+    not result
+  }
+
   @last_finished is some(finished) and reading.measurement <= finished
 }
 
@@ -107,6 +131,7 @@ pub fn Measurement.offer(
 ) -> Offered {
   proved require arrived.reading.measurement == @number and not @counted.has(arrived.reading)
   proved require every dated in @waiting { dated.reading != arrived.reading }
+  proved require if @tally is some(so_far) { arrived.reading.flue == so_far.flue }
 
   claim if result is :paired(pair) {
     clock_refusal is none and pair.deserves_draft(limits) and any other in old @waiting {
@@ -126,6 +151,13 @@ pub fn Measurement.offer(
     @number == old @number + 1 and @last_ending == :refused(refusal) and @waiting.is_empty()
   } else {
     @number == old @number
+  }
+
+  claim @last_finished == old @last_finished
+  claim match result {
+    :paired(pair) => @drafts == old @drafts + [pair] and @tally?.flue == arrived.reading.flue
+    :waiting => @drafts == old @drafts and @tally == old @tally
+    :refused(_) => @drafts.is_empty() and @tally is none
   }
 
   claim every dated in @waiting { dated == arrived or (old @waiting).has(dated) }
@@ -163,6 +195,7 @@ pub fn Measurement.offer(
         @waiting.retain(dated => dated.reading != other.reading)
         @counted = proof_only(@counted + [pair.roof.reading, pair.hearth.reading])
         @tally = if @tally is some(so_far) { so_far.plus(pair) } else { Tally.of(pair) }
+        @drafts = proof_only(@drafts + [pair])
         return :paired(pair)
       }
       :refused(refusal) => {
