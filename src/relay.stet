@@ -4,7 +4,8 @@ import net
 import shared_state { SharedState, Table, Visitor }
 import ./clocks { Millis, Sample }
 import ./job { Finish, Job, Name, Outcome }
-import ./pairing { Limits, Pair, Position, Reading, Sequence }
+import ./pairing { Flue, Limits, Pair, Position, Reading, Sequence }
+import ./tally { Summary }
 import ./wire { Origin, Rejection, Status }
 
 pub shared port Shared = SharedState<Relay>
@@ -231,6 +232,35 @@ pub fn Relay.receive(
     }
   }
 
+  // The drafts that a result will cover are just those that were sent.
+  claim if before is some(was) and @sites.get(origin.job) is some(updated) {
+    updated.job.current.drafts == was.job.current.drafts
+      or updated.job.current.number != was.job.current.number
+      or any reply in result { reply.line.starts_with("draft ") }
+  }
+
+  // Both are told if a result is withdrawn, and only then. No reading brings a result.
+  claim if before is some(was) and @sites.get(origin.job) is some(updated) {
+    every flue: Flue {
+      updated.job.results.get(flue) == was.job.results.get(flue)
+        or (updated.job.results.get(flue) is none
+          and was.job.results.get(flue) is some(kept)
+          and was.sends_to_both(result, wire.withdrawn(origin.job, kept.summary, reading)))
+    }
+  }
+
+  claim every reply in result {
+    if reply.line.starts_with("withdrawn ") {
+      before is some(was) and @sites.get(origin.job) is some(updated) and any summary: Summary {
+        reply.line == wire.withdrawn(origin.job, summary, reading)
+          and was.job.results.must_withdraw(summary.flue, origin.meter, reading)
+          and updated.job.results.get(summary.flue) is none
+      }
+    }
+  }
+
+  claim every reply in result { not reply.line.starts_with("result ") }
+
   // A change of flue abandons the measurement, and both are told whenever one is abandoned.
   claim if is_from_holder and before is some(was) and @sites.get(origin.job) is some(updated) {
     if was.job.change_of_flue(origin.meter, reading) is some(refusal) {
@@ -306,6 +336,19 @@ fn Site.answer_reading(
     @sends_to_both(result, wire.refused(origin.job, @job.current))
   }
 
+  // A withdrawal is sent to both, and for nothing else.
+  claim if outcome is :withdrawn(summary) {
+    @sends_to_both(result, wire.withdrawn(origin.job, summary, reading))
+  }
+
+  claim every reply in result {
+    if reply.line.starts_with("withdrawn ") {
+      outcome is :withdrawn(summary) and reply.line == wire.withdrawn(origin.job, summary, reading)
+    }
+  }
+
+  claim every reply in result { not reply.line.starts_with("result ") }
+
   // A draft is sent for a pair and nothing else, and a reading only goes to the partner.
   claim if outcome is :paired(_) and @addresses.has(reading.position) {
     any reply in result { reply.line.starts_with("draft ") }
@@ -359,6 +402,33 @@ pub fn Relay.finish(
   now: Millis,
   limits: Limits,
 ) -> List<Outgoing> {
+  spec before = (old @sites).get(origin.job)
+  spec is_from_holder = before?.addresses.get(origin.position) == sender
+    and before?.job.is_held_by(origin.position, origin.meter) == true
+
+  // A stranger changes nothing, and learns nothing of the job, not even that it exists.
+  claim if not is_from_holder {
+    result == reject(sender, origin, sequence, :unsynced)
+      and identical(@sites.get(origin.job), before)
+  }
+
+  // All that Job.finish claims is true of the job that's kept, and of what's announced.
+  claim if is_from_holder and before is some(was) {
+    (after, outcome) =
+      was.job.after_finish(origin.position, origin.meter, sequence, number, now, limits)
+    @sites.get(origin.job) is some(updated) and identical(updated.job, after) and match outcome {
+      :finished(summary) => updated.announces(result, sender, wire.result_line(origin.job, summary))
+      :refused => updated.announces(result, sender, wire.refused(origin.job, after.current))
+      else => updated.announces(result, sender, none)
+    }
+  }
+
+  // No address changes, and nor does any other job.
+  claim identical(@sites.get(origin.job)?.addresses, before?.addresses)
+  claim every other: Name {
+    other == origin.job or identical(@sites.get(other), (old @sites).get(other))
+  }
+
   if edit @sites.get_to_edit(origin.job) is some(site)
       and site.addresses.get(origin.position) == sender {
     outcome = site.job.finish(origin.position, origin.meter, sequence, number, now, limits)
@@ -366,6 +436,17 @@ pub fn Relay.finish(
   }
 
   reject(sender, origin, sequence, :unsynced)
+}
+
+// Whether both meters are sent the result or the refusal, if there is one, and nothing else is sent
+// but the sender's reply.
+spec fn Site.announces(self, replies: [Outgoing], sender: net.Peer, line: Text?) -> Bool {
+  (if line is some(news) { @sends_to_both(replies, news) }) and every reply in replies {
+    (reply.line == line
+        and (@addresses.get(:roof) == reply.to or @addresses.get(:hearth) == reply.to))
+      or (reply.to == sender
+        and (reply.line.starts_with("ack ") or reply.line.starts_with("error ")))
+  }
 }
 
 fn Site.answer_finish(
@@ -389,6 +470,21 @@ fn Site.answer_finish(
 }
 
 pub fn Relay.report(self, sender: net.Peer, origin: Origin) -> List<Outgoing> {
+  // Only the asker hears anything, and only if it holds the position.
+  spec asked = @sites.get(origin.job)
+  spec is_from_holder = asked?.addresses.get(origin.position) == sender
+    and asked?.job.is_held_by(origin.position, origin.meter) == true
+  claim is_from_holder or result.is_empty()
+  claim every reply in result { reply.to == sender }
+
+  // It gets each kept result in order, and then how many there are.
+  claim if is_from_holder and asked is some(known) {
+    kept = known.job.results.in_order()
+    result.size == kept.size + 1
+      and result[kept.size].line == wire.reported(origin.job, kept.size)
+      and every at, summary in kept { result[at].line == wire.result_line(origin.job, summary) }
+  }
+
   site = @sites.get(origin.job) else return []
   if site.addresses.get(origin.position) != sender { return [] }
   if not site.job.is_held_by(origin.position, origin.meter) { return [] }
