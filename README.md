@@ -1,13 +1,13 @@
 # Flue Inspection Relay
 
-A UDP server for two inspectors who test a chimney together, one on the roof and one at the hearth. It relays each pressure reading to the partner, pairs readings that were taken close together, and sends both the draft. If they're on different flues, or either changes flue, or their meters' clocks may be too far apart, it tells both why there's no result.
+A UDP server for two inspectors who test a chimney together, one on the roof and one at the hearth. It relays each pressure reading to the partner, pairs readings that were taken close together, and sends both the draft. If they're on different flues, or either changes flue, or their meters' clocks may be too far apart, it tells both why there's no result. When they finish a measurement, it sends both the mean of its drafts, and keeps that as the flue's result.
 
 ## Running it
 
     stet build
     tmp/main --listen 127.0.0.1:7400
 
-In another terminal, `./demo.sh 7400` plays both meters and prints every datagram. It needs bash 5.
+In another terminal, `./demo.sh 7400` plays both meters through to a result, and prints every datagram. It needs bash 5.
 
 | Option | Default | Meaning |
 |-|-|-|
@@ -15,10 +15,11 @@ In another terminal, `./demo.sh 7400` plays both meters and prints every datagra
 | `--max-skew` | `500ms` | The most that the two clocks may differ by. It has to be more than the sum of the two meters' round trips, and up to 28 ms for rounding and drift, or the server can never tell |
 | `--window` | `2s` | The most that a pair's timestamps may differ by |
 | `--expiry` | `10s` | How long after it's taken a reading can be paired |
+| `--min-drafts` | 3 | How many drafts a measurement needs before it can be finished. At least 1 |
 | `--max-jobs` | 10000 | How many jobs can be in progress |
 | `--max-jobs-per-address` | 1000 | How many of them one IPv4 address or IPv6 /48 can have opened |
 
-Nothing is saved. There are no accounts and no encryption, so run it on a network that you trust.
+A job is forgotten once both meters have been silent for ten minutes, or 12 hours if it has a result. Nothing is saved, so a restart loses the results. There are no accounts and no encryption, so run it on a network that you trust.
 
 ## The protocol
 
@@ -29,36 +30,53 @@ A datagram is one line of words, of at most 512 bytes. One that can't be read ge
 | `sync JOB POSITION METER`, padded with spaces to 160 bytes | `probe JOB TOKEN` |
 | `clock JOB POSITION METER SEQ TIME TOKEN`, as soon as it has the probe | `ack` or `error` |
 | `reading JOB POSITION METER SEQ MEASUREMENT FLUE TIME PRESSURE` | `ack` or `error` |
+| `finish JOB POSITION METER SEQ MEASUREMENT` | `ack` or `error` |
+| `report JOB POSITION METER` | Each `result`, in rising order of flue, and then `reported JOB COUNT`. Anyone but the position's holder, at its address, gets no reply |
 
 - JOB and METER are 1 to 32 letters, digits, `-`, `_` or `.`. A meter picks a new random name whenever it starts.
 - POSITION is `roof` or `hearth`, and FLUE is a whole number.
-- SEQ rises with each `clock` or `reading`. A datagram that's sent again has to be unchanged.
-- MEASUREMENT is the meter's current measurement (see below) **when it took the reading**.
+- SEQ rises with each `clock`, `reading` or `finish`. A datagram that's sent again has to be unchanged.
+- MEASUREMENT is the meter's current measurement (see below) **when it took the reading**, or when its operator asked to finish.
 - TIME is the meter's clock in milliseconds since 1970, and PRESSURE is in millipascals, as a signed 32-bit integer.
 
 A meter syncs before its first reading, about every 20 seconds after that, and after `unsynced` or `clocks-unknown`. If its clock is set, it has to get `synced` again before it takes another reading.
 
 | The server sends | To | Meaning |
 |-|-|-|
-| `ack JOB SEQ STATUS MEASUREMENT [REASON]` | the sender | The current measurement, and why the one before it was abandoned |
+| `ack JOB SEQ STATUS MEASUREMENT [REASON]` | the sender | The current measurement, and how the one before it ended |
 | `error JOB SEQ unsynced\|taken\|full` | the sender | It has to sync, another meter has the position, or there are too many jobs |
 | `relay JOB POSITION SEQ MEASUREMENT FLUE TIME PRESSURE` | the partner | Any reading that isn't `late` or an `error` |
 | `draft JOB MEASUREMENT FLUE DRAFT ROOF_SEQ HEARTH_SEQ` | both | The roof's pressure less the hearth's |
 | `refused JOB MEASUREMENT REASON` | both | All readings so far are void, and fresh ones need this new number |
+| `result JOB MEASUREMENT FLUE COUNT MEAN LOWEST HIGHEST` | both, or the asker | The figures for all of a finished measurement's drafts, even any that were lost. MEAN is rounded to the nearest millipascal, halves away from zero |
+| `withdrawn JOB MEASUREMENT flue-changed POSITION FROM TO` | both | That measurement's result, for flue TO, is void, since a reading from flue FROM has come to light |
 
-STATUS is `synced`, `waiting`, `paired`, `refused`, `expired`, `abandoned` (it isn't from the current measurement) or `late` (the server already has this SEQ or a higher one). But a reading that shows a change of flue is `refused`, once, even when a later datagram has overtaken it.
+For a clock answer or a reading, STATUS is `synced`, `waiting`, `paired`, `refused`, `expired`, `abandoned` (it isn't from the current measurement) or `late` (the server already has this SEQ or a higher one). But a reading that shows a change of flue is `refused`, once, even when a later datagram has overtaken it.
 
-REASON is `flue-changed POSITION FROM TO`, `different-flues ROOF HEARTH`, `clocks-differ AT_LEAST_MS`, `clocks-unknown` or `meter-changed POSITION`.
+For a finish, it's the first of these that applies. Only `refused` and `finished` end the measurement.
+1. `late` or `abandoned`, as above.
+2. `too-few`, if the measurement has fewer drafts than `--min-drafts`.
+3. `refused`, as `clocks-differ`, if the latest syncs show that. One that's only slow or old doesn't stop a finish.
+4. `full`, if the job would have results for more than 32 flues.
+5. `finished`.
 
-The network can delay or repeat the server's datagrams too. So a meter should show a draft only if it's from its current measurement, and only once for its two SEQs. That measurement is the highest number that it has had in an `ack` or `refused`.
+REASON is `flue-changed POSITION FROM TO`, `different-flues ROOF HEARTH`, `clocks-differ AT_LEAST_MS`, `clocks-unknown` or `meter-changed POSITION`. After a finish, an `ack` has `finished FLUE`, and no `refused` is sent.
+
+**The next flue.** A finish voids the waiting readings, and each meter's first reading with a later number may name any flue. A reading that's marked with the finished measurement, or an earlier one, never counts. But if it's marked with the finished one, names another flue, and has a SEQ below the highest that the server had from its meter at the finish, then it gets `late`, and that result is withdrawn if the job still has it.
+
+**Which measurement is current.** The network can delay or repeat the server's datagrams too. So a meter should show a draft only if it's from its current measurement, and only once for its two SEQs. That measurement is the highest number that it has had in an `ack` or `refused`, except that a `result` for its current measurement moves it on by one. A meter that misses the `result` learns the new number from its next `ack`, and can get the line by `report`.
 
 A job's numbers start afresh if the server restarts or forgets it. So a meter does take a lower number from the `ack` of a datagram that it first sent after it got its current one. It never goes back to a number that it has left.
 
-**Clock skew.** A meter read its clock at some moment between the probe and its answer, which gives a range for how far that clock is from the server's. The range widens by 200 parts per million for drift, and is dropped after a minute. Two clocks agree if they're within the limit wherever in their ranges they are, and differ if they can't be. Otherwise the server can't tell. A draft needs them to agree both as they were at its readings and by their latest syncs.
+**Which result to show.** For each flue, a meter remembers the highest MEASUREMENT that it has had in a `result` or a `withdrawn`, whose flue is TO. It only shows a `result` whose number is higher than that, in place of the one before. A `withdrawn` clears the flue, unless the result that's shown has a higher number. So a line that arrives late never brings back a replaced or withdrawn result. It sets aside a line whose number is above its current measurement until that catches up, and forgets all these numbers and results if the job's numbers go down.
+
+A `result` or a `withdrawn` can also be lost. So before its figures are written down, a meter should ask for a `report`, and keep just the results in the answer. It asks again unless it gets `reported` and that many flues. A report's lines look like any others, so to be sure that no old one is among them, it can sync from a new port and ask from there.
+
+**Clock skew.** A meter read its clock at some moment between the probe and its answer, which gives a range for how far that clock is from the server's. The range widens by 200 parts per million for drift, and is dropped after a minute. Two clocks agree if they're within the limit wherever in their ranges they are, and differ if they can't be. Otherwise the server can't tell. A draft needs them to agree both as they were at its readings and by their latest syncs. A finish only needs the latest syncs not to differ. For that they're compared as of the later one, however old they are.
 
 ## What's proved
 
-These hold for a job as long as the server remembers it, whatever order its datagrams arrive in. They cover the way from a parsed datagram to the lines that are handed to the socket, and nothing else in the program sends.
+These hold for a job as long as the server remembers it, whatever order its datagrams arrive in. They cover the way from a parsed datagram to the lines that are handed to the socket, and nothing else in the program sends. A reading that's marked with a finished measurement, or an earlier one, is left out of what they say about a meter's flue and its newest or later readings.
 
 **Drafts**
 - A draft is only sent for one reading from each end, from the flue of both meters' newest readings, within the window and unexpired. It's sent to both. The draft is the difference of their pressures.
@@ -66,30 +84,37 @@ These hold for a job as long as the server remembers it, whatever order its data
 - A draft is sent if a reading has a match waiting and nothing is wrong. That means it's its meter's latest datagram, is unexpired, is from the current measurement and its meter's flue, and has a known clock, that the latest syncs agree, and that no unexpired reading of the partner's is waiting with another flue or a clock that may be too far off. With no match it waits, until it's paired, expires, is voided or is the oldest of 128.
 
 **Changes of flue, and late datagrams**
-- If two of a meter's readings name different flues, that's refused as a change of flue, whichever arrives first, and even if a clock answer has overtaken them. Readings from before its last refused change, or from before it took its position, are left out.
+- If two of a meter's readings name different flues, that's refused as a change of flue, whichever arrives first, and even if a clock answer has overtaken them. Readings from before its last refused change, the last finish or the time that it took its position are left out.
 - Both are told of every refusal. It voids the waiting readings, and after it no reading that's marked with an earlier measurement is in a draft.
 - A reading that's repeated or overtaken never counts, and no reading is in two drafts. If a later reading overtook it, it changes nothing unless it shows a change of flue.
 - A job's first measurement is drawn at random from at least a billion numbers.
 
-**Who hears what**
-- A reading is only relayed to the partner's address, and always is if it's its meter's latest datagram and there's a partner. Drafts and refusals go only to the job's meters or the sender, and no datagram changes another job.
-- A position's address only changes when a meter syncs from there with a token that passes the check. That meter has to be the position's holder with a higher SEQ, unless the position is free or its holder has been silent for 30 seconds.
-- A meter that's turned away is only told `taken`. A reading from anyone but a position's holder, at its address, only gets `unsynced`, whatever the job holds. Neither changes the job.
+**Results**
+- A result is the count, rounded mean, lowest and highest of exactly the drafts that were sent in one measurement, which are all from its flue. A refusal or a finish moves on to a higher number with no drafts, so a refused measurement has no result, and no draft is in two.
+- A finish has the first outcome in the list above that applies, and only a refusal or a result ends the measurement. One that's repeated or overtaken changes nothing. Syncs that would refuse a draft as `clocks-differ` also stop a finish, however old they get, and syncs that don't show a difference over the limit never do.
+- After a finish neither meter has a flue, so its next one is no change. A reading that's marked with that measurement, or an earlier one, leaves the new one's number, drafts and waiting readings as they are.
+- A kept result only changes when its flue is finished again or it's withdrawn, and both are sent the line that says so. It's withdrawn just when a late reading from the position's holder meets the conditions above. Only a finish of the current measurement adds a result, and a job has at most 32.
+- A `report` gives the holder each kept result in order of flue, and their count. It changes nothing, and nobody else hears of it.
 
-The sweep for idle jobs only forgets one whose meters have both been silent for ten minutes, and changes no other. Parsing a datagram never panics.
+**Who hears what**
+- A reading is only relayed to the partner's address, and always is if it's its meter's latest datagram and there's a partner. Drafts, refusals, results and withdrawals go only to the job's meters or the sender, and no datagram changes another job.
+- A position's address only changes when a meter syncs from there with a token that passes the check. That meter has to be the position's holder with a higher SEQ, unless the position is free or its holder has been silent for 30 seconds.
+- A meter that's turned away is only told `taken`. A reading or a finish from anyone but a position's holder, at its address, only gets `unsynced`, whatever the job holds, and a `report` gets nothing. None of those changes the job.
+
+The sweep for idle jobs only forgets one whose meters have both been silent for ten minutes, or 12 hours if it has a result, and changes no other. Parsing a datagram never panics.
 
 **Where the proofs stop.** They take a datagram's words as the parser gives them, and know a reply by its first word and the function that wrote it. They believe the server's clock, its random numbers and the check of a token. They don't say that a reply arrives, or how long it takes, and other than the parser's, they don't rule out a panic. A panic while the relay handles a datagram drops that datagram and changes no job.
 
 ## What's only tested
 
-- The wording and parsing of messages, including the numbers in a `draft` line.
+- The wording and parsing of messages, including the numbers in a `draft` or `result` line, and the status in an `ack`.
 - That the options and their defaults reach the server.
 - The probes: that a token is only good for its own meter and address, for five seconds, and that a stranger is sent no more than it sent.
 - That different flues, or clocks that are or may be too far apart, get a refusal with the right reason. It's proved that they get no draft.
 - The quotas, that idle jobs do get forgotten, and that old measurements stay dead after a restart or once their job is forgotten. That rests on the random first number, so it's very likely and not certain.
 
-Two tests play meters through a network that loses, repeats and reorders, and judge each draft and change of flue by what really happened. One runs the rules alone. The other runs the whole server with two crews and a stranger, and also checks who hears each line. A script fills the built server with 10,000 jobs and 1.3 million readings, and checks that a request for a new job is still quick among 30,000.
+Two tests play meters through a network that loses, repeats and reorders, and judge each draft and change of flue by what really happened. One runs the rules alone. The other runs the whole server with two crews and a stranger, and also checks who hears each line. It's run again with crews that finish flues, and works out every result, withdrawal and report for itself. A script fills the built server with 10,000 jobs and 1.3 million readings, and checks that a request for a new job is still quick among 30,000. It also gives 32 results to each job in a full server, and finishes a measurement of 50,000 drafts. The rules for meters aren't tested, since meters aren't part of this program.
 
 ## The code
 
-In src/, the rules are in clocks, pairing, measurement and job, each built on those before it. wire has the format, probes has the tokens, relay has the table of jobs, and server has the socket.
+In src/, the rules are in clocks, pairing, tally, measurement, results and job, each built on those before it. wire has the format, probes has the tokens, relay has the table of jobs, and server has the socket.
