@@ -176,7 +176,7 @@ pub fn Job.new(first_measurement: Int) -> Job { Job { current: Measurement(first
 
 pub spec fn Job.is_held(self, position: Position) -> Bool { @seats.get(position) is not none }
 
-pub fn Job.is_held_by(self, position: Position, meter: Name) -> Bool {
+pub spec fn Job.is_held_by(self, position: Position, meter: Name) -> Bool {
   @seats.get(position)?.meter == meter
 }
 
@@ -188,6 +188,11 @@ pub spec fn Job.turns_away(self, position: Position, meter: Name, now: Millis) -
 // Whether the meter has the position, and has already got as far as this number.
 pub spec fn Job.has_passed(self, position: Position, meter: Name, sequence: Sequence) -> Bool {
   @seats.get(position) is some(seat) and seat.meter == meter and sequence <= seat.sequence
+}
+
+pub fn Job.holder(self, position: Position) -> read Name? {
+  seat = try @seats.get(position)
+  seat.meter
 }
 
 pub fn Job.is_idle(self, now: Millis) -> Bool {

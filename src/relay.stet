@@ -487,7 +487,7 @@ pub fn Relay.report(self, sender: net.Peer, origin: Origin) -> List<Outgoing> {
 
   site = @sites.get(origin.job) else return []
   if site.addresses.get(origin.position) != sender { return [] }
-  if not site.job.is_held_by(origin.position, origin.meter) { return [] }
+  if site.job.holder(origin.position) != origin.meter { return [] }
 
   summaries = site.job.results.in_order()
   summaries.map(summary => Outgoing { to: sender, line: wire.result_line(origin.job, summary) })
