@@ -1,10 +1,8 @@
 # Notes
 
 ## Open questions
-- **Does a sync that's old, and also shows a wrong clock, stop a finish?** Here it does. The two latest syncs are compared as of the later one, allowing for drift, so waiting a minute doesn't turn a refusal into a result.
-- **Is a change of flue announced if its result has already been replaced?** Here it isn't. `withdrawn` is only sent when a result is dropped, so the reading just gets `late`.
-- **May a reading that's marked with a finished measurement show that its clock was set?** The ticket says that it doesn't disturb the new measurement, but rule 3 comes first. If its timestamp runs backward or into the future, its meter has to sync before the next draft.
-- **What if a meter goes back to a finished number?** The protocol forbids that. Here such a reading says nothing of its flue, as the ticket asks, so a move is only noticed at that meter's next reading with a later number.
+- **What if a slow answer shows that its meter's clock was set?** The ticket says to go on using the earlier sync, but that would give drafts from a clock that's known to have changed, and rule 3 comes first. So the answer gets `slow` and the measurement is kept, but that clock is unknown until the meter next gets `synced`. An answer shows this if its timestamp runs backward, or if no network delay or drift could make it fit the earlier sync.
+- **Should such an answer stop a finish too?** Here it doesn't, however far off its clock is. It isn't an accepted sync, and rule 3 is only about drafts.
 
 ## Rules that must always hold
 1. We're only given a draft when both of us are on the same flue.
@@ -16,24 +14,29 @@
 7. A result is the count, mean, lowest and highest of exactly the drafts of one measurement, on one flue, that was never refused. No draft is in two results.
 8. A kept result only changes when we finish that flue again or are told that it's withdrawn, and lasts as long as its job.
 9. No late or repeated datagram finishes a measurement twice, or brings back a result.
+10. One slow sync soon after a good one doesn't by itself cost us a measurement.
+11. No run of slow answers keeps a sync in use for drafts past its minute.
 
 ## Other rules
 - A measurement lasts until it's finished or refused. Moving to another flue without finishing is refused once for each meter.
-- After a finish, each meter's first reading with a later number may name any flue. One that's marked with the finished measurement, or an earlier one, never counts and is no change of flue in the new one.
-- A finish needs `--min-drafts` drafts, and is refused if the latest syncs show that the clocks differ. One that isn't `late` uses up its SEQ and counts as hearing from its meter, whatever its status. A `report` doesn't count as that.
+- After a finish, each meter's first reading with a later number may name any flue. One that's marked with the finished measurement, or an earlier one, never counts and is no change of flue in the new one. But if its timestamp runs backward or into the future, its meter has to sync before the next draft.
+- A meter is trusted not to go back to a finished number. If it does, a move to another flue is only noticed at its next reading with a later number.
+- A finish needs `--min-drafts` drafts, and is refused if the latest accepted syncs show that the clocks differ. However old they are, they're compared as of the later one, allowing for drift, so waiting doesn't turn a refusal into a result. A finish that isn't `late` uses up its SEQ and counts as hearing from its meter, whatever its status. A `report` doesn't count as that.
 - A job keeps the latest result for each of at most 32 flues. A withdrawal frees that flue's place, and doesn't restore the result before it.
-- A result is withdrawn by a reading of another flue that's marked with its measurement, and has a SEQ below the highest that the server had from that meter at the finish. That holds however many measurements have followed, but only while that meter has the position.
+- A result is withdrawn by a reading of another flue that's marked with its measurement, and has a SEQ below the highest that the server had from that meter at the finish. That holds however many measurements have followed, but only while that meter has the position. If the result has already been replaced, the reading just gets `late`, and no `withdrawn` is sent.
 - The draft is the roof's pressure less the hearth's, so a flue that draws has a positive draft.
 - The server learns of a change of flue only from readings. If every reading from a short visit to another flue is lost, nothing is refused. If one arrives late, the measurement is refused then, and drafts that were sent meanwhile aren't taken back.
 - An overtaken reading is neither relayed nor paired, so a network that reorders costs drafts. It still shows which flue its meter was on. Readings from before a meter took its position, or from before its last refused change of flue, show nothing.
 - The reading that shows a change of flue doesn't count. Its operator needs a fresh one too.
-- A reading is judged against the partner's waiting reading with the nearest timestamp. Different flues and clocks are reported then, even if the two are outside the window. If they'd make a draft, the meters' latest syncs are judged too, so a sync that's slow or over a minute old spoils a reading that was already waiting.
+- A reading is judged against the partner's waiting reading with the nearest timestamp. Different flues and clocks are reported then, even if the two are outside the window. If they'd make a draft, the meters' latest accepted syncs are judged too, so one that's too slow or over a minute old spoils a reading that was already waiting.
+- A clock answer is slow if its round trip is more than half of `--max-skew`. It's set aside, as `slow`, if its meter has the position, and that meter's last accepted sync wasn't slow and had its probe sent at most 30 seconds before this answer arrived. It still uses up its SEQ, counts as hearing from its meter, and moves the meter to its address.
+- A meter whose clock is unknown gets `slow` like any other, and its clock stays unknown. So if all its answers are slow, it may take 30 seconds to get `synced`.
 - A meter that has never synced has no position, so its readings aren't relayed. Only that meter is told, by `unsynced`, and the partner just sees `waiting`.
-- If a meter's sync is over a minute old, or its timestamps run backward or into the future, its readings are refused as `clocks-unknown` until it syncs again.
-- A meter is trusted to sync at once when its clock is set. If it doesn't, a clock that slips back looks like a slow network, and gets drafts until its next sync is accepted.
+- If a meter's sync is over a minute old, or its timestamps run backward or into the future, its readings are refused as `clocks-unknown` until it gets `synced` again.
+- A meter is trusted to sync at once when its clock is set. If it doesn't, a clock that slips back looks like a slow network, and gets drafts until a clock answer shows the slip.
 - A lost draft isn't sent again, though it's in the result. Nor is a lost `withdrawn`, which only shows as a result that's missing from a `report`.
 - Anyone who can reach the server and knows a job's name may take a free position in it, or a held one if they know its meter's name too, and can then finish measurements and read the results. Its holder is shut out, and the partner isn't told if the name is the same. Ten addresses can use up all 10,000 jobs.
-- A probe has to be answered within 5 seconds, from the address that it was sent to. A meter whose address changes syncs again under the same name, and keeps its position. A reading from any address but the one that it last synced from is as good as lost.
+- A probe has to be answered within 5 seconds, from the address that it was sent to. A meter whose address changes syncs again under the same name, and keeps its position. A reading from any address but the one where it last got `synced` or `slow` is as good as lost.
 - An address that hasn't answered a probe is never sent more bytes than it sent, so a `sync` without its padding may get no reply.
 - Another meter can take a position once its holder has been silent for 30 seconds, which abandons the measurement.
 - A job keeps its newest 128 unpaired readings, so a meter that takes 100 a second can only be paired with readings that arrive within about 3 seconds. Nobody is told when a waiting reading expires or is dropped.
