@@ -98,7 +98,7 @@ fn World.deliver(edit self, datagram: Datagram) {
   match datagram {
     :answer(position, sequence, sent, stamp) => {
       clock = clocks.sample(sent, stamp, @now) else return
-      _ = @job.sync(position, position.name, sequence, clock)
+      _ = @job.sync(position, position.name, sequence, clock, limits)
       if @joined_with[Int(position)] is none { @joined_with[Int(position)] = sequence }
     }
     :reading(reading) => {

@@ -19,6 +19,18 @@ pub fn sample(sent: Millis, stamp: Millis, received: Millis) -> Sample? {
 expect sample(100, 7, 5100) is not none
 expect sample(100, 7, 5101) is none
 
+// For this long after its probe, a quick sample is kept in place of a slow one.
+const quick_sample_hold_ms = 30_000
+
+fn Sample.is_slow(self, max_skew: Millis) -> Bool { @received - @sent > max_skew / 2 }
+
+// Whether this sample stays in use, and a later answer from its meter is set aside.
+pub fn Sample.outranks(self, answer: Sample, max_skew: Millis) -> Bool {
+  answer.is_slow(max_skew)
+    and not @is_slow(max_skew)
+    and answer.received - @sent <= quick_sample_hold_ms
+}
+
 // A meter's clock less the server's is somewhere in this range. The network's delay can be split
 // between the two directions in any way, so the server keeps the range and never picks a midpoint.
 pub data Offset { low: Lead, high: Lead } where low <= high

@@ -27,9 +27,9 @@ type Seat {
   sequence: Sequence,
   stamp: Millis,
   heard_at: Millis,
-  last_sync: Sample,
-  needs_sync: Bool,  // whether that sample has failed to date a reading, as when the clock was set
-  flue: Flue?,       // none until its first reading, and again after each finish
+  last_sync: Sample,  // the last that was accepted, so never an answer that was set aside
+  needs_sync: Bool,   // whether that sample has failed to date a reading, as when the clock was set
+  flue: Flue?,        // none until its first reading, and again after each finish
 
   // The number of the newest reading that gave its flue. With no flue, it's the highest number that
   // it had sent when it took the position, or at the last finish.
@@ -209,7 +209,8 @@ pub fn Job.is_idle(self, now: Millis) -> Bool {
 }
 
 // `replaced` means that the meter took over from a silent one, which abandons the measurement.
-pub type Synced = synced | replaced | late | taken
+// `slow` means that the answer was set aside, and the meter's earlier sync stays.
+pub type Synced = synced | replaced | slow | late | taken
 
 // Records a meter's answer to a clock probe. That's also how a meter takes its position.
 pub fn Job.sync(
@@ -218,6 +219,7 @@ pub fn Job.sync(
   meter: Name,
   sequence: Sequence,
   clock: Sample,
+  limits: Limits,
 ) -> Synced {
   spec holder = (old @seats).get(position)
 
@@ -266,6 +268,11 @@ pub fn Job.sync(
   if @seats.get(position) is some(seat) {
     if seat.meter == meter {
       if sequence <= seat.sequence { return :late }
+      if seat.last_sync.outranks(clock, limits.max_skew) {
+        @seats.put(position, Seat { ..seat, sequence, heard_at: clock.received })
+        return :slow
+      }
+
       flue = seat.flue
       flue_sequence = seat.flue_sequence
       flue_since = seat.flue_since
@@ -666,9 +673,10 @@ pub fn Job.after_sync(
   meter: Name,
   sequence: Sequence,
   clock: Sample,
+  limits: Limits,
 ) -> Job {
   var job = copy self
-  _ = job.sync(position, meter, sequence, clock)
+  _ = job.sync(position, meter, sequence, clock, limits)
   job
 }
 
@@ -726,6 +734,6 @@ pub fn sync_hides_no_change_of_flue(
   var direct = copy job, overtaken = copy job
   outcome = direct.receive(meter, reading, now, limits)
   if outcome is not :refused(:flue_changed(_, _, _)) { return true }
-  _ = overtaken.sync(reading.position, meter, sequence, clock)
+  _ = overtaken.sync(reading.position, meter, sequence, clock, limits)
   overtaken.receive(meter, reading, now, limits) == outcome
 }

@@ -2,7 +2,13 @@ const limits = Limits { max_skew: 500, window: 2000, lifetime: 10_000, min_draft
 
 // Syncs a meter that's named after its position, over a network with no delay.
 fn Job.sync_at(edit self, position: Position, now: Millis, ahead: Millis = 0) -> Synced {
-  @sync(position, position.name, now, Sample { sent: now, stamp: now + ahead, received: now })
+  @sync(
+    position,
+    position.name,
+    now,
+    Sample { sent: now, stamp: now + ahead, received: now },
+    limits,
+  )
 }
 
 fn synced_job() -> Job {
@@ -157,7 +163,13 @@ test "a waiting reading gives no draft once its meter's clock is unknown" {
   match each("old", "slow", "jumped") {
     "old" => expect job.measure(:hearth, 60_001) == :refused(:clocks_unknown)
     "slow" => {
-      _ = job.sync(:roof, "roof", 60_000, Sample { sent: 59_000, stamp: 59_900, received: 60_000 })
+      _ = job.sync(
+        :roof,
+        "roof",
+        60_000,
+        Sample { sent: 59_000, stamp: 59_900, received: 60_000 },
+        limits,
+      )
       expect job.measure(:hearth, 60_000) == :refused(:clocks_unknown)
     }
     else => {
@@ -171,8 +183,9 @@ test "a waiting reading gives no draft once its meter's clock is unknown" {
 test "a new meter abandons the measurement, and the old one is then a stranger" {
   var job = synced_job()
   _ = job.measure(:roof, 100)
-  expect job.sync(:roof, "spare", 1, Sample { sent: 30_099, stamp: 0, received: 30_099 }) == :taken
-  expect job.sync(:roof, "spare", 2, Sample { sent: 30_100, stamp: 0, received: 30_100 })
+  expect job.sync(:roof, "spare", 1, Sample { sent: 30_099, stamp: 0, received: 30_099 }, limits)
+    == :taken
+  expect job.sync(:roof, "spare", 2, Sample { sent: 30_100, stamp: 0, received: 30_100 }, limits)
     == :replaced
   expect job.current.number == 2 and job.current.last_ending == :refused(:meter_changed(:roof))
   expect job.measure(:roof, 30_200) == :unsynced
@@ -193,11 +206,13 @@ fn Job.finish_at(edit self, position: Position, now: Millis) -> Finish {
 test "a sync that's only slow or old doesn't stop a finish" {
   var job = synced_job()
   job.take_drafts(100)
+  (received, outcome): (Millis, Synced) = each((5200, :slow), (35_200, :synced))
   if each(true, false) {
-    _ = job.sync(:roof, "roof", 5200, Sample { sent: 200, stamp: 5200, received: 5200 })
+    slow = Sample { sent: received - 5000, stamp: received, received }
+    expect job.sync(:roof, "roof", received, slow, limits) == outcome
   }
 
-  expect job.finish_at(:hearth, each(5300, 70_000, 40_000_000)) is :finished(_)
+  expect job.finish_at(:hearth, each(received + 100, 70_000, 40_000_000)) is :finished(_)
 }
 
 test "syncs that show the clocks to differ stop a finish, however long it waits" {
@@ -320,8 +335,13 @@ test "a replaced result isn't withdrawn, and doesn't come back when the next one
 test "a result is only withdrawn by a meter that took part, while it has its position" {
   var job = finished_job()
   visit = Reading { ..job.reading(:roof, 103, flue: 2), measurement: 1 }
-  expect job.sync(:roof, "spare", 1, Sample { sent: 40_000, stamp: 40_000, received: 40_000 })
-    == :replaced
+  expect job.sync(
+    :roof,
+    "spare",
+    1,
+    Sample { sent: 40_000, stamp: 40_000, received: 40_000 },
+    limits,
+  ) == :replaced
   expect job.receive("spare", visit, 40_000, limits) == :abandoned
   expect job.deliver(visit, 40_000) == :unsynced and job.flues_with_results() == [1]
   expect job.sync_at(:roof, 70_000) == :replaced

@@ -111,6 +111,7 @@ pub fn Relay.sync(
   origin: Origin,
   sequence: Sequence,
   clock: Sample,
+  limits: Limits,
 ) -> List<Outgoing> {
   spec before = (old @sites).get(origin.job)
   spec is_taken =
@@ -136,7 +137,10 @@ pub fn Relay.sync(
 
   // All that Job.sync claims is true of the job that's kept.
   claim if before is some(was) and @sites.get(origin.job) is some(updated) {
-    identical(updated.job, was.job.after_sync(origin.position, origin.meter, sequence, clock))
+    identical(
+      updated.job,
+      was.job.after_sync(origin.position, origin.meter, sequence, clock, limits),
+    )
   }
 
   // The partner's address is left alone, and so is every other job.
@@ -152,7 +156,7 @@ pub fn Relay.sync(
       count >= 1_000_000_000
         and identical(
           opened.job,
-          Job(first).after_sync(origin.position, origin.meter, sequence, clock),
+          Job(first).after_sync(origin.position, origin.meter, sequence, clock, limits),
         )
         and opened.job.current.number == first
     }
@@ -185,12 +189,13 @@ pub fn Relay.sync(
   }
 
   edit site = @sites.at_to_edit(origin.job)
-  outcome = site.job.sync(origin.position, origin.meter, sequence, clock)
-  if outcome is :synced | :replaced { site.addresses[origin.position] = sender }
+  outcome = site.job.sync(origin.position, origin.meter, sequence, clock, limits)
+  if outcome is :synced | :replaced | :slow { site.addresses[origin.position] = sender }
   match outcome {
     :synced => site.ack(sender, origin, sequence, :synced)
     :replaced => site.ack(sender, origin, sequence, :synced)
       + site.tell_both(wire.refused(origin.job, site.job.current))
+    :slow => site.ack(sender, origin, sequence, :slow)
     :late => site.ack(sender, origin, sequence, :late)
     :taken => reject(sender, origin, sequence, :taken)
   }

@@ -36,12 +36,13 @@ fn respond(key: Key, limits: Limits, datagram: Datagram) -> List<Outgoing> {
   }
 
   // A meter only gets a position if its token is good for its address, and that dates its clock.
-  claim before Relay.sync(_, from, named, number, sample) {
+  claim before Relay.sync(_, from, named, number, sample, applied) {
     from == datagram.sender
       and parsed is some((_, :clock(_, _, sealed)))
       and parsed == (named, :clock(number, sample.stamp, sealed))
       and probes.time_sent(key, named, from, sealed) returned some(sample.sent)
       and last clocks.now returned sample.received
+      and applied == limits
   }
 
   // The replies are the relay's, unless they're a probe or an error.
@@ -70,7 +71,7 @@ fn respond(key: Key, limits: Limits, datagram: Datagram) -> List<Outgoing> {
       sent = probes.time_sent(key, origin, sender, token)
       shared_state.change(Shared, (state, _) => {
         if sent is some(time) and clocks.sample(time, stamp, clocks.now()) is some(clock) {
-          state.sync(sender, origin, sequence, clock)
+          state.sync(sender, origin, sequence, clock, limits)
         } else {
           relay.reject(sender, origin, sequence, :unsynced)
         }

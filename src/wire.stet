@@ -20,6 +20,7 @@ pub type Request =
 // What became of a clock answer, a reading or a finish.
 pub table Status | word: Str {
   synced         | "synced"
+  slow           | "slow"
   late           | "late"
   abandoned      | "abandoned"
   expired        | "expired"
