@@ -118,6 +118,11 @@ pub fn shown_skew(a: Sample, b: Sample, max_skew: Millis) -> Int? {
   if compare(a.range(later), b.range(later), max_skew) is :apart(ms) { ms } else { none }
 }
 
+// Whether two samples can't be from one clock, unless it was set between them.
+pub fn Sample.contradicts(self, other: Sample) -> Bool {
+  shown_skew(self, other, max_skew: 0) is not none
+}
+
 // Clocks that are too far apart are never passed, and clocks that agree are never blamed.
 pub proof fn comparison_is_sound(a: Offset, b: Offset, max_skew: Millis, a_us: Int, b_us: Int) {
   require a.low * 1000 <= a_us <= a.high * 1000 and b.low * 1000 <= b_us <= b.high * 1000

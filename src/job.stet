@@ -28,7 +28,7 @@ type Seat {
   stamp: Millis,
   heard_at: Millis,
   last_sync: Sample,  // the last that was accepted, so never an answer that was set aside
-  needs_sync: Bool,   // whether that sample has failed to date a reading, as when the clock was set
+  needs_sync: Bool,   // whether a later timestamp didn't fit that sample, as when the clock was set
   flue: Flue?,        // none until its first reading, and again after each finish
 
   // The number of the newest reading that gave its flue. With no flue, it's the highest number that
@@ -50,6 +50,12 @@ fn Seat.clock(self) -> Sample? {
 fn Seat.offset(self, stamp: Millis, now: Millis) -> Offset? {
   offset = try (try @clock()).offset(now)
   if @stamp <= stamp <= now + offset.high { offset } else { none }
+}
+
+// An answer that's set aside can't vouch for the clock, but it can still show that it was set.
+fn Seat.after_setting_aside(self, sequence: Sequence, answer: Sample) -> Seat {
+  needs_sync = @needs_sync or answer.stamp < @stamp or answer.contradicts(@last_sync)
+  Seat { ..self, sequence, stamp: answer.stamp, heard_at: answer.received, needs_sync }
 }
 
 // Keeps the flue of the newest reading, and returns the change that this one shows, if any.
@@ -269,7 +275,7 @@ pub fn Job.sync(
     if seat.meter == meter {
       if sequence <= seat.sequence { return :late }
       if seat.last_sync.outranks(clock, limits.max_skew) {
-        @seats.put(position, Seat { ..seat, sequence, heard_at: clock.received })
+        @seats.put(position, seat.after_setting_aside(sequence, clock))
         return :slow
       }
 

@@ -180,6 +180,44 @@ test "a waiting reading gives no draft once its meter's clock is unknown" {
   }
 }
 
+// The roof answers a probe that was sent at 1000 ms, and the answer arrives at 2200 ms.
+fn Job.answer_slowly(edit self, stamp: Millis) -> Synced {
+  @sync(:roof, "roof", 2200, Sample { sent: 1000, stamp, received: 2200 }, limits)
+}
+
+test "a slow answer only stops a draft if no delay could make it fit the earlier sync" {
+  var job = synced_job()
+  expect job.measure(:roof, 500) == :waiting
+  (stamp, fits): (Millis, Bool) =
+    each((995, false), (996, true), (1600, true), (2204, true), (2205, false), (1 << 53, false))
+  expect job.answer_slowly(stamp) == :slow
+  outcome = job.measure(:hearth, 2300)
+  expect if fits { outcome is :paired(_) } else { outcome == :refused(:clocks_unknown) }
+}
+
+test "timestamps that run backward, to a slow answer or from it, make the clock unknown" {
+  var job = synced_job()
+  expect job.measure(:roof, 2000) == :waiting
+  (answered, taken): (Millis, Millis) = each((1999, 2300), (2100, 2099))
+  expect job.answer_slowly(answered) == :slow
+  expect job.deliver(Reading { ..job.reading(:roof, 2300), stamp: taken }, 2300)
+    == :refused(:clocks_unknown)
+}
+
+test "an answer that's set aside doesn't vouch for a clock that's unknown" {
+  var job = synced_job()
+  jumped = Reading { ..job.reading(:roof, 100), stamp: 900 }
+  expect job.deliver(jumped, 100) == :refused(:clocks_unknown)
+  expect job.answer_slowly(2000) == :slow
+  expect job.measure(:roof, 2300) == :refused(:clocks_unknown)
+}
+
+test "a new meter's slow answer isn't set aside for its predecessor's quick one" {
+  var job = synced_job()
+  slow = Sample { sent: 28_800, stamp: 30_000, received: 30_000 }
+  expect job.sync(:roof, "spare", 1, slow, limits) == :replaced
+}
+
 test "a new meter abandons the measurement, and the old one is then a stranger" {
   var job = synced_job()
   _ = job.measure(:roof, 100)

@@ -933,3 +933,33 @@ test "a slow answer is still turned away as unsynced, taken or full" {
     expect stranger.sync(round_trip: 1200ms) == "error {job_name} 1 {rejection}"
   })
 }
+
+test "a slow answer that shows a clock was set stops drafts until its meter has synced" {
+  with_server(() => {
+    var roof = join("ann", "j", "roof"), hearth = join("bob", "j", "hearth")
+    first = roof.measurement
+    take_drafts(edit roof, edit hearth, 1, [1, 2])
+    wait(5s)
+    roof.ahead = each(1h, 600ms, -3s)
+    expect roof.sync(round_trip: 1200ms) == "slow" and inbox("bob").is_empty()
+    if each(true, false) {
+      expect roof.measure() == "refused"
+      expect shared_news(edit roof, edit hearth) == "refused j {first + 1} clocks-unknown"
+    } else {
+      roof.ahead = 0s
+      expect roof.sync() == "synced"
+      expect finish_flue(edit roof, edit hearth, 1, [3]) == "result j {first} 1 3 2 1 3"
+    }
+  })
+}
+
+test "an answer that's set aside doesn't stop a finish, whatever its clock says" {
+  with_server(() => {
+    var roof = join("ann", "j", "roof"), hearth = join("bob", "j", "hearth")
+    first = roof.measurement
+    take_drafts(edit roof, edit hearth, 1, [1, 2, 3])
+    roof.ahead = 1h
+    expect roof.sync(round_trip: 1200ms) == "slow"
+    expect finish_flue(edit roof, edit hearth, 1, []) == "result j {first} 1 3 2 1 3"
+  })
+}
