@@ -3,7 +3,7 @@
 // draft by that and not by the server's estimates.
 import random
 import ./clocks { Millis, Sample }
-import ./job { Job, Outcome }
+import ./job { Job, Outcome, Synced }
 import ./pairing { Flue, Limits, Pair, Position, Reading, Refusal }
 
 const limits = Limits { max_skew: 500, window: 2000, lifetime: 10_000, min_drafts: 3 }
@@ -32,6 +32,9 @@ type World {
   facts: List<Fact> = [],
   joined_with: [Int?; 2] = [none, none],  // the SEQ with which each meter took its position
   newest: [Reading?; 2] = [none, none],   // of each meter's readings that have arrived
+  highest: [Int; 2] = [0, 0],             // of each meter's SEQs that have been used up
+  accepted: [Sample?; 2] = [none, none],  // each meter's last accepted sync
+  set_aside: Int = 0,
   refusals: Int = 0,
   drafts: Int = 0,
 }
@@ -71,6 +74,7 @@ fn World.check_draft(edit self, pair: Pair) {
 
   expect (roof.ahead - hearth.ahead).abs() <= 500
   expect (@meters[0].ahead - @meters[1].ahead).abs() <= 500
+  expect @accepted.all(last => last is some(clock) and @now - clock.sent <= 60_000)
   expect (roof.time - hearth.time).abs() <= 2500
   for index in indexes {
     edit fact = @facts[index]
@@ -87,6 +91,7 @@ fn World.check_draft(edit self, pair: Pair) {
 fn World.note_arrival(edit self, reading: Reading) -> Refusal? {
   if reading.sequence < try @joined_with[Int(reading.position)] { return none }
   @facts[Int(reading.pressure)].has_arrived = true
+  @highest[Int(reading.position)] = max(@highest[Int(reading.position)], reading.sequence)
   previous = copy @newest[Int(reading.position)]
   if previous is some(newest) and newest.sequence >= reading.sequence { return none }
   @newest[Int(reading.position)] = reading
@@ -94,11 +99,28 @@ fn World.note_arrival(edit self, reading: Reading) -> Refusal? {
   if from == reading.flue { none } else { :flue_changed(reading.position, from, reading.flue) }
 }
 
+// Returns the outcome that's due for a clock answer.
+fn World.note_answer(edit self, position: Position, sequence: Int, clock: Sample) -> Synced {
+  if sequence <= @highest[Int(position)] { return :late }
+  @highest[Int(position)] = sequence
+  if @now - clock.sent > 250
+      and @accepted[Int(position)] is some(last)
+      and last.received - last.sent <= 250
+      and @now - last.sent <= 30_000 {
+    @set_aside += 1
+    return :slow
+  }
+
+  @accepted[Int(position)] = clock
+  :synced
+}
+
 fn World.deliver(edit self, datagram: Datagram) {
   match datagram {
     :answer(position, sequence, sent, stamp) => {
       clock = clocks.sample(sent, stamp, @now) else return
-      _ = @job.sync(position, position.name, sequence, clock, limits)
+      outcome = @job.sync(position, position.name, sequence, clock, limits)
+      expect outcome == @note_answer(position, sequence, clock)
       if @joined_with[Int(position)] is none { @joined_with[Int(position)] = sequence }
     }
     :reading(reading) => {
@@ -137,6 +159,13 @@ fn World.step(edit self, edit rng: random.Rng) {
     11..=45 => @transmit(edit rng, @take_reading(position))
     46..=70 => if rng.choice(@sent.last_items(12)) is some(datagram) { @deliver(copy datagram) }
     71..=75 => if rng.choice(@sent) is some(datagram) { @deliver(copy datagram) }
+    76 => {
+      // A clock slips back by more than its slow answer can hide, and its meter carries on.
+      @meters[Int(position)].ahead = -7000
+      answer = @answer_probe(position, 700)
+      @sent.push(answer)
+      @deliver(answer)
+    }
     else => @hear_from_server(position)
   }
 }
@@ -166,8 +195,9 @@ test "no draft breaks a rule, and there's a draft once the trouble is over" (see
   expect world.drafts == drafts + 1
 }
 
-test "the runs have plenty of drafts and refusals to judge" {
+test "the runs have plenty of drafts, refusals and slow answers to judge" {
   worlds = List.filled_by(20, seed => run(u64(seed)))
   expect worlds.sum(world => world.drafts) > 100
   expect worlds.sum(world => world.refusals) > 100
+  expect worlds.sum(world => world.set_aside) > 100
 }

@@ -411,7 +411,7 @@ test "the crews' runs have plenty of each thing to judge" {
     seen = two_crews.play(1, steps: 3000)
     for word in [
       "paired", "late", "abandoned", "expired", "flue-changed", "different-flues", "clocks-differ",
-      "clocks-unknown", "taken", "overtaken-change",
+      "clocks-unknown", "taken", "overtaken-change", "slow",
     ] {
       expect (seen.get(word) else 0) >= 3
     }

@@ -35,8 +35,8 @@ type Meter {
   facts: Map<Int, Fact> = Map(),  // by SEQ
   newest: Fact? = none,           // of its readings that have arrived, since the last finish
   highest: Int = 0,               // of the SEQs that the server has acknowledged
-  synced_at: Int = 0,
-  synced_with: Int = 0,  // the SEQ of its last accepted clock answer
+  answered_at: Int = 0,
+  answered_with: Int = 0,  // the SEQ of its last clock answer that was accepted or set aside
 }
 
 fn Meter.origin(self) -> Text { "{@job} {@position} {@socket}" }
@@ -114,7 +114,7 @@ fn World.note_arrival(edit self, index: Int, fact: Fact) -> Text? {
   if meter.newest is some(newest) and newest.sequence >= fact.sequence { return none }
   from = try replace(edit meter.newest, fact)?.flue
   if from == fact.flue { return none }
-  if fact.sequence < meter.synced_with { @seen.increment("overtaken-change") }
+  if fact.sequence < meter.answered_with { @seen.increment("overtaken-change") }
   "flue-changed {meter.position} {from} {fact.flue}"
 }
 
@@ -269,9 +269,9 @@ fn World.deliver(edit self, datagram: Datagram) -> Text {
   }
 
   crew.measurement = measurement
-  if status == "synced" {
-    @meters[index].synced_at = arrival
-    @meters[index].synced_with = sequence
+  if status == "synced" or status == "slow" {
+    @meters[index].answered_at = arrival
+    @meters[index].answered_with = sequence
   }
 
   status
@@ -298,7 +298,7 @@ fn World.transmit(edit self, edit rng: random.Rng, datagram: Datagram) {
 // The stranger asks for a position that's in use, and sends a copy of a meter's datagram.
 fn World.intrude(edit self, edit rng: random.Rng, index: Int) {
   meter = copy @meters[index]
-  if now() - meter.synced_at > 29_000 { return }
+  if now() - meter.answered_at > 29_000 { return }
   origin = "{meter.job} {meter.position} {stranger}"
   expect send(stranger, "clock {origin} 1 {now()} {token_for(stranger, origin)}")
     == "error {meter.job} 1 taken"
