@@ -26,6 +26,10 @@ fn Sample.is_slow(self, max_skew: Millis) -> Bool { @received - @sent > max_skew
 
 // Whether this sample stays in use, and a later answer from its meter is set aside.
 pub fn Sample.outranks(self, answer: Sample, max_skew: Millis) -> Bool {
+  claim result
+    == (2 * (@received - @sent) <= max_skew < 2 * (answer.received - answer.sent)
+      and answer.received <= @sent + 30_000)
+
   answer.is_slow(max_skew)
     and not @is_slow(max_skew)
     and answer.received - @sent <= quick_sample_hold_ms
@@ -121,6 +125,41 @@ pub fn shown_skew(a: Sample, b: Sample, max_skew: Millis) -> Int? {
 // Whether two samples can't be from one clock, unless it was set between them.
 pub fn Sample.contradicts(self, other: Sample) -> Bool {
   shown_skew(self, other, max_skew: 0) is not none
+}
+
+// Whether a clock that's this far ahead of the server's could have given the sample.
+pub spec fn Sample.allows(self, offset_us: Int) -> Bool {
+  (@stamp - @received - 1) * 1000 < offset_us < (@stamp + 1 - @sent) * 1000
+}
+
+// No delay makes a clock look as if it was set, and nor does its drift.
+pub proof fn steady_clock_is_never_blamed(
+  earlier: Sample,
+  answer: Sample,
+  then_us: Int,
+  now_us: Int,
+) {
+  require earlier.allows(then_us) and answer.allows(now_us) and earlier.received <= answer.received
+  require max(now_us - then_us, then_us - now_us) * 5000
+    <= (answer.received + 1 - min(earlier.sent, answer.sent)) * 1000
+
+  claim not answer.contradicts(earlier)
+}
+
+// An answer that shows two clocks to differ contradicts any earlier sample by which they agree.
+pub proof fn no_difference_is_overlooked(
+  earlier: Sample,
+  answer: Sample,
+  partner: Offset,
+  now: Millis,
+  max_skew: Millis,
+) {
+  claim if earlier.offset(now) is some(kept) and answer.offset(now) is some(shown) {
+    if compare(kept, partner, max_skew) is :close
+        and compare(shown, partner, max_skew) is :apart(_) {
+      answer.contradicts(earlier)
+    }
+  }
 }
 
 // Clocks that are too far apart are never passed, and clocks that agree are never blamed.

@@ -54,6 +54,8 @@ fn Seat.offset(self, stamp: Millis, now: Millis) -> Offset? {
 
 // An answer that's set aside can't vouch for the clock, but it can still show that it was set.
 fn Seat.after_setting_aside(self, sequence: Sequence, answer: Sample) -> Seat {
+  proved require @sequence < sequence
+
   needs_sync = @needs_sync or answer.stamp < @stamp or answer.contradicts(@last_sync)
   Seat { ..self, sequence, stamp: answer.stamp, heard_at: answer.received, needs_sync }
 }
@@ -235,6 +237,44 @@ pub fn Job.sync(
   claim identical(@results, old @results) and @current.last_finished == old @current.last_finished
   claim identical(@seats.get(position.partner()), (old @seats).get(position.partner()))
 
+  // An answer is set aside just when it's the holder's, isn't late, and yields to its last sync.
+  claim (result is :slow)
+    == (holder is some(known)
+      and known.meter == meter
+      and known.sequence < sequence
+      and known.last_sync.outranks(clock, limits.max_skew))
+
+  // Then the earlier sync stays, and is only put out of use if the answer shows a clock that was
+  // set.
+  claim if result is :slow {
+    holder is some(was)
+      and @seats.get(position) is some(held)
+      and held == Seat {
+        ..was,
+        sequence,
+        stamp: clock.stamp,
+        heard_at: clock.received,
+        needs_sync: held.needs_sync,
+      }
+      and held.clock()
+        == if was.stamp <= clock.stamp and not clock.contradicts(was.last_sync) {
+          was.clock()
+        } else {
+          none
+        }
+  }
+
+  // So no run of such answers lets that sync vouch for a draft past its minute.
+  claim if result is :slow {
+    every now: Millis {
+      if @seats.have_close_clocks(now, limits) {
+        (old @seats).have_close_clocks(now, limits)
+          and holder is some(was)
+          and now <= was.last_sync.sent + 60_000
+      }
+    }
+  }
+
   // The meter now has the position, and its next readings are dated by this sample.
   claim if result is :synced | :replaced {
     @seats.get(position) is some(held)
@@ -258,7 +298,7 @@ pub fn Job.sync(
   }
 
   // The measurement goes on, unless the position changes hands.
-  claim if result is :synced {
+  claim if result is :synced | :slow {
     identical(@current, old @current) and (holder is none or holder?.meter == meter)
   }
 
@@ -742,4 +782,29 @@ pub fn sync_hides_no_change_of_flue(
   if outcome is not :refused(:flue_changed(_, _, _)) { return true }
   _ = overtaken.sync(reading.position, meter, sequence, clock, limits)
   overtaken.receive(meter, reading, now, limits) == outcome
+}
+
+// A slow answer that fits the quick one before it costs no draft, whether that's due to a reading
+// of the partner's or to one that its own meter takes afterward.
+pub proof fn slow_answer_costs_no_draft(
+  job: Job,
+  position: Position,
+  sequence: Sequence,
+  answer: Sample,
+  reader: Name,
+  reading: Reading,
+  now: Millis,
+  limits: Limits,
+) {
+  require job.owes_draft(reader, reading, now, limits)
+  require reading.position != position
+    or (sequence < reading.sequence and answer.stamp <= reading.stamp)
+
+  claim if job.seats.get(position) is some(seat)
+      and seat.last_sync.outranks(answer, limits.max_skew)
+      and seat.stamp <= answer.stamp
+      and not answer.contradicts(seat.last_sync) {
+    job.after_sync(position, seat.meter, sequence, answer, limits)
+      .owes_draft(reader, reading, now, limits)
+  }
 }

@@ -171,6 +171,12 @@ pub fn Relay.sync(
     }
   }
 
+  // If the measurement goes on, as after an answer that's set aside, the partner hears nothing.
+  claim if before is some(was)
+      and @sites.get(origin.job)?.job.current.number == was.job.current.number {
+    result.size == 1 and result[0].to == sender
+  }
+
   // Both are told if the measurement is abandoned.
   claim if before is some(was) {
     @sites.get(origin.job) is some(updated)
