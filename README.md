@@ -12,7 +12,7 @@ In another terminal, `./demo.sh 7400` plays both meters through to a result, and
 | Option | Default | Meaning |
 |-|-|-|
 | `--listen HOST:PORT` | | Where meters send their datagrams |
-| `--max-skew` | `500ms` | The most that the two clocks may differ by. It has to be more than the sum of the two meters' round trips, and up to 28 ms for rounding and drift, or the server can never tell |
+| `--max-skew` | `500ms` | The most that the two clocks may differ by. It has to be more than the sum of the two meters' round trips, and up to 28 ms for rounding and drift, or the server can never tell. A clock answer that takes more than half of it is slow |
 | `--window` | `2s` | The most that a pair's timestamps may differ by |
 | `--expiry` | `10s` | How long after it's taken a reading can be paired |
 | `--min-drafts` | 3 | How many drafts a measurement needs before it can be finished. At least 1 |
@@ -39,7 +39,7 @@ A datagram is one line of words, of at most 512 bytes. One that can't be read ge
 - MEASUREMENT is the meter's current measurement (see below) **when it took the reading**, or when its operator asked to finish.
 - TIME is the meter's clock in milliseconds since 1970, and PRESSURE is in millipascals, as a signed 32-bit integer.
 
-A meter syncs before its first reading, about every 20 seconds after that, and after `unsynced` or `clocks-unknown`. If its clock is set, it has to get `synced` again before it takes another reading.
+A meter syncs before its first reading, about every 20 seconds after that, and after `unsynced` or `clocks-unknown`. After `slow`, it syncs again at once. If its clock is set, it has to get `synced` again, and not just `slow`, before it takes another reading.
 
 | The server sends | To | Meaning |
 |-|-|-|
@@ -51,7 +51,7 @@ A meter syncs before its first reading, about every 20 seconds after that, and a
 | `result JOB MEASUREMENT FLUE COUNT MEAN LOWEST HIGHEST` | both, or the asker | The figures for all of a finished measurement's drafts, even any that were lost. MEAN is rounded to the nearest millipascal, halves away from zero |
 | `withdrawn JOB MEASUREMENT flue-changed POSITION FROM TO` | both | That measurement's result, for flue TO, is void, since a reading from flue FROM has come to light |
 
-For a clock answer or a reading, STATUS is `synced`, `waiting`, `paired`, `refused`, `expired`, `abandoned` (it isn't from the current measurement) or `late` (the server already has this SEQ or a higher one). But a reading that shows a change of flue is `refused`, once, even when a later datagram has overtaken it.
+For a clock answer or a reading, STATUS is `synced`, `slow` (the answer was set aside, see below), `waiting`, `paired`, `refused`, `expired`, `abandoned` (it isn't from the current measurement) or `late` (the server already has this SEQ or a higher one). But a reading that shows a change of flue is `refused`, once, even when a later datagram has overtaken it.
 
 For a finish, it's the first of these that applies. Only `refused` and `finished` end the measurement.
 1. `late` or `abandoned`, as above.
@@ -74,6 +74,12 @@ A `result` or a `withdrawn` can also be lost. So before its figures are written 
 
 **Clock skew.** A meter read its clock at some moment between the probe and its answer, which gives a range for how far that clock is from the server's. The range widens by 200 parts per million for drift, and is dropped after a minute. Two clocks agree if they're within the limit wherever in their ranges they are, and differ if they can't be. Otherwise the server can't tell. A draft needs them to agree both as they were at its readings and by their latest syncs. A finish only needs the latest syncs not to differ. For that they're compared as of the later one, however old they are.
 
+**Slow answers.** A clock answer is slow if its round trip, from the probe's sending to the answer's arrival, is more than half of `--max-skew`. It's set aside, with the status `slow`, if its meter's last accepted sync wasn't slow, and that sync's probe was sent at most 30 seconds before this answer arrived. `unsynced`, `full`, `taken` and `late` come first, and any other answer is `synced`, however slow it is.
+
+An answer that's set aside isn't an accepted sync, so it's never a meter's "latest sync" on this page. The server goes on using the earlier one, whose minute isn't extended. The measurement keeps its number, drafts and waiting readings, and the partner hears nothing. The answer still uses up its SEQ, counts as hearing from its meter, and moves the meter to the address that it came from.
+
+It can also show that its clock was set, if its timestamp runs backward or its range doesn't overlap the earlier sync's. It still gets `slow`, but until that meter gets `synced`, its readings and any pair are refused as `clocks-unknown`.
+
 ## What's proved
 
 These hold for a job as long as the server remembers it, whatever order its datagrams arrive in. They cover the way from a parsed datagram to the lines that are handed to the socket, and nothing else in the program sends. A reading that's marked with a finished measurement, or an earlier one, is left out of what they say about a meter's flue and its newest or later readings.
@@ -82,6 +88,11 @@ These hold for a job as long as the server remembers it, whatever order its data
 - A draft is only sent for one reading from each end, from the flue of both meters' newest readings, within the window and unexpired. It's sent to both. The draft is the difference of their pressures.
 - The ranges that their clocks had when the readings arrived are within the limit in the worst case, and so are the ranges from both meters' latest syncs, which are at most a minute old. A range holds the true offset for any network delay, if the clock wasn't set and drifts by at most 200 parts per million. A reading never counts if, when it arrives, its meter's sync is over a minute old, or its timestamp runs backward or lies in the future.
 - A draft is sent if a reading has a match waiting and nothing is wrong. That means it's its meter's latest datagram, is unexpired, is from the current measurement and its meter's flue, and has a known clock, that the latest syncs agree, and that no unexpired reading of the partner's is waiting with another flue or a clock that may be too far off. With no match it waits, until it's paired, expires, is voided or is the oldest of 128.
+
+**Slow answers**
+- An answer is set aside just when the conditions above hold. That leaves the measurement, the results and the meter's latest sync as they are, so no run of slow answers keeps a sync in use for drafts past its minute. Only the sender gets a reply. The answer uses up its SEQ, counts as hearing from its meter and moves it.
+- Unless the answer shows that its clock was set, it costs no draft that would have been due to the partner's next reading, or to one that its own meter takes afterward. No network delay, and no drift of up to 200 parts per million, makes its range miss the earlier sync's.
+- If it does show that, its meter's clock is unknown, and no answer that's set aside makes a clock known again. An answer whose range shows the two clocks to differ always misses an earlier range by which they agree.
 
 **Changes of flue, and late datagrams**
 - If two of a meter's readings name different flues, that's refused as a change of flue, whichever arrives first, and even if a clock answer has overtaken them. Readings from before its last refused change, the last finish or the time that it took its position are left out.
@@ -113,7 +124,7 @@ The sweep for idle jobs only forgets one whose meters have both been silent for 
 - That different flues, or clocks that are or may be too far apart, get a refusal with the right reason. It's proved that they get no draft.
 - The quotas, that idle jobs do get forgotten, and that old measurements stay dead after a restart or once their job is forgotten. That rests on the random first number, so it's very likely and not certain.
 
-Two tests play meters through a network that loses, repeats and reorders, and judge each draft and change of flue by what really happened. One runs the rules alone. The other runs the whole server with two crews and a stranger, and also checks who hears each line. It's run again with crews that finish flues, and works out every result, withdrawal and report for itself. A script fills the built server with 10,000 jobs and 1.3 million readings, and checks that a request for a new job is still quick among 30,000. It also gives 32 results to each job in a full server, and finishes a measurement of 50,000 drafts. The rules for meters aren't tested, since meters aren't part of this program.
+Two tests play meters through a network that loses, repeats and reorders, and judge each draft and change of flue by what really happened. One runs the rules alone, and also works out which clock answers should be set aside. The other runs the whole server with two crews and a stranger, and also checks who hears each line. It's run again with crews that finish flues, and works out every result, withdrawal and report for itself. A script fills the built server with 10,000 jobs and 1.3 million readings, and checks that a request for a new job is still quick among 30,000. It also gives 32 results to each job in a full server, and finishes a measurement of 50,000 drafts. The rules for meters aren't tested, since meters aren't part of this program.
 
 ## The code
 
