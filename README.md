@@ -82,17 +82,25 @@ It can also show that its clock was set, if its timestamp runs backward or its r
 
 ## What's proved
 
-These hold for a job as long as the server remembers it, whatever order its datagrams arrive in. They cover the way from a parsed datagram to the lines that are handed to the socket, and nothing else in the program sends. A reading that's marked with a finished measurement, or an earlier one, is left out of what they say about a meter's flue and its newest or later readings.
+These hold for a job as long as the server remembers it, whatever order its datagrams arrive in. They cover the way from a parsed datagram to the lines that are handed to the socket, and nothing else in the program sends.
+
+They share these limits:
+- They only cover a reading that arrives from its position's holder, at its current address. So a change of flue is missed if the only reading that shows it is lost, or arrives after its meter has moved or been replaced.
+- A reading that's marked with a finished measurement, or an earlier one, says nothing about which flue its meter is on now.
+- They only cover a clock answer once it has passed the check of its token and the five-second limit. That a good answer passes, and that the replies to it are sent, is only tested. Those replies include the `meter-changed` refusal.
+- A meter is "silent" unless it sends a clock answer, a reading or a finish with a new, higher SEQ. Asking for a probe or a `report` doesn't count.
 
 **Drafts**
 - A draft is only sent for one reading from each end, from the flue of both meters' newest readings, within the window and unexpired. It's sent to both. The draft is the difference of their pressures.
-- The ranges that their clocks had when the readings arrived are within the limit in the worst case, and so are the ranges from both meters' latest syncs, which are at most a minute old. A range holds the true offset for any network delay, if the clock wasn't set and drifts by at most 200 parts per million. A reading never counts if, when it arrives, its meter's sync is over a minute old, or its timestamp runs backward or lies in the future.
+- A draft is only sent if the clocks agree, both as they were when its readings arrived and by the meters' latest syncs, which are at most a minute old. Clocks that agree really are within the limit, for any network delay, if neither has been set since its sync and each drifts by at most 200 parts per million. A clock that slips unnoticed can still get drafts, and they aren't taken out of a result.
+- A reading never counts if, when it arrives, its meter's sync is over a minute old, or its timestamp runs backward or lies in the future.
 - A draft is sent if a reading has a match waiting and nothing is wrong. That means it's its meter's latest datagram, is unexpired, is from the current measurement and its meter's flue, and has a known clock, that the latest syncs agree, and that no unexpired reading of the partner's is waiting with another flue or a clock that may be too far off. With no match it waits, until it's paired, expires, is voided or is the oldest of 128.
 
 **Slow answers**
 - An answer is set aside just when the conditions above hold. That leaves the measurement, the results and the meter's latest sync as they are, so no run of slow answers keeps a sync in use for drafts past its minute. Only the sender gets a reply. The answer uses up its SEQ, counts as hearing from its meter and moves it.
-- Unless the answer shows that its clock was set, it costs no draft that would have been due to the partner's next reading, or to one that its own meter takes afterward. No network delay, and no drift of up to 200 parts per million, makes its range miss the earlier sync's.
-- If it does show that, its meter's clock is unknown, and no answer that's set aside makes a clock known again. An answer whose range shows the two clocks to differ always misses an earlier range by which they agree.
+- Such an answer costs no draft if its range overlaps the earlier sync's, and its meter's timestamps never run backward, taking its readings and clock answers together in order of SEQ. Neither network delay nor drift of up to 200 parts per million can stop the ranges from overlapping.
+- If they don't overlap, or the answer's timestamp runs backward by even a millisecond, that clock is unknown until its meter gets `synced`, whether or not it was really set. A reading before then can cost the measurement.
+- If an answer that's set aside shows the two clocks to differ, when they agreed by the latest syncs, that stops drafts in the same way. It doesn't stop a finish.
 
 **Changes of flue, and late datagrams**
 - If two of a meter's readings name different flues, that's refused as a change of flue, whichever arrives first, and even if a clock answer has overtaken them. Readings from before its last refused change, the last finish or the time that it took its position are left out.
@@ -102,14 +110,14 @@ These hold for a job as long as the server remembers it, whatever order its data
 
 **Results**
 - A result is the count, rounded mean, lowest and highest of exactly the drafts that were sent in one measurement, which are all from its flue. A refusal or a finish moves on to a higher number with no drafts, so a refused measurement has no result, and no draft is in two.
-- A finish has the first outcome in the list above that applies, and only a refusal or a result ends the measurement. One that's repeated or overtaken changes nothing. Syncs that would refuse a draft as `clocks-differ` also stop a finish, however old they get, and syncs that don't show a difference over the limit never do.
+- A finish has the first outcome in the list above that applies, and only a refusal or a result ends the measurement. One that's repeated or overtaken changes nothing. If the latest syncs would refuse a draft as `clocks-differ`, they also stop a finish, however old they get. If they don't show a difference over the limit, they never do.
 - After a finish neither meter has a flue, so its next one is no change. A reading that's marked with that measurement, or an earlier one, leaves the new one's number, drafts and waiting readings as they are.
 - A kept result only changes when its flue is finished again or it's withdrawn, and both are sent the line that says so. It's withdrawn just when a late reading from the position's holder meets the conditions above. Only a finish of the current measurement adds a result, and a job has at most 32.
 - A `report` gives the holder each kept result in order of flue, and their count. It changes nothing, and nobody else hears of it.
 
 **Who hears what**
 - A reading is only relayed to the partner's address, and always is if it's its meter's latest datagram and there's a partner. Drafts, refusals, results and withdrawals go only to the job's meters or the sender, and no datagram changes another job.
-- A position's address only changes when a meter syncs from there with a token that passes the check. That meter has to be the position's holder with a higher SEQ, unless the position is free or its holder has been silent for 30 seconds.
+- A position's address only changes when a meter syncs from there with a token that passes the check. It has to give the holder's name and a higher SEQ, unless the position is free or its holder has been silent for 30 seconds. Anyone who knows that name can do so.
 - A meter that's turned away is only told `taken`. A reading or a finish from anyone but a position's holder, at its address, only gets `unsynced`, whatever the job holds, and a `report` gets nothing. None of those changes the job.
 
 The sweep for idle jobs only forgets one whose meters have both been silent for ten minutes, or 12 hours if it has a result, and changes no other. Parsing a datagram never panics.
@@ -120,7 +128,7 @@ The sweep for idle jobs only forgets one whose meters have both been silent for 
 
 - The wording and parsing of messages, including the numbers in a `draft` or `result` line, and the status in an `ack`.
 - That the options and their defaults reach the server.
-- The probes: that a token is only good for its own meter and address, for five seconds, and that a stranger is sent no more than it sent.
+- The probes: that a good answer is taken and its replies are sent, that a token is only good for its own meter and address, for five seconds, and that a stranger is sent no more than it sent.
 - That different flues, or clocks that are or may be too far apart, get a refusal with the right reason. It's proved that they get no draft.
 - The quotas, that idle jobs do get forgotten, and that old measurements stay dead after a restart or once their job is forgotten. That rests on the random first number, so it's very likely and not certain.
 
