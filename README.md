@@ -85,7 +85,7 @@ It can also show that its clock was set, if its timestamp runs backward or its r
 These hold for a job as long as the server remembers it, whatever order its datagrams arrive in. They cover the way from a parsed datagram to the lines that are handed to the socket, and nothing else in the program sends.
 
 They share these limits:
-- They only cover a reading that arrives from its position's holder, at its current address. So a change of flue is missed if the only reading that shows it is lost, or arrives after its meter has moved or been replaced.
+- A reading is turned away unless it arrives from its position's holder, at its current address. So a change of flue is missed if the only reading that shows it is lost, or arrives after its meter has moved or been replaced.
 - A reading that's marked with a finished measurement, or an earlier one, says nothing about which flue its meter is on now.
 - They only cover a clock answer once it has passed the check of its token and the five-second limit. That a good answer passes, and that the replies to it are sent, is only tested. Those replies include the `meter-changed` refusal.
 - A meter is "silent" unless it sends a clock answer, a reading or a finish with a new, higher SEQ. Asking for a probe or a `report` doesn't count.
