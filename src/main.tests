@@ -963,3 +963,60 @@ test "an answer that's set aside doesn't stop a finish, whatever its clock says"
     expect finish_flue(edit roof, edit hearth, 1, []) == "result j {first} 1 3 2 1 3"
   })
 }
+
+// The meter answers a probe at once, and its answer takes this long to arrive.
+fn Meter.delayed_answer(edit self, delay: Duration) -> Text {
+  line = @answer(none)
+  wait(delay)
+  line
+}
+
+test "an answer that shows the clocks to differ refuses the drafts so far, at once" {
+  sim.set_max_delay(0ms)
+  with_server(() => {
+    var roof = join("ann", "j", "roof"), hearth = join("bob", "j", "hearth")
+    first = roof.measurement
+    wait(2s)
+    roof.ahead = -1800ms
+    take_drafts(edit roof, edit hearth, 1, [1, 2, 3])
+    (delay, status) = each((300ms, "slow"), (0ms, "synced"))
+    answer = roof.delayed_answer(delay)
+    refusal: Text = "{first + 1} clocks-differ 1796"
+    expect send("ann", answer) == "ack j 5 {status} {refusal}"
+    expect shared_news(edit roof, edit hearth) == "refused j {refusal}"
+    expect send("ann", answer) == "ack j 5 late {refusal}"
+    expect inbox("ann").is_empty() and inbox("bob").is_empty()
+
+    roof.ahead = 0s
+    if status == "synced" { expect roof.sync() == "synced" }
+    expect send("bob", hearth.finishing(first)) == "ack j 5 abandoned {refusal}"
+    expect hearth.report() == ["reported j 0"]
+    expect roof.sync() == "synced"
+    expect finish_flue(edit roof, edit hearth, 1, [3000, 3000, 3000])
+      == "result j {first + 1} 1 3 3000 3000 3000"
+  })
+}
+
+test "an answer that's only slow refuses nothing" {
+  with_server(() => {
+    var roof = join("ann", "j", "roof"), hearth = join("bob", "j", "hearth")
+    first = roof.measurement
+    wait(2s)
+    take_drafts(edit roof, edit hearth, 1, [1, 2, 3])
+    expect send("ann", roof.delayed_answer(300ms)) == "ack j 5 slow {first}"
+    expect inbox("ann").is_empty() and inbox("bob").is_empty()
+    expect finish_flue(edit roof, edit hearth, 1, []) == "result j {first} 1 3 2 1 3"
+  })
+}
+
+test "an answer that shows a difference before the first draft refuses nothing" {
+  with_server(() => {
+    var roof = join("ann", "j", "roof")
+    _ = join("bob", "j", "hearth")
+    wait(2s)
+    roof.ahead = -1800ms
+    (delay, status) = each((300ms, "slow"), (0ms, "synced"))
+    expect send("ann", roof.delayed_answer(delay)) == "ack j 2 {status} {roof.measurement}"
+    expect inbox("ann").is_empty() and inbox("bob").is_empty()
+  })
+}
