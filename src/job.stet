@@ -198,6 +198,12 @@ pub spec fn Job.has_passed(self, position: Position, meter: Name, sequence: Sequ
   @seats.get(position) is some(seat) and seat.meter == meter and sequence <= seat.sequence
 }
 
+// Whether an answer from this position shows its clock to differ from the partner's latest sync.
+pub spec fn Job.is_shown_skew_by(self, position: Position, answer: Sample, limits: Limits) -> Bool {
+  @seats.get(position.partner()) is some(partner)
+    and clocks.shown_skew(answer, partner.last_sync, limits.max_skew) is not none
+}
+
 pub fn Job.holder(self, position: Position) -> read Name? {
   seat = try @seats.get(position)
   seat.meter

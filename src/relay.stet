@@ -130,6 +130,13 @@ pub fn Relay.sync(
       and updated.addresses.get(origin.position) == sender
   }
 
+  // Once its answer has shown that the clocks differ, no draft is left to become a result.
+  claim if not is_taken and not is_late and @sites.get(origin.job) is some(updated) {
+    if updated.job.is_shown_skew_by(origin.position, clock, limits) {
+      updated.job.current.drafts.is_empty()
+    }
+  }
+
   // The job isn't started afresh, which would let old readings count again.
   claim if before is some(was) {
     @sites.get(origin.job) is some(updated) and updated.job.follows(was.job)
