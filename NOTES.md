@@ -2,7 +2,6 @@
 
 ## Open questions
 - **What if a slow answer shows that its meter's clock was set?** The ticket says to go on using the earlier sync, but that would give drafts from a clock that's known to have changed, and rule 3 comes first. So the answer gets `slow` and the measurement is kept, but that clock is unknown until the meter next gets `synced`. An answer shows this if its timestamp runs backward, or if no network delay or drift could make it fit the earlier sync.
-- **Should such an answer stop a finish too?** Here it doesn't, however far off its clock is. It isn't an accepted sync, and rule 3 is only about drafts.
 
 ## Rules that must always hold
 1. We're only given a draft when both of us are on the same flue.
@@ -16,12 +15,14 @@
 9. No late or repeated datagram finishes a measurement twice, or brings back a result.
 10. One slow sync soon after a good one doesn't by itself cost us a measurement.
 11. No run of slow answers keeps a sync in use for drafts past its minute.
+12. Drafts never become a result once a later `synced` or `slow` answer has shown that our clocks differ.
 
 ## Other rules
 - A measurement lasts until it's finished or refused. Moving to another flue without finishing is refused once for each meter.
 - After a finish, each meter's first reading with a later number may name any flue. One that's marked with the finished measurement, or an earlier one, never counts and is no change of flue in the new one. But if its timestamp runs backward or into the future, its meter has to sync before the next draft.
 - A meter is trusted not to go back to a finished number. If it does, a move to another flue is only noticed at its next reading with a later number.
-- A finish needs `--min-drafts` drafts, and is refused if the latest accepted syncs show that the clocks differ. However old they are, they're compared as of the later one, allowing for drift, so waiting doesn't turn a refusal into a result. A finish that isn't `late` uses up its SEQ and counts as hearing from its meter, whatever its status. A `report` doesn't count as that.
+- An answer is only compared with the partner's latest accepted sync, and never with an answer that was set aside. One that's `late` shows nothing, and one that comes after the finish doesn't withdraw the result.
+- A finish needs `--min-drafts` drafts. A finish that isn't `late` uses up its SEQ and counts as hearing from its meter, whatever its status. A `report` doesn't count as that.
 - A job keeps the latest result for each of at most 32 flues. A withdrawal frees that flue's place, and doesn't restore the result before it.
 - A result is withdrawn by a reading of another flue that's marked with its measurement, and has a SEQ below the highest that the server had from that meter at the finish. That holds however many measurements have followed, but only while that meter has the position. If the result has already been replaced, the reading just gets `late`, and no `withdrawn` is sent.
 - The draft is the roof's pressure less the hearth's, so a flue that draws has a positive draft.
@@ -33,7 +34,7 @@
 - A meter whose clock is unknown gets `slow` like any other, and its clock stays unknown. So if all its answers are slow, it may take 30 seconds to get `synced`.
 - A meter that has never synced has no position, so its readings aren't relayed. Only that meter is told, by `unsynced`, and the partner just sees `waiting`.
 - If a meter's sync is over a minute old, or its timestamps run backward or into the future, its readings are refused as `clocks-unknown` until it gets `synced` again.
-- A meter is trusted to sync at once when its clock is set. If it doesn't, a clock that slips back looks like a slow network, and gets drafts until a clock answer shows the slip.
+- A meter is trusted to sync at once when its clock is set. If it doesn't, a clock that slips back looks like a slow network, and gets drafts until a clock answer shows the slip, which refuses them if it's over the limit.
 - A lost draft isn't sent again, though it's in the result. Nor is a lost `withdrawn`, which only shows as a result that's missing from a `report`.
 - Anyone who can reach the server and knows a job's name may take a free position in it, or a held one if they know its meter's name too, and can then finish measurements and read the results. Its holder is shut out, and the partner isn't told if the name is the same. Ten addresses can use up all 10,000 jobs.
 - A probe has to be answered within 5 seconds, from the address that it was sent to. A meter whose address changes syncs again under the same name, and keeps its position. A reading from any address but the one where it last got `synced` or `slow` is as good as lost.

@@ -53,12 +53,11 @@ A meter syncs before its first reading, about every 20 seconds after that, and a
 
 For a clock answer or a reading, STATUS is `synced`, `slow` (the answer was set aside, see below), `waiting`, `paired`, `refused`, `expired`, `abandoned` (it isn't from the current measurement) or `late` (the server already has this SEQ or a higher one). But a reading that shows a change of flue is `refused`, once, even when a later datagram has overtaken it.
 
-For a finish, it's the first of these that applies. Only `refused` and `finished` end the measurement.
+For a finish, it's the first of these that applies. Only `finished` ends the measurement.
 1. `late` or `abandoned`, as above.
 2. `too-few`, if the measurement has fewer drafts than `--min-drafts`.
-3. `refused`, as `clocks-differ`, if the latest syncs show that. One that's only slow or old doesn't stop a finish.
-4. `full`, if the job would have results for more than 32 flues.
-5. `finished`.
+3. `full`, if the job would have results for more than 32 flues.
+4. `finished`.
 
 REASON is `flue-changed POSITION FROM TO`, `different-flues ROOF HEARTH`, `clocks-differ AT_LEAST_MS`, `clocks-unknown` or `meter-changed POSITION`. After a finish, an `ack` has `finished FLUE`, and no `refused` is sent.
 
@@ -72,11 +71,13 @@ A job's numbers start afresh if the server restarts or forgets it. So a meter do
 
 A `result` or a `withdrawn` can also be lost. So before its figures are written down, a meter should ask for a `report`, and keep just the results in the answer. It asks again unless it gets `reported` and that many flues. A report's lines look like any others, so to be sure that no old one is among them, it can sync from a new port and ask from there.
 
-**Clock skew.** A meter read its clock at some moment between the probe and its answer, which gives a range for how far that clock is from the server's. The range widens by 200 parts per million for drift, and is dropped after a minute. Two clocks agree if they're within the limit wherever in their ranges they are, and differ if they can't be. Otherwise the server can't tell. A draft needs them to agree both as they were at its readings and by their latest syncs. A finish only needs the latest syncs not to differ. For that they're compared as of the later one, however old they are.
+**Clock skew.** A meter read its clock at some moment between the probe and its answer, which gives a range for how far that clock is from the server's. The range widens by 200 parts per million for drift, and is dropped after a minute. Two clocks agree if they're within the limit wherever in their ranges they are, and differ if they can't be. Otherwise the server can't tell. A draft needs them to agree both as they were at its readings and by their latest syncs.
+
+Once a measurement has a draft, each answer that gets `synced` or `slow` is compared with the partner's latest sync, however old that is, allowing for its drift. If the clocks differ, the measurement is refused at once as `clocks-differ`, and both are told. The `ack` keeps its status, and has the new number and reason. A finish doesn't look at the clocks.
 
 **Slow answers.** A clock answer is slow if its round trip, from the probe's sending to the answer's arrival, is more than half of `--max-skew`. It's set aside, with the status `slow`, if its meter's last accepted sync wasn't slow, and that sync's probe was sent at most 30 seconds before this answer arrived. `unsynced`, `full`, `taken` and `late` come first, and any other answer is `synced`, however slow it is.
 
-An answer that's set aside isn't an accepted sync, so it's never a meter's "latest sync" on this page. The server goes on using the earlier one, whose minute isn't extended. The measurement keeps its number, drafts and waiting readings, and the partner hears nothing. The answer still uses up its SEQ, counts as hearing from its meter, and moves the meter to the address that it came from.
+An answer that's set aside isn't an accepted sync, so it's never a meter's "latest sync" on this page. The server goes on using the earlier one, whose minute isn't extended. Unless the answer is one that refuses it, the measurement keeps its number, drafts and waiting readings, and the partner hears nothing. The answer still uses up its SEQ, counts as hearing from its meter, and moves the meter to the address that it came from.
 
 It can also show that its clock was set, if its timestamp runs backward or its range doesn't overlap the earlier sync's. It still gets `slow`, but until that meter gets `synced`, its readings and any pair are refused as `clocks-unknown`.
 
@@ -87,20 +88,20 @@ These hold for a job as long as the server remembers it, whatever order its data
 They share these limits:
 - A reading is turned away unless it arrives from its position's holder, at its current address. So a change of flue is missed if the only reading that shows it is lost, or arrives after its meter has moved or been replaced.
 - A reading that's marked with a finished measurement, or an earlier one, says nothing about which flue its meter is on now.
-- They only cover a clock answer once it has passed the check of its token and the five-second limit. That a good answer passes, and that the replies to it are sent, is only tested. Those replies include the `meter-changed` refusal.
+- They only cover a clock answer once it has passed the check of its token and the five-second limit. That a good answer passes, and that the replies to it are sent, is only tested. Those replies include its `meter-changed` or `clocks-differ` refusal.
 - A meter is "silent" unless it sends a clock answer, a reading or a finish with a new, higher SEQ. Asking for a probe or a `report` doesn't count.
 
 **Drafts**
 - A draft is only sent for one reading from each end, from the flue of both meters' newest readings, within the window and unexpired. It's sent to both. The draft is the difference of their pressures.
-- A draft is only sent if the clocks agree, both as they were when its readings arrived and by the meters' latest syncs, which are at most a minute old. Clocks that agree really are within the limit, for any network delay, if neither has been set since its sync and each drifts by at most 200 parts per million. A clock that slips unnoticed can still get drafts, and they aren't taken out of a result.
+- A draft is only sent if the clocks agree, both as they were when its readings arrived and by the meters' latest syncs, which are at most a minute old. Clocks that agree really are within the limit, for any network delay, if neither has been set since its sync and each drifts by at most 200 parts per million. A clock that slips unnoticed can still get drafts, and they're in the result unless an answer shows the difference before the finish.
 - A reading never counts if, when it arrives, its meter's sync is over a minute old, or its timestamp runs backward or lies in the future.
 - A draft is sent if a reading has a match waiting and nothing is wrong. That means it's its meter's latest datagram, is unexpired, is from the current measurement and its meter's flue, and has a known clock, that the latest syncs agree, and that no unexpired reading of the partner's is waiting with another flue or a clock that may be too far off. With no match it waits, until it's paired, expires, is voided or is the oldest of 128.
 
 **Slow answers**
-- An answer is set aside just when the conditions above hold. That leaves the measurement, the results and the meter's latest sync as they are, so no run of slow answers keeps a sync in use for drafts past its minute. Only the sender gets a reply. The answer uses up its SEQ, counts as hearing from its meter and moves it.
+- An answer is set aside just when the conditions above hold. That leaves the results and the meter's latest sync as they are, so no run of slow answers keeps a sync in use for drafts past its minute. Unless there's a draft and it shows that the clocks differ, it leaves the measurement alone too, and only the sender gets a reply. The answer uses up its SEQ, counts as hearing from its meter and moves it.
 - Such an answer costs no draft if its range overlaps the earlier sync's, and its meter's timestamps never run backward, taking its readings and clock answers together in order of SEQ. Neither network delay nor drift of up to 200 parts per million can stop the ranges from overlapping.
 - If they don't overlap, or the answer's timestamp runs backward by even a millisecond, that clock is unknown until its meter gets `synced`, whether or not it was really set. A reading before then can cost the measurement.
-- If an answer that's set aside shows the two clocks to differ, when they agreed by the latest syncs, that stops drafts in the same way. It doesn't stop a finish.
+- If an answer that's set aside shows the two clocks to differ, when they agreed by the latest syncs, that stops drafts in the same way.
 
 **Changes of flue, and late datagrams**
 - If two of a meter's readings name different flues, that's refused as a change of flue, whichever arrives first, and even if a clock answer has overtaken them. Readings from before its last refused change, the last finish or the time that it took its position are left out.
@@ -110,7 +111,8 @@ They share these limits:
 
 **Results**
 - A result is the count, rounded mean, lowest and highest of exactly the drafts that were sent in one measurement, which are all from its flue. A refusal or a finish moves on to a higher number with no drafts, so a refused measurement has no result, and no draft is in two.
-- A finish has the first outcome in the list above that applies, and only a refusal or a result ends the measurement. One that's repeated or overtaken changes nothing. If the latest syncs would refuse a draft as `clocks-differ`, they also stop a finish, however old they get. If they don't show a difference over the limit, they never do.
+- A finish has the first outcome in the list above that applies, and only a result ends the measurement. One that's repeated or overtaken changes nothing.
+- Drafts never become a result once a later `synced` or `slow` answer has shown that its clock differs from the partner's latest sync. If there's no draft yet, or the answer doesn't show a difference over the limit, it never refuses the measurement as `clocks-differ`.
 - After a finish neither meter has a flue, so its next one is no change. A reading that's marked with that measurement, or an earlier one, leaves the new one's number, drafts and waiting readings as they are.
 - A kept result only changes when its flue is finished again or it's withdrawn, and both are sent the line that says so. It's withdrawn just when a late reading from the position's holder meets the conditions above. Only a finish of the current measurement adds a result, and a job has at most 32.
 - A `report` gives the holder each kept result in order of flue, and their count. It changes nothing, and nobody else hears of it.

@@ -119,8 +119,10 @@ fn World.deliver(edit self, datagram: Datagram) {
   match datagram {
     :answer(position, sequence, sent, stamp) => {
       clock = clocks.sample(sent, stamp, @now) else return
+      number = @job.current.number
       outcome = @job.sync(position, position.name, sequence, clock, limits)
       expect outcome == @note_answer(position, sequence, clock)
+      if @job.current.number != number { @refusals += 1 }
       if @joined_with[Int(position)] is none { @joined_with[Int(position)] = sequence }
     }
     :reading(reading) => {

@@ -118,15 +118,6 @@ fn Seats.clock_refusal(self, now: Millis, limits: Limits) -> Refusal? {
   pairing.clock_refusal(roof, hearth, limits)
 }
 
-// Returns the least that the latest syncs show the clocks to differ by, if that's over the limit.
-fn Seats.shown_skew(self, limits: Limits) -> Int? {
-  claim if @roof is some(roof) and @hearth is some(hearth) {
-    result == clocks.shown_skew(roof.last_sync, hearth.last_sync, limits.max_skew)
-  }
-
-  clocks.shown_skew(try @roof?.last_sync, try @hearth?.last_sync, limits.max_skew)
-}
-
 // Whether the reading's meter has got as far as that reading.
 spec fn Seats.have_reached(self, reading: Reading) -> Bool {
   @get(reading.position) is some(seat) and seat.sequence >= reading.sequence
@@ -198,10 +189,16 @@ pub spec fn Job.has_passed(self, position: Position, meter: Name, sequence: Sequ
   @seats.get(position) is some(seat) and seat.meter == meter and sequence <= seat.sequence
 }
 
-// Whether an answer from this position shows its clock to differ from the partner's latest sync.
-pub spec fn Job.is_shown_skew_by(self, position: Position, answer: Sample, limits: Limits) -> Bool {
-  @seats.get(position.partner()) is some(partner)
-    and clocks.shown_skew(answer, partner.last_sync, limits.max_skew) is not none
+// Returns the least that an answer from this position shows its clock to differ from the partner's
+// latest sync by, if that's over the limit.
+pub fn Job.shown_skew(self, position: Position, answer: Sample, limits: Limits) -> Int? {
+  claim if @seats.get(position.partner()) is some(partner) {
+    result == clocks.shown_skew(answer, partner.last_sync, limits.max_skew)
+  } else {
+    result is none
+  }
+
+  clocks.shown_skew(answer, try @seats.get(position.partner())?.last_sync, limits.max_skew)
 }
 
 pub fn Job.holder(self, position: Position) -> read Name? {
@@ -226,7 +223,8 @@ pub fn Job.is_idle(self, now: Millis) -> Bool {
 // `slow` means that the answer was set aside, and the meter's earlier sync stays.
 pub type Synced = synced | replaced | slow | late | taken
 
-// Records a meter's answer to a clock probe. That's also how a meter takes its position.
+// Records a meter's answer to a clock probe. That's also how a meter takes its position. An answer
+// that's `synced` or `slow` refuses the drafts so far, if it shows that the clocks differ.
 pub fn Job.sync(
   edit self,
   position: Position,
@@ -303,9 +301,18 @@ pub fn Job.sync(
     }
   }
 
-  // The measurement goes on, unless the position changes hands.
+  // The measurement goes on, unless it has a draft and the answer shows that the clocks differ, or
+  // the position changes hands.
+  claim if result is :synced | :slow { holder is none or holder?.meter == meter }
   claim if result is :synced | :slow {
-    identical(@current, old @current) and (holder is none or holder?.meter == meter)
+    if not (old @current.drafts).is_empty() and @shown_skew(position, clock, limits) is some(ms) {
+      @current.number == old @current.number + 1
+        and @current.waiting.is_empty()
+        and @current.drafts.is_empty()
+        and @current.last_ending == :refused(:clocks_differ(ms))
+    } else {
+      identical(@current, old @current)
+    }
   }
 
   claim if result is :replaced {
@@ -320,6 +327,10 @@ pub fn Job.sync(
   if @seats.get(position) is some(seat) {
     if seat.meter == meter {
       if sequence <= seat.sequence { return :late }
+      if @current.tally is not none and @shown_skew(position, clock, limits) is some(ms) {
+        @current.abandon(:clocks_differ(ms))
+      }
+
       if seat.last_sync.outranks(clock, limits.max_skew) {
         @seats.put(position, seat.after_setting_aside(sequence, clock))
         return :slow
@@ -618,7 +629,7 @@ fn refuse(edit current: Measurement, refusal: Refusal) -> Outcome {
 }
 
 // What became of a request to finish a measurement.
-pub type Finish = unsynced | late | abandoned | too_few | refused | full | finished(Summary)
+pub type Finish = unsynced | late | abandoned | too_few | full | finished(Summary)
 
 pub fn Job.finish(
   edit self,
@@ -630,7 +641,6 @@ pub fn Job.finish(
   limits: Limits,
 ) -> Finish {
   spec drafts = old @current.drafts
-  spec skew = (old @seats).shown_skew(limits)
 
   // The outcome is the first that applies.
   claim if not (old self).is_held_by(position, meter) {
@@ -641,8 +651,6 @@ pub fn Job.finish(
     result is :abandoned
   } else if drafts.size < limits.min_drafts {
     result is :too_few
-  } else if skew is some(ms) {
-    result is :refused and @current.last_ending == :refused(:clocks_differ(ms))
   } else if (old @results).size() == 32
       and (old @results).get(drafts[0].roof.reading.flue) is none {
     result is :full
@@ -655,9 +663,9 @@ pub fn Job.finish(
   // A copy of this datagram would be late.
   claim result is :unsynced or @has_passed(position, meter, sequence)
 
-  // Only a refusal or a result ends the measurement.
+  // Only a result ends the measurement.
   claim @current.counted == old @current.counted
-  claim if result is :refused | :finished(_) {
+  claim if result is :finished(_) {
     @current.number == number + 1 and @current.waiting.is_empty() and @current.drafts.is_empty()
   } else {
     identical(@current, old @current)
@@ -706,11 +714,6 @@ pub fn Job.finish(
 
   if number != @current.number { return :abandoned }
   summary = @current.summary(limits) else return :too_few
-  if @seats.shown_skew(limits) is some(ms) {
-    @current.abandon(:clocks_differ(ms))
-    return :refused
-  }
-
   if not @results.has_room_for(summary.flue) { return :full }
   @results.keep(Kept { summary, roof: @seats.progress(:roof), hearth: @seats.progress(:hearth) })
   @current.finish(summary.flue)

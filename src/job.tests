@@ -253,7 +253,7 @@ test "a sync that's only slow or old doesn't stop a finish" {
   expect job.finish_at(:hearth, each(received + 100, 70_000, 40_000_000)) is :finished(_)
 }
 
-test "syncs that show the clocks to differ stop a finish, however long it waits" {
+test "a sync that shows the clocks to differ leaves nothing to finish, however long that waits" {
   var job = synced_job()
   job.take_drafts(100)
   _ = job.sync_at(:roof, 200, ahead: 505)
@@ -262,19 +262,34 @@ test "syncs that show the clocks to differ stop a finish, however long it waits"
     expect job.deliver(undated, 300) == :abandoned
   }
 
-  expect job.finish_at(:hearth, each(400, 70_000, 500_000)) == :refused
+  now: Millis = each(400, 70_000, 500_000)
+  expect job.finish(:hearth, "hearth", now, 1, now, limits) == :abandoned
   expect job.current.number == 2 and job.current.last_ending == :refused(:clocks_differ(501))
 }
 
-test "a finish with too few drafts isn't judged by the clocks, and nor is one after they're right" {
+test "an answer is compared with the partner's latest sync, even one that's old or out of use" {
+  var job = synced_job()
+  job.take_drafts(100)
+  if each(true, false) {
+    jumped = Reading { ..job.reading(:hearth, 200), measurement: 0, stamp: 3_600_000 }
+    expect job.deliver(jumped, 200) == :abandoned
+  }
+
+  // In 100 seconds, the hearth's clock may have drifted by 20 ms.
+  (ahead, number): (Millis, Int) = each((524, 1), (525, 2))
+  expect job.sync_at(:roof, 100_000, ahead) == :synced and job.current.number == number
+}
+
+test "a clock that's put right only costs a measurement that had a draft" {
   var job = synced_job()
   _ = job.sync_at(:roof, 50, ahead: 3_600_000)
   expect job.finish_at(:hearth, 60) == :too_few
   _ = job.sync_at(:roof, 70)
   job.take_drafts(100)
+  expect job.current.number == 1
   _ = job.sync_at(:roof, 200, ahead: 3_600_000)
   _ = job.sync_at(:roof, 300)
-  expect job.finish_at(:hearth, 400) is :finished(_)
+  expect job.current.number == 2 and job.finish_at(:hearth, 400) == :too_few
 }
 
 test "a finish counts as hearing from its meter, unless it's late" {

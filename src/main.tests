@@ -428,8 +428,8 @@ test "the runs with finishes have plenty of each thing to judge" {
   with_server(() => {
     seen = two_crews.play(1, steps: 2500, with_finishes: true)
     for word in [
-      "finish-late", "finish-abandoned", "finish-too-few", "finish-refused", "finish-finished",
-      "replaced", "withdrawn",
+      "finish-late", "finish-abandoned", "finish-too-few", "finish-finished", "synced-refused",
+      "slow-refused", "replaced", "withdrawn",
     ] {
       expect (seen.get(word) else 0) >= 3
     }
@@ -672,17 +672,18 @@ test "finishes and their copies that arrive together give each operator one resu
   })
 }
 
-test "a finish is refused if the latest syncs show that the clocks differ" {
+test "a finish gives no result once a sync has shown that the clocks differ" {
   with_server(() => {
     var roof = join("ann", "j", "roof"), hearth = join("bob", "j", "hearth")
     first = roof.measurement
     take_drafts(edit roof, edit hearth, 1, [1, 2, 3])
     roof.ahead = 1h
-    expect roof.sync() == "synced" and hearth.finish() == "refused"
+    line = hearth.finishing(first)
+    expect roof.sync() == "synced"
     (refusal, skew) = shared_news(edit roof, edit hearth).cut_last(' ')
     expect refusal == "refused j {first + 1} clocks-differ"
     expect skew?.to_int() is some(ms) and 3_599_900 <= ms <= 3_600_000
-    expect hearth.finish() == "too-few"
+    expect hearth.submit(line) == "abandoned" and hearth.finish() == "too-few"
   })
 }
 
@@ -938,9 +939,13 @@ test "a slow answer that shows a clock was set stops drafts until its meter has 
   with_server(() => {
     var roof = join("ann", "j", "roof"), hearth = join("bob", "j", "hearth")
     first = roof.measurement
-    take_drafts(edit roof, edit hearth, 1, [1, 2])
+
+    // The larger changes also show that the clocks differ, which would refuse any earlier drafts.
+    (change, count): (Duration, Int) = each((1h, 0), (600ms, 0), (-3s, 0), (300ms, 2))
+    drafts = [1, 2, 3]
+    take_drafts(edit roof, edit hearth, 1, drafts[..count])
     wait(5s)
-    roof.ahead = each(1h, 600ms, -3s)
+    roof.ahead = change
     expect roof.sync(round_trip: 1200ms) == "slow" and inbox("bob").is_empty()
     if each(true, false) {
       expect roof.measure() == "refused"
@@ -948,27 +953,32 @@ test "a slow answer that shows a clock was set stops drafts until its meter has 
     } else {
       roof.ahead = 0s
       expect roof.sync() == "synced"
-      expect finish_flue(edit roof, edit hearth, 1, [3]) == "result j {first} 1 3 2 1 3"
+      expect finish_flue(edit roof, edit hearth, 1, drafts[count..]) == "result j {first} 1 3 2 1 3"
     }
   })
 }
 
-test "an answer that's set aside doesn't stop a finish, whatever its clock says" {
+test "an answer that's set aside leaves nothing to finish, if its clock is far ahead" {
   with_server(() => {
     var roof = join("ann", "j", "roof"), hearth = join("bob", "j", "hearth")
     first = roof.measurement
     take_drafts(edit roof, edit hearth, 1, [1, 2, 3])
+    line = hearth.finishing(first)
     roof.ahead = 1h
     expect roof.sync(round_trip: 1200ms) == "slow"
-    expect finish_flue(edit roof, edit hearth, 1, []) == "result j {first} 1 3 2 1 3"
+    expect shared_news(edit roof, edit hearth).starts_with("refused j {first + 1} clocks-differ ")
+    expect hearth.submit(line) == "abandoned"
   })
 }
 
-// The meter answers a probe at once, and its answer takes this long to arrive.
+// Returns an answer that has spent this long on its way. It's stamped as if the probe took no time,
+// though a scene's replies take 3 ms.
 fn Meter.delayed_answer(edit self, delay: Duration) -> Text {
-  line = @answer(none)
+  stamp = @time()
+  token = token_for(@socket, @origin)
   wait(delay)
-  line
+  @sequence += 1
+  "clock {@origin} {@sequence} {stamp} {token}"
 }
 
 test "an answer that shows the clocks to differ refuses the drafts so far, at once" {

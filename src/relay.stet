@@ -132,7 +132,7 @@ pub fn Relay.sync(
 
   // Once its answer has shown that the clocks differ, no draft is left to become a result.
   claim if not is_taken and not is_late and @sites.get(origin.job) is some(updated) {
-    if updated.job.is_shown_skew_by(origin.position, clock, limits) {
+    if updated.job.shown_skew(origin.position, clock, limits) is not none {
       updated.job.current.drafts.is_empty()
     }
   }
@@ -202,16 +202,19 @@ pub fn Relay.sync(
   }
 
   edit site = @sites.at_to_edit(origin.job)
+  number = site.job.current.number
   outcome = site.job.sync(origin.position, origin.meter, sequence, clock, limits)
-  if outcome is :synced | :replaced | :slow { site.addresses[origin.position] = sender }
-  match outcome {
-    :synced => site.ack(sender, origin, sequence, :synced)
-    :replaced => site.ack(sender, origin, sequence, :synced)
-      + site.tell_both(wire.refused(origin.job, site.job.current))
-    :slow => site.ack(sender, origin, sequence, :slow)
-    :late => site.ack(sender, origin, sequence, :late)
-    :taken => reject(sender, origin, sequence, :taken)
+  status: Status = match outcome {
+    :synced | :replaced => :synced
+    :slow => :slow
+    :late => return site.ack(sender, origin, sequence, :late)
+    :taken => return reject(sender, origin, sequence, :taken)
   }
+
+  site.addresses[origin.position] = sender
+  ack = site.ack(sender, origin, sequence, status)
+  if site.job.current.number == number { return ack }
+  ack + site.tell_both(wire.refused(origin.job, site.job.current))
 }
 
 pub fn Relay.receive(
@@ -436,7 +439,6 @@ pub fn Relay.finish(
       was.job.after_finish(origin.position, origin.meter, sequence, number, now, limits)
     @sites.get(origin.job) is some(updated) and identical(updated.job, after) and match outcome {
       :finished(summary) => updated.announces(result, sender, wire.result_line(origin.job, summary))
-      :refused => updated.announces(result, sender, wire.refused(origin.job, after.current))
       else => updated.announces(result, sender, none)
     }
   }
@@ -456,8 +458,8 @@ pub fn Relay.finish(
   reject(sender, origin, sequence, :unsynced)
 }
 
-// Whether both meters are sent the result or the refusal, if there is one, and nothing else is sent
-// but the sender's reply.
+// Whether both meters are sent the result, if there is one, and nothing else is sent but the
+// sender's reply.
 spec fn Site.announces(self, replies: [Outgoing], sender: net.Peer, line: Text?) -> Bool {
   (if line is some(news) { @sends_to_both(replies, news) }) and every reply in replies {
     (reply.line == line
@@ -479,8 +481,6 @@ fn Site.answer_finish(
     :late => @ack(sender, origin, sequence, :late)
     :abandoned => @ack(sender, origin, sequence, :abandoned)
     :too_few => @ack(sender, origin, sequence, :too_few)
-    :refused =>
-      @ack(sender, origin, sequence, :refused) + @tell_both(wire.refused(origin.job, @job.current))
     :full => @ack(sender, origin, sequence, :full)
     :finished(summary) =>
       @ack(sender, origin, sequence, :finished) + @tell_both(wire.result_line(origin.job, summary))

@@ -35,6 +35,7 @@ type Meter {
   facts: Map<Int, Fact> = Map(),  // by SEQ
   newest: Fact? = none,           // of its readings that have arrived, since the last finish
   highest: Int = 0,               // of the SEQs that the server has acknowledged
+  synced_ahead: Int = 0,          // what `ahead` was at its last accepted sync
   answered_at: Int = 0,
   answered_with: Int = 0,  // the SEQ of its last clock answer that was accepted or set aside
 }
@@ -138,19 +139,21 @@ fn World.check_draft(edit self, crew: Int, line: Str, arrival: Int) {
   @crews[crew].drafts.push((roof.flue, roof.pressure - hearth.pressure))
 }
 
-// The statuses that the ticket allows. A slow sync can hide a small difference between the clocks.
-fn World.finish_statuses(self, index: Int, line: Str) -> List<Text> {
+fn World.finish_status(self, index: Int, line: Str) -> Text {
   crew = @crews[index / 2]
-  skew = (@meters[index].ahead - @meters[index ^ 1].ahead).abs()
-  if number(line, 4) <= @meters[index].highest { return ["late"] }
-  if number(line, 5) != crew.measurement { return ["abandoned"] }
-  if crew.drafts.size < 3 { return ["too-few"] }
-  if skew <= 500 {
-    ["finished"]
+  if number(line, 4) <= @meters[index].highest { return "late" }
+  if number(line, 5) != crew.measurement { return "abandoned" }
+  if crew.drafts.size < 3 { "too-few" } else { "finished" }
+}
+
+// Judges whether an answer that got `synced` or `slow` should have refused the measurement. Slow
+// answers can hide a small difference between the clocks.
+fn World.check_answer(self, index: Int, has_refused: Bool) {
+  skew = (@meters[index].ahead - @meters[index ^ 1].synced_ahead).abs()
+  if @crews[index / 2].drafts.is_empty() or skew <= 500 {
+    expect not has_refused
   } else if skew > 11_000 {
-    ["refused"]
-  } else {
-    ["finished", "refused"]
+    expect has_refused
   }
 }
 
@@ -221,8 +224,16 @@ fn World.deliver(edit self, datagram: Datagram) -> Text {
   status = word(reply, 3)
   measurement = number(reply, 4)
   if datagram.line.starts_with("finish ") {
-    expect @finish_statuses(index, datagram.line).has(status)
+    expect status == @finish_status(index, datagram.line)
     @seen.increment("finish-{status}")
+  }
+
+  is_answer = status == "synced" or status == "slow"
+  has_refused = status == "refused" or (is_answer and not news.is_empty())
+  if is_answer { @check_answer(index, has_refused) }
+  if is_answer and has_refused {
+    expect word(reply, 5) == "clocks-differ"
+    @seen.increment("{status}-refused")
   }
 
   @seen.increment(status)
@@ -253,15 +264,15 @@ fn World.deliver(edit self, datagram: Datagram) -> Text {
   } else if status == "paired" {
     expect news.size == 1 and news[0].starts_with("draft {job} {measurement} ")
     @check_draft(index / 2, news[0], arrival)
-  } else if status == "refused" {
-    expect news == [reply.replace("ack {job} {sequence} refused", "refused {job}")]
+  } else if has_refused {
+    expect news == [reply.replace("ack {job} {sequence} {status}", "refused {job}")]
     @seen.increment(word(reply, 5))
   } else {
     expect news.is_empty()
   }
 
   edit crew = @crews[index / 2]
-  if status == "refused" or status == "finished" {
+  if has_refused or status == "finished" {
     expect measurement == crew.measurement + 1
     crew.endings += 1
     crew.drafts.clear()
@@ -269,7 +280,8 @@ fn World.deliver(edit self, datagram: Datagram) -> Text {
   }
 
   crew.measurement = measurement
-  if status == "synced" or status == "slow" {
+  if status == "synced" { @meters[index].synced_ahead = @meters[index].ahead }
+  if is_answer {
     @meters[index].answered_at = arrival
     @meters[index].answered_with = sequence
   }
@@ -277,10 +289,11 @@ fn World.deliver(edit self, datagram: Datagram) -> Text {
   status
 }
 
-fn World.sync(edit self, index: Int) {
+fn World.sync(edit self, index: Int, is_slow: Bool = false) {
   answer = @answer_probe(index)
   @sent.push(answer)
-  expect @deliver(answer) == "synced"
+  if is_slow { wait(300ms) }
+  expect @deliver(answer) == if is_slow { "slow" } else { "synced" }
 }
 
 // The meter gets one of the last `count` numbers that it was sent.
@@ -359,7 +372,7 @@ fn World.measure_flue(edit self, edit rng: random.Rng, finisher: Int) {
 
   if rng.below(5) == 0 {
     @meters[finisher].ahead = 60_000
-    @sync(finisher)
+    @sync(finisher, is_slow: rng.below(2) == 0)
   }
 
   @transmit(edit rng, @ask_to_finish(finisher))
