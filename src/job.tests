@@ -400,3 +400,44 @@ test "a result is only withdrawn by a meter that took part, while it has its pos
   expect job.sync_at(:roof, 70_000) == :replaced
   expect job.deliver(visit, 70_000) is :withdrawn(_)
 }
+
+// Delivers a reading with this timestamp.
+fn Job.stamped(edit self, position: Position, stamp: Millis, now: Millis) -> Outcome {
+  last = @seats.get(position)?.sequence else panic("it has synced")
+  @deliver(Reading { ..@reading(position, stamp), sequence: last + 1 }, now)
+}
+
+test "a timestamp may be 50 ms behind its meter's highest" {
+  var job = synced_job()
+  if each(true, false) {
+    expect job.stamped(:roof, 2000, now: 2000) == :waiting
+  } else {
+    expect job.sync_at(:roof, 2000) == :synced
+  }
+
+  expect job.stamped(:roof, 1950, now: 2000) == :waiting
+  expect job.stamped(:roof, 1949, now: 2000) == :refused(:clocks_unknown)
+}
+
+test "a timestamp may be 50 ms further ahead than its sync allows" {
+  var job = synced_job()
+  if each(true, false) { expect job.stamped(:roof, 2052, now: 2000) == :waiting }
+  expect job.stamped(:roof, 2053, now: 2000) == :refused(:clocks_unknown)
+}
+
+test "what's forgiven counts against the limit, and doesn't hide a known difference" {
+  var job = synced_job()
+  (ahead, refusal): (Millis, Refusal?) = each(
+    (0, none),
+    (458, none),
+    (459, :clocks_unknown),
+    (480, :clocks_unknown),
+    (510, :clocks_differ(506)),
+  )
+  _ = job.sync_at(:roof, 100, ahead)
+  expect job.stamped(:roof, 1000 + ahead, now: 1000) == :waiting
+  expect (job.measure(:hearth, 1000) is :paired(_)) == (ahead < 500)
+  expect job.stamped(:roof, 2040 + ahead, now: 2000) == :waiting
+  outcome = job.measure(:hearth, 2000)
+  expect if refusal is some(reason) { outcome == :refused(reason) } else { outcome is :paired(_) }
+}

@@ -1030,3 +1030,37 @@ test "an answer that shows a difference before the first draft refuses nothing" 
     expect inbox("ann").is_empty() and inbox("bob").is_empty()
   })
 }
+
+test "a right clock that ticks every 10 ms keeps its drafts" {
+  sim.set_max_delay(0ms)
+  with_server(() => {
+    var roof = join("ann", "j", "roof"), hearth = join("bob", "j", "hearth")
+    first = roof.measurement
+    take_drafts(edit roof, edit hearth, 1, List.filled(20, 12_000))
+    roof.ahead = -8ms
+    expect send("ann", roof.delayed_answer(0ms)) == "ack j 22 synced {first}"
+    wait(1s)
+    roof.ahead = 0ms
+    expect send("ann", roof.reading(pressure: 12_000)) == "ack j 23 waiting {first}"
+    expect hearth.news().is_empty() and hearth.measure() == "paired"
+    expect shared_news(edit roof, edit hearth) == "draft j {first} 1 12000 23 22"
+    expect finish_flue(edit roof, edit hearth, 1, []) == "result j {first} 1 21 12000 12000 12000"
+  })
+}
+
+test "a slow answer that's stamped 1 ms before its meter's last reading costs no draft" {
+  with_server(() => {
+    var roof = join("ann", "j", "roof"), hearth = join("bob", "j", "hearth")
+    first = roof.measurement
+    take_drafts(edit roof, edit hearth, 1, List.filled(20, 12_000))
+    (probe_delay, answer_delay) = each((1200ms, 0ms), (0ms, 1200ms))
+    token = token_for("ann", roof.origin)
+    wait(probe_delay)
+    time = roof.time()
+    expect roof.submit("reading {roof.origin} 22 {first} 1 {time + 1} 12000") == "waiting"
+    wait(answer_delay)
+    expect send("ann", "clock {roof.origin} 23 {time} {token}") == "ack j 23 slow {first}"
+    expect hearth.news().is_empty() and hearth.measure() == "paired"
+    expect shared_news(edit roof, edit hearth) == "draft j {first} 1 12000 22 22"
+  })
+}
