@@ -1,7 +1,7 @@
 # Notes
 
 ## Open questions
-- **What if a slow answer shows that its meter's clock was set?** The ticket says to go on using the earlier sync, but that would give drafts from a clock that's known to have changed, and rule 3 comes first. So the answer gets `slow` and the measurement is kept, but that clock is unknown until the meter next gets `synced`. An answer shows this if its timestamp runs backward, or if no network delay or drift could make it fit the earlier sync.
+- **How much counts against `--max-skew` when a reading runs backward?** A clock that slips back 1030 ms, between readings a second apart, runs backward by only 30. Counting just the 30 would break rule 13, so all the time that the reading seems to have spent on its way counts, until a later one comes sooner. So a right clock can still lose a measurement, if one reading both runs backward and is delayed by about `--max-skew`. A `slow` answer's delay never counts, by rule 10, so it can still hide a slip.
 
 ## Rules that must always hold
 1. We're only given a draft when both of us are on the same flue.
@@ -16,10 +16,11 @@
 10. One slow sync soon after a good one doesn't by itself cost us a measurement.
 11. No run of slow answers keeps a sync in use for drafts past its minute.
 12. Drafts never become a result once a later `synced` or `slow` answer has shown that our clocks differ.
+13. Forgiving a timestamp never gets us a draft from clocks that may be over the limit.
 
 ## Other rules
 - A measurement lasts until it's finished or refused. Moving to another flue without finishing is refused once for each meter.
-- After a finish, each meter's first reading with a later number may name any flue. One that's marked with the finished measurement, or an earlier one, never counts and is no change of flue in the new one. But if its timestamp runs backward or into the future, its meter has to sync before the next draft.
+- After a finish, each meter's first reading with a later number may name any flue. One that's marked with the finished measurement, or an earlier one, never counts and is no change of flue in the new one. But if its timestamp runs backward or into the future by more than 50 ms, its meter has to sync before the next draft.
 - A meter is trusted not to go back to a finished number. If it does, a move to another flue is only noticed at its next reading with a later number.
 - An answer is only compared with the partner's latest accepted sync, and never with an answer that was set aside. One that's `late` shows nothing, and one that comes after the finish doesn't withdraw the result.
 - A finish needs `--min-drafts` drafts. A finish that isn't `late` uses up its SEQ and counts as hearing from its meter, whatever its status. A `report` doesn't count as that.
@@ -33,7 +34,8 @@
 - A clock answer is slow if its round trip is more than half of `--max-skew`. It's set aside, as `slow`, if its meter has the position, and that meter's last accepted sync wasn't slow and had its probe sent at most 30 seconds before this answer arrived. It still uses up its SEQ, counts as hearing from its meter, and moves the meter to its address.
 - A meter whose clock is unknown gets `slow` like any other, and its clock stays unknown. So if all its answers are slow, it may take 30 seconds to get `synced`.
 - A meter that has never synced has no position, so its readings aren't relayed. Only that meter is told, by `unsynced`, and the partner just sees `waiting`.
-- If a meter's sync is over a minute old, or its timestamps run backward or into the future, its readings are refused as `clocks-unknown` until it gets `synced` again.
+- If a meter's sync is over a minute old, or its timestamps run backward or into the future by more than 50 ms, its readings are refused as `clocks-unknown` until it gets `synced` again.
+- What's forgiven counts whichever clock is ahead, and the two meters' amounts add up. It never changes a `clocks-differ`. A waiting reading keeps the amount that it arrived with, even after a sync, and expires that much sooner.
 - A meter is trusted to sync at once when its clock is set. If it doesn't, a clock that slips back looks like a slow network, and gets drafts until a clock answer shows the slip, which refuses them if it's over the limit.
 - A lost draft isn't sent again, though it's in the result. Nor is a lost `withdrawn`, which only shows as a result that's missing from a `report`.
 - Anyone who can reach the server and knows a job's name may take a free position in it, or a held one if they know its meter's name too, and can then finish measurements and read the results. Its holder is shut out, and the partner isn't told if the name is the same. Ten addresses can use up all 10,000 jobs.

@@ -12,7 +12,7 @@ In another terminal, `./demo.sh 7400` plays both meters through to a result, and
 | Option | Default | Meaning |
 |-|-|-|
 | `--listen HOST:PORT` | | Where meters send their datagrams |
-| `--max-skew` | `500ms` | The most that the two clocks may differ by. It has to be more than the sum of the two meters' round trips, and up to 28 ms for rounding and drift, or the server can never tell. A clock answer that takes more than half of it is slow |
+| `--max-skew` | `500ms` | The most that the two clocks may differ by. It has to be more than the sum of the two meters' round trips, up to 28 ms for rounding and drift, and up to 50 ms that's forgiven for each meter, or the server can never tell. A clock answer that takes more than half of it is slow |
 | `--window` | `2s` | The most that a pair's timestamps may differ by |
 | `--expiry` | `10s` | How long after it's taken a reading can be paired |
 | `--min-drafts` | 3 | How many drafts a measurement needs before it can be finished. At least 1 |
@@ -37,7 +37,8 @@ A datagram is one line of words, of at most 512 bytes. One that can't be read ge
 - POSITION is `roof` or `hearth`, and FLUE is a whole number.
 - SEQ rises with each `clock`, `reading` or `finish`. A datagram that's sent again has to be unchanged.
 - MEASUREMENT is the meter's current measurement (see below) **when it took the reading**, or when its operator asked to finish.
-- TIME is the meter's clock in milliseconds since 1970, and PRESSURE is in millipascals, as a signed 32-bit integer.
+- TIME is the meter's clock in milliseconds since 1970. That clock has to tick at least every 50 ms.
+- PRESSURE is in millipascals, as a signed 32-bit integer.
 
 A meter syncs before its first reading, about every 20 seconds after that, and after `unsynced` or `clocks-unknown`. After `slow`, it syncs again at once. If its clock is set, it has to get `synced` again, and not just `slow`, before it takes another reading.
 
@@ -79,7 +80,14 @@ Once a measurement has a draft, each answer that gets `synced` or `slow` is comp
 
 An answer that's set aside isn't an accepted sync, so it's never a meter's "latest sync" on this page. The server goes on using the earlier one, whose minute isn't extended. Unless the answer is one that refuses it, the measurement keeps its number, drafts and waiting readings, and the partner hears nothing. The answer still uses up its SEQ, counts as hearing from its meter, and moves the meter to the address that it came from.
 
-It can also show that its clock was set, if its timestamp runs backward or its range doesn't overlap the earlier sync's. It still gets `slow`, but until that meter gets `synced`, its readings and any pair are refused as `clocks-unknown`.
+**A clock that was set.** There are three signs of that:
+- A reading's timestamp lies in the future, wherever in its sync's range the clock is.
+- A reading's or a `slow` answer's timestamp runs backward, which means that it's behind its meter's highest, from its last `synced` answer onward.
+- A `slow` answer's range misses the earlier sync's.
+
+After a sign of more than 50 ms, that meter's readings and any pair are refused as `clocks-unknown` until it gets `synced`. An answer that gives such a sign still gets `slow`.
+
+Up to 50 ms is forgiven in each sign. Until the meter's next `synced`, its largest sign counts against `--max-skew` for drafts, so a pair that might then be over the limit is `clocks-unknown`. A reading that runs backward may show only the end of a larger step, so its clock is also taken to be as far behind as its arrival allows, until a later reading shows otherwise.
 
 ## What's proved
 
@@ -93,15 +101,16 @@ They share these limits:
 
 **Drafts**
 - A draft is only sent for one reading from each end, from the flue of both meters' newest readings, within the window and unexpired. It's sent to both. The draft is the difference of their pressures.
-- A draft is only sent if the clocks agree, both as they were when its readings arrived and by the meters' latest syncs, which are at most a minute old. Clocks that agree really are within the limit, for any network delay, if neither has been set since its sync and each drifts by at most 200 parts per million. A clock that slips unnoticed can still get drafts, and they're in the result unless an answer shows the difference before the finish.
-- A reading never counts if, when it arrives, its meter's sync is over a minute old, or its timestamp runs backward or lies in the future.
-- A draft is sent if a reading has a match waiting and nothing is wrong. That means it's its meter's latest datagram, is unexpired, is from the current measurement and its meter's flue, and has a known clock, that the latest syncs agree, and that no unexpired reading of the partner's is waiting with another flue or a clock that may be too far off. With no match it waits, until it's paired, expires, is voided or is the oldest of 128.
+- A draft is only sent if the clocks agree, both as they were when its readings arrived and by the meters' latest syncs, which are at most a minute old. Clocks that agree really are within the limit, for any network delay, if neither has been set since its sync, and each ticks every millisecond and drifts by at most 200 parts per million. A clock that slips unnoticed can still get drafts, and they're in the result unless an answer shows the difference before the finish.
+- A reading never counts if, when it arrives, its meter's sync is over a minute old, or its timestamp runs backward or lies in the future by more than 50 ms.
+- A sign of up to 50 ms leaves a clock known, and widens its range by the largest such sign until its meter gets `synced`. There's only a draft if the clocks are within the limit wherever in those wider ranges they are. A clock that stamps a reading backward is never behind that reading's range, however far it was set. But network delay can hide part of a step forward, and a slow answer part of a step either way.
+- A draft is sent if a reading has a match waiting and nothing is wrong. That means it's its meter's latest datagram, is unexpired, is from the current measurement and its meter's flue, and has a known clock, that the latest syncs agree even with what's forgiven, and that no unexpired reading of the partner's is waiting with another flue or a clock that may be too far off. With no match it waits, until it's paired, expires, is voided or is the oldest of 128.
 
 **Slow answers**
 - An answer is set aside just when the conditions above hold. That leaves the results and the meter's latest sync as they are, so no run of slow answers keeps a sync in use for drafts past its minute. Unless there's a draft and it shows that the clocks differ, it leaves the measurement alone too, and only the sender gets a reply. The answer uses up its SEQ, counts as hearing from its meter and moves it.
 - Such an answer costs no draft if its range overlaps the earlier sync's, and its meter's timestamps never run backward, taking its readings and clock answers together in order of SEQ. Neither network delay nor drift of up to 200 parts per million can stop the ranges from overlapping.
-- If they don't overlap, or the answer's timestamp runs backward by even a millisecond, that clock is unknown until its meter gets `synced`, whether or not it was really set. A reading before then can cost the measurement.
-- If an answer that's set aside shows the two clocks to differ, when they agreed by the latest syncs, that stops drafts in the same way.
+- If they miss, or the answer's timestamp runs backward, by more than 50 ms, that clock is unknown until its meter gets `synced`, whether or not it was really set. A reading before then can cost the measurement.
+- If an answer that's set aside shows the two clocks to differ, they no longer agree, even if it's forgiven.
 
 **Changes of flue, and late datagrams**
 - If two of a meter's readings name different flues, that's refused as a change of flue, whichever arrives first, and even if a clock answer has overtaken them. Readings from before its last refused change, the last finish or the time that it took its position are left out.
@@ -131,6 +140,7 @@ The sweep for idle jobs only forgets one whose meters have both been silent for 
 - The wording and parsing of messages, including the numbers in a `draft` or `result` line, and the status in an `ack`.
 - That the options and their defaults reach the server.
 - The probes: that a good answer is taken and its replies are sent, that a token is only good for its own meter and address, for five seconds, and that a stranger is sent no more than it sent.
+- That right clocks whose timestamps are up to 50 ms stale, as from a coarse tick, lose no drafts with the default options.
 - That different flues, or clocks that are or may be too far apart, get a refusal with the right reason. It's proved that they get no draft.
 - The quotas, that idle jobs do get forgotten, and that old measurements stay dead after a restart or once their job is forgotten. That rests on the random first number, so it's very likely and not certain.
 
@@ -138,4 +148,4 @@ Two tests play meters through a network that loses, repeats and reorders, and ju
 
 ## The code
 
-In src/, the rules are in clocks, pairing, tally, measurement, results and job, each built on those before it. wire has the format, probes has the tokens, relay has the table of jobs, and server has the socket.
+In src/, the rules are in clocks, meter_clock, pairing, tally, measurement, results and job, each built on those before it. wire has the format, probes has the tokens, relay has the table of jobs, and server has the socket.

@@ -37,9 +37,16 @@ pub fn Sample.outranks(self, answer: Sample, max_skew: Millis) -> Bool {
 
 // A meter's clock less the server's is somewhere in this range. The network's delay can be split
 // between the two directions in any way, so the server keeps the range and never picks a midpoint.
-pub data Offset { low: Lead, high: Lead } where low <= high
+// The slack is how far outside it a clock may be, after a sign of being set that was forgiven.
+pub data Offset { low: Lead, high: Lead, slack_below: Slack = 0, slack_above: Slack = 0 }
+  where low <= high
 
 type Lead = Int where -(1 << 54) <= it <= 1 << 54
+pub type Slack = Int where 0 <= it <= 1 << 55
+
+pub fn Offset.least(self) -> Int { @low - @slack_below }
+
+pub fn Offset.most(self) -> Int { @high + @slack_above }
 
 const sample_lifetime_ms = 60_000
 
@@ -90,12 +97,14 @@ pub proof fn offset_is_sound(
 // `apart` holds the least that the clocks can differ by.
 pub type Agreement = close | apart(ms: Int) | unknown
 
+// Slack can stop clocks from agreeing, but never hides a difference that their samples show.
 pub fn compare(a: Offset, b: Offset, max_skew: Millis) -> Agreement {
-  claim (result is :close) == (a.high - b.low <= max_skew and b.high - a.low <= max_skew)
+  claim (result is :close)
+    == (a.most() - b.least() <= max_skew and b.most() - a.least() <= max_skew)
   claim (result is :apart(_)) == (a.low - b.high > max_skew or b.low - a.high > max_skew)
 
   least = max(a.low - b.high, b.low - a.high)
-  most = max(a.high - b.low, b.high - a.low)
+  most = max(a.most() - b.least(), b.most() - a.least())
   if most <= max_skew { :close } else if least > max_skew { :apart(least) } else { :unknown }
 }
 
@@ -122,10 +131,8 @@ pub fn shown_skew(a: Sample, b: Sample, max_skew: Millis) -> Int? {
   if compare(a.range(later), b.range(later), max_skew) is :apart(ms) { ms } else { none }
 }
 
-// Whether two samples can't be from one clock, unless it was set between them.
-pub fn Sample.contradicts(self, other: Sample) -> Bool {
-  shown_skew(self, other, max_skew: 0) is not none
-}
+// How far apart two samples' ranges are. It's 0 for one clock, unless that was set between them.
+pub fn Sample.miss(self, other: Sample) -> Int { shown_skew(self, other, max_skew: 0) else 0 }
 
 // Whether a clock that's this far ahead of the server's could have given the sample.
 pub spec fn Sample.allows(self, offset_us: Int) -> Bool {
@@ -143,30 +150,20 @@ pub proof fn steady_clock_is_never_blamed(
   require max(now_us - then_us, then_us - now_us) * 5000
     <= (answer.received + 1 - min(earlier.sent, answer.sent)) * 1000
 
-  claim not answer.contradicts(earlier)
-}
-
-// An answer that shows two clocks to differ contradicts any earlier sample by which they agree.
-pub proof fn no_difference_is_overlooked(
-  earlier: Sample,
-  answer: Sample,
-  partner: Offset,
-  now: Millis,
-  max_skew: Millis,
-) {
-  claim if earlier.offset(now) is some(kept) and answer.offset(now) is some(shown) {
-    if compare(kept, partner, max_skew) is :close
-        and compare(shown, partner, max_skew) is :apart(_) {
-      answer.contradicts(earlier)
-    }
-  }
+  claim answer.miss(earlier) == 0
 }
 
 // Clocks that are too far apart are never passed, and clocks that agree are never blamed.
 pub proof fn comparison_is_sound(a: Offset, b: Offset, max_skew: Millis, a_us: Int, b_us: Int) {
-  require a.low * 1000 <= a_us <= a.high * 1000 and b.low * 1000 <= b_us <= b.high * 1000
+  require (a.low - a.slack_below) * 1000 <= a_us <= (a.high + a.slack_above) * 1000
+  require (b.low - b.slack_below) * 1000 <= b_us <= (b.high + b.slack_above) * 1000
 
   spec skew_us = max(a_us - b_us, b_us - a_us)
   claim if compare(a, b, max_skew) is :close { skew_us <= max_skew * 1000 }
-  claim if compare(a, b, max_skew) is :apart(ms) { skew_us >= ms * 1000 > max_skew * 1000 }
+
+  spec are_as_sampled =
+    a.low * 1000 <= a_us <= a.high * 1000 and b.low * 1000 <= b_us <= b.high * 1000
+  claim if are_as_sampled and compare(a, b, max_skew) is :apart(ms) {
+    skew_us >= ms * 1000 > max_skew * 1000
+  }
 }

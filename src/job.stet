@@ -1,6 +1,7 @@
 // One inspection: the meters at the two ends of a chimney.
 import ./clocks { Millis, Offset, Sample }
 import ./measurement { Measurement }
+import ./meter_clock { MeterClock }
 import ./pairing { Dated, Flue, Limits, Pair, Position, Reading, Refusal, Sequence }
 import ./results { Kept, Progress, Results }
 import ./tally { Summary }
@@ -25,11 +26,9 @@ fn is_name(text: Str) -> Bool {
 type Seat {
   meter: Name,
   sequence: Sequence,
-  stamp: Millis,
   heard_at: Millis,
-  last_sync: Sample,  // the last that was accepted, so never an answer that was set aside
-  needs_sync: Bool,   // whether a later timestamp didn't fit that sample, as when the clock was set
-  flue: Flue?,        // none until its first reading, and again after each finish
+  clock: MeterClock,
+  flue: Flue?,  // none until its first reading, and again after each finish
 
   // The number of the newest reading that gave its flue. With no flue, it's the highest number that
   // it had sent when it took the position, or at the last finish.
@@ -41,23 +40,10 @@ type Seat {
 }
   claim @flue_since <= @flue_sequence <= @sequence
 
-fn Seat.clock(self) -> Sample? {
-  if @needs_sync { none } else { @last_sync }
-}
-
-// The offset of the clock behind this meter's next timestamp, if the server can tell. Timestamps
-// that run backward or lie in the future don't come from the clock that was sampled.
-fn Seat.offset(self, stamp: Millis, now: Millis) -> Offset? {
-  offset = try (try @clock()).offset(now)
-  if @stamp <= stamp <= now + offset.high { offset } else { none }
-}
-
-// An answer that's set aside can't vouch for the clock, but it can still show that it was set.
 fn Seat.after_setting_aside(self, sequence: Sequence, answer: Sample) -> Seat {
   proved require @sequence < sequence
 
-  needs_sync = @needs_sync or answer.stamp < @stamp or answer.contradicts(@last_sync)
-  Seat { ..self, sequence, stamp: answer.stamp, heard_at: answer.received, needs_sync }
+  Seat { ..self, sequence, heard_at: answer.received, clock: @clock.after_slow_answer(answer) }
 }
 
 // Keeps the flue of the newest reading, and returns the change that this one shows, if any.
@@ -113,8 +99,8 @@ fn Seats.leave_flue(edit self) {
 // Judges the clocks by their latest samples. One may have been set, or found to be wrong, since it
 // stamped a reading that's waiting.
 fn Seats.clock_refusal(self, now: Millis, limits: Limits) -> Refusal? {
-  roof = @roof?.clock()?.offset(now) else return :clocks_unknown
-  hearth = @hearth?.clock()?.offset(now) else return :clocks_unknown
+  roof = @roof?.clock.offset(now) else return :clocks_unknown
+  hearth = @hearth?.clock.offset(now) else return :clocks_unknown
   pairing.clock_refusal(roof, hearth, limits)
 }
 
@@ -130,8 +116,8 @@ spec fn Seats.are_still_on(self, reading: Reading) -> Bool {
 
 // Whether both meters' latest samples still hold, and put their clocks within the limit.
 spec fn Seats.have_close_clocks(self, now: Millis, limits: Limits) -> Bool {
-  @roof?.clock()?.offset(now) is some(roof)
-    and @hearth?.clock()?.offset(now) is some(hearth)
+  @roof?.clock.offset(now) is some(roof)
+    and @hearth?.clock.offset(now) is some(hearth)
     and roof.high - hearth.low <= limits.max_skew
     and hearth.high - roof.low <= limits.max_skew
 }
@@ -193,12 +179,12 @@ pub spec fn Job.has_passed(self, position: Position, meter: Name, sequence: Sequ
 // latest sync by, if that's over the limit.
 pub fn Job.shown_skew(self, position: Position, answer: Sample, limits: Limits) -> Int? {
   claim if @seats.get(position.partner()) is some(partner) {
-    result == clocks.shown_skew(answer, partner.last_sync, limits.max_skew)
+    result == clocks.shown_skew(answer, partner.clock.last_sync, limits.max_skew)
   } else {
     result is none
   }
 
-  clocks.shown_skew(answer, try @seats.get(position.partner())?.last_sync, limits.max_skew)
+  clocks.shown_skew(answer, try @seats.get(position.partner())?.clock.last_sync, limits.max_skew)
 }
 
 pub fn Job.holder(self, position: Position) -> read Name? {
@@ -246,26 +232,15 @@ pub fn Job.sync(
     == (holder is some(known)
       and known.meter == meter
       and known.sequence < sequence
-      and known.last_sync.outranks(clock, limits.max_skew))
+      and known.clock.last_sync.outranks(clock, limits.max_skew))
 
   // Then the earlier sync stays, and is only put out of use if the answer shows a clock that was
   // set.
   claim if result is :slow {
     holder is some(was)
       and @seats.get(position) is some(held)
-      and held == Seat {
-        ..was,
-        sequence,
-        stamp: clock.stamp,
-        heard_at: clock.received,
-        needs_sync: held.needs_sync,
-      }
-      and held.clock()
-        == if was.stamp <= clock.stamp and not clock.contradicts(was.last_sync) {
-          was.clock()
-        } else {
-          none
-        }
+      and held == Seat { ..was, sequence, heard_at: clock.received, clock: held.clock }
+      and held.clock == was.clock.after_slow_answer(clock)
   }
 
   // So no run of such answers lets that sync vouch for a draft past its minute.
@@ -274,7 +249,7 @@ pub fn Job.sync(
       if @seats.have_close_clocks(now, limits) {
         (old @seats).have_close_clocks(now, limits)
           and holder is some(was)
-          and now <= was.last_sync.sent + 60_000
+          and now <= was.clock.last_sync.sent + 60_000
       }
     }
   }
@@ -285,9 +260,7 @@ pub fn Job.sync(
       and held.meter == meter
       and held.sequence == sequence
       and held.heard_at == clock.received
-      and held.stamp == clock.stamp
-      and held.clock() == clock
-      and held.last_sync == clock
+      and held.clock == MeterClock(clock)
   }
 
   // A meter that stays keeps its flue, and a newcomer has none until it sends a later reading.
@@ -331,7 +304,7 @@ pub fn Job.sync(
         @current.abandon(:clocks_differ(ms))
       }
 
-      if seat.last_sync.outranks(clock, limits.max_skew) {
+      if seat.clock.last_sync.outranks(clock, limits.max_skew) {
         @seats.put(position, seat.after_setting_aside(sequence, clock))
         return :slow
       }
@@ -349,10 +322,8 @@ pub fn Job.sync(
   @seats.put(position, Seat {
     meter,
     sequence,
-    stamp: clock.stamp,
     heard_at: clock.received,
-    last_sync: clock,
-    needs_sync: false,
+    clock: MeterClock(clock),
     flue,
     flue_sequence,
     flue_since,
@@ -395,11 +366,10 @@ pub spec fn Job.change_of_flue(self, meter: Name, reading: Reading) -> Refusal? 
 }
 
 // Returns the bounds on the clock behind a reading, if its meter has a recent sample, and its
-// timestamp has neither run backward nor lies in the future.
+// timestamp has neither run backward nor lies in the future by more than is forgiven.
 spec fn Job.dating(self, reading: Reading, now: Millis) -> Offset? {
   seat = try @seats.get(reading.position)
-  offset = try seat.clock()?.offset(now)
-  if reading.stamp < seat.stamp or reading.stamp - offset.high > now { none } else { offset }
+  seat.clock.after_reading(reading.stamp, now).offset(now)
 }
 
 // Returns the reading with its clock's bounds, if there's nothing wrong with it by itself.
@@ -424,7 +394,9 @@ pub spec fn Job.owes_draft(
   limits: Limits,
 ) -> Bool {
   @admitted(meter, reading, now, limits) is some(arrived)
-    and @seats.have_close_clocks(now, limits)
+    and @seats.get(reading.position.partner())?.clock.offset(now) is some(partner)
+    and arrived.offset.most() - partner.least() <= limits.max_skew
+    and partner.most() - arrived.offset.least() <= limits.max_skew
     and not @current.conflicts_with(arrived, now, limits)
     and @current.has_match_for(arrived, now, limits)
 }
@@ -572,10 +544,8 @@ pub fn Job.receive(
   claim if sender is some(was) and @seats.get(reading.position) is some(held) {
     if is_new {
       held.sequence == reading.sequence
-        and held.stamp == reading.stamp
         and held.heard_at == now
-        and held.last_sync == was.last_sync
-        and held.clock() == if (old self).dating(reading, now) is none { none } else { was.clock() }
+        and held.clock == was.clock.after_reading(reading.stamp, now)
     } else {
       held == Seat {
         ..was,
@@ -596,15 +566,14 @@ pub fn Job.receive(
 
   if reading.sequence <= seat.flue_since { return :late }
 
-  offset = seat.offset(reading.stamp, now)
   var updated = copy seat
   if not is_overtaken {
     updated.sequence = reading.sequence
-    updated.stamp = reading.stamp
     updated.heard_at = now
-    if offset is none { updated.needs_sync = true }
+    updated.clock = seat.clock.after_reading(reading.stamp, now)
   }
 
+  offset = updated.clock.offset(now)
   flue_change = if @current.has_closed(reading) { none } else { updated.note_flue(reading) }
   @seats.put(reading.position, updated)
 
@@ -810,9 +779,9 @@ pub proof fn slow_answer_costs_no_draft(
     or (sequence < reading.sequence and answer.stamp <= reading.stamp)
 
   claim if job.seats.get(position) is some(seat)
-      and seat.last_sync.outranks(answer, limits.max_skew)
-      and seat.stamp <= answer.stamp
-      and not answer.contradicts(seat.last_sync) {
+      and seat.clock.last_sync.outranks(answer, limits.max_skew)
+      and seat.clock.highest <= answer.stamp
+      and answer.miss(seat.clock.last_sync) == 0 {
     job.after_sync(position, seat.meter, sequence, answer, limits)
       .owes_draft(reader, reading, now, limits)
   }

@@ -122,10 +122,10 @@ test "a clock is unknown a minute after its sync, until the next one" {
   expect job.measure(:roof, 60_003) == :waiting
 }
 
-test "a timestamp that runs backward or lies in the future makes the clock unknown" {
+test "a timestamp that's over 50 ms backward or in the future makes the clock unknown" {
   var job = synced_job()
   _ = job.measure(:roof, 1000)
-  jumped = Reading { ..job.reading(:roof, 1100), stamp: each(999, 1103, 1 << 53) }
+  jumped = Reading { ..job.reading(:roof, 1100), stamp: each(949, 1153, 1 << 53) }
   expect job.deliver(jumped, 1100) == :refused(:clocks_unknown)
   expect job.measure(:roof, 1200) == :refused(:clocks_unknown)
 }
@@ -185,20 +185,20 @@ fn Job.answer_slowly(edit self, stamp: Millis) -> Synced {
   @sync(:roof, "roof", 2200, Sample { sent: 1000, stamp, received: 2200 }, limits)
 }
 
-test "a slow answer only stops a draft if no delay could make it fit the earlier sync" {
+test "a slow answer only stops a draft if its range misses the earlier sync's by over 50 ms" {
   var job = synced_job()
   expect job.measure(:roof, 500) == :waiting
   (stamp, fits): (Millis, Bool) =
-    each((995, false), (996, true), (1600, true), (2204, true), (2205, false), (1 << 53, false))
+    each((945, false), (946, true), (1600, true), (2254, true), (2255, false), (1 << 53, false))
   expect job.answer_slowly(stamp) == :slow
   outcome = job.measure(:hearth, 2300)
   expect if fits { outcome is :paired(_) } else { outcome == :refused(:clocks_unknown) }
 }
 
-test "timestamps that run backward, to a slow answer or from it, make the clock unknown" {
+test "timestamps that run 51 ms backward, to a slow answer or from it, make the clock unknown" {
   var job = synced_job()
   expect job.measure(:roof, 2000) == :waiting
-  (answered, taken): (Millis, Millis) = each((1999, 2300), (2100, 2099))
+  (answered, taken): (Millis, Millis) = each((1949, 2300), (2100, 2049))
   expect job.answer_slowly(answered) == :slow
   expect job.deliver(Reading { ..job.reading(:roof, 2300), stamp: taken }, 2300)
     == :refused(:clocks_unknown)
@@ -440,4 +440,47 @@ test "what's forgiven counts against the limit, and doesn't hide a known differe
   expect job.stamped(:roof, 2040 + ahead, now: 2000) == :waiting
   outcome = job.measure(:hearth, 2000)
   expect if refusal is some(reason) { outcome == :refused(reason) } else { outcome is :paired(_) }
+}
+
+test "each sign counts for a reading that was already waiting, until its meter gets synced" {
+  var job = synced_job()
+  _ = job.sync_at(:hearth, 100, ahead: 480)
+  expect job.measure(:roof, 900) == :waiting
+  match each("future", "backward", "slow") {
+    "future" => expect job.stamped(:roof, 1040, now: 1000) == :waiting
+    "backward" => {
+      expect job.measure(:roof, 1000) == :waiting
+      expect job.stamped(:roof, 960, now: 1000) == :waiting
+    }
+    else => expect job.answer_slowly(960) == :slow
+  }
+
+  has_synced = each(true, false)
+  if has_synced { expect job.sync_at(:roof, 2300) == :synced }
+  outcome = job.stamped(:hearth, 900, now: 2400)
+  expect if has_synced { outcome is :paired(_) } else { outcome == :refused(:clocks_unknown) }
+}
+
+test "a sync doesn't vouch for a reading that was forgiven before it" {
+  var job = synced_job()
+  _ = job.sync_at(:roof, 100, ahead: 480)
+  expect job.stamped(:roof, 1520, now: 1000) == :waiting
+  expect job.sync_at(:roof, 1100) == :synced
+  expect job.measure(:hearth, 1200) == :refused(:clocks_unknown)
+}
+
+test "a reading that runs backward and comes late may hide a slip, until one comes promptly" {
+  var job = synced_job()
+  expect job.measure(:roof, 2000) == :waiting
+  expect job.stamped(:roof, 1970, now: 3000) == :waiting
+  (stamp, is_right): (Millis, Bool) = each((2070, false), (3100, true))
+  expect job.stamped(:roof, stamp, now: 3100) == :waiting
+  outcome = job.measure(:hearth, 3100)
+  expect if is_right { outcome is :paired(_) } else { outcome == :refused(:clocks_unknown) }
+}
+
+test "a timestamp that runs back as far as it can is refused" {
+  var job = synced_job()
+  _ = job.sync_at(:roof, 100, ahead: (1 << 53) - 100)
+  expect job.stamped(:roof, 0, now: 60_000) == :refused(:clocks_unknown)
 }

@@ -103,8 +103,8 @@ pub spec fn Measurement.conflicts_with(self, arrived: Dated, now: Millis, limits
     other.reading.position != arrived.reading.position
       and other.is_fresh(now, limits)
       and (other.reading.flue != arrived.reading.flue
-        or other.offset.high - arrived.offset.low > limits.max_skew
-        or arrived.offset.high - other.offset.low > limits.max_skew)
+        or other.offset.most() - arrived.offset.least() > limits.max_skew
+        or arrived.offset.most() - other.offset.least() > limits.max_skew)
   }
 }
 
