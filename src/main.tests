@@ -1064,3 +1064,66 @@ test "a slow answer that's stamped 1 ms before its meter's last reading costs no
     expect shared_news(edit roof, edit hearth) == "draft j {first} 1 12000 22 22"
   })
 }
+
+test "a meter that's switched to the other position gives up the first, and its readings" {
+  with_server(() => {
+    var meter = Meter { socket: "ann", origin: "j hearth m" }
+    first_answer = meter.answer(none)
+    expect meter.submit(first_answer) == "synced"
+    for _ in 0..3 { expect meter.measure() == "waiting" }
+    next = meter.measurement + 1
+
+    meter.origin = "j roof m"
+    expect send("ann", meter.answer(none)) == "ack j 5 synced {next} meter-changed roof"
+    expect meter.news() == ["refused j {next} meter-changed roof"]
+    expect send("ann", first_answer) == "ack j 1 late {next} meter-changed roof"
+    expect send("ann", meter.reading().replace("roof", "hearth")) == "error j 6 unsynced"
+    for _ in 0..3 { expect meter.measure(pressure: 7) == "waiting" }
+    expect inbox("ann").is_empty()
+
+    var hearth = join("bob", "j", "hearth")
+    expect hearth.measure() == "paired"
+    expect shared_news(edit meter, edit hearth) == "draft j {next} 1 7 9 2"
+  })
+}
+
+test "a meter that tries for a position that's taken keeps its own" {
+  with_server(() => {
+    var roof = join("ann", "j", "roof"), hearth = join("bob", "j", "hearth")
+    first = roof.measurement
+    wait(10s)
+    expect sync("bob", "j roof bob", 2) == "error j 2 taken"
+    expect finish_flue(edit roof, edit hearth, 1, [1, 2, 3]) == "result j {first} 1 3 2 1 3"
+  })
+}
+
+test "a meter that moves to a silent partner's position is refused once, and the results stay" {
+  with_server(() => {
+    var roof = join("ann", "j", "roof"), mover = join("bob", "j", "hearth")
+    line = finish_flue(edit roof, edit mover, 1, [1, 2, 3])
+    wait(30s)
+    (mover.socket, mover.origin) = ("cat", "j roof bob")
+    expect mover.sync() == "synced"
+    expect mover.news() == ["refused j {roof.measurement + 1} meter-changed roof"]
+    expect mover.measure() == "waiting" and mover.report() == [line, "reported j 1"]
+    expect send("bob", "report j hearth bob") == "" and inbox("ann").is_empty()
+    expect sync("ann", "j hearth ann", 9) == "ack j 9 synced {mover.measurement} meter-changed roof"
+    expect inbox("cat").is_empty()
+  })
+}
+
+test "an answer only moves a meter if its SEQ is above all of its others, even one that got taken" {
+  with_server(() => {
+    _ = join("ann", "j", "roof")
+    number = join("bob", "j", "hearth").measurement
+    wait(28s)
+    expect sync("bob", "j roof bob", 5) == "error j 5 taken"
+    expect sync("bob", "j roof bob", 1) == "error j 1 taken"
+    (routine, highest) = each((2, 5), (7, 7))
+    expect sync("bob", "j hearth bob", routine) == "ack j {routine} synced {number}"
+    wait(2s)
+    expect sync("bob", "j roof bob", highest) == "ack j {highest} late {number}"
+    expect sync("bob", "j roof bob", highest + 1)
+      == "ack j {highest + 1} synced {number + 1} meter-changed roof"
+  })
+}
