@@ -131,6 +131,11 @@ pub type Job {
     @seats.have_reached(dated.reading) and @seats.are_still_on(dated.reading)
   }
 
+  // No meter has both positions.
+  claim if @seats.roof is some(roof) and @seats.hearth is some(hearth) {
+    roof.meter != hearth.meter
+  }
+
   // A copy of a reading that has been counted would be turned away, by one number or the other.
   claim every reading in @current.counted {
     reading.measurement < @current.number
@@ -226,6 +231,13 @@ pub fn Job.sync(
   claim if result is :late | :taken { identical(self, old self) }
   claim identical(@results, old @results) and @current.last_finished == old @current.last_finished
   claim identical(@seats.get(position.partner()), (old @seats).get(position.partner()))
+
+  // No reading waits on after its meter has lost its position, so a pair is always of two meters.
+  claim every side: Position {
+    if (old @seats).get(side) is some(was) and not @is_held_by(side, was.meter) {
+      @current.waiting.is_empty()
+    }
+  }
 
   // An answer is set aside just when it's the holder's, isn't late, and yields to its last sync.
   claim (result is :slow)
