@@ -2,6 +2,7 @@
 
 ## Open questions
 - **How much counts against `--max-skew` when a reading runs backward?** A clock that slips back 1030 ms, between readings a second apart, runs backward by only 30. Counting just the 30 would break rule 13, so all the time that the reading seems to have spent on its way counts, until a later one comes sooner. So a right clock can still lose a measurement, if one reading both runs backward and is delayed by about `--max-skew`. A `slow` answer's delay never counts, by rule 10, so it can still hide a slip.
+- **Which SEQs has the server "had from" a meter that would move?** Here, all that it acknowledged for the position that the meter holds, and those of its answers that got `taken` meanwhile. One that got `unsynced` doesn't count, since the server can't tell who sent it.
 
 ## Rules that must always hold
 1. We're only given a draft when both of us are on the same flue.
@@ -17,6 +18,7 @@
 11. No run of slow answers keeps a sync in use for drafts past its minute.
 12. Drafts never become a result once a later `synced` or `slow` answer has shown that our clocks differ.
 13. Forgiving a timestamp never gets us a draft from clocks that may be over the limit.
+14. A draft's readings come from two different meters.
 
 ## Other rules
 - A measurement lasts until it's finished or refused. Moving to another flue without finishing is refused once for each meter.
@@ -41,6 +43,7 @@
 - Anyone who can reach the server and knows a job's name may take a free position in it, or a held one if they know its meter's name too, and can then finish measurements and read the results. Its holder is shut out, and the partner isn't told if the name is the same. Ten addresses can use up all 10,000 jobs.
 - A probe has to be answered within 5 seconds, from the address that it was sent to. A meter whose address changes syncs again under the same name, and keeps its position. A reading from any address but the one where it last got `synced` or `slow` is as good as lost.
 - An address that hasn't answered a probe is never sent more bytes than it sent, so a `sync` without its padding may get no reply.
-- Another meter can take a position once its holder has been silent for 30 seconds, which abandons the measurement.
+- Another meter can take a position once its holder has been silent for 30 seconds, which abandons the measurement. So two meters can't swap ends sooner: an answer gets `taken` before it can be `late`, and that doesn't count as hearing from its meter.
+- A meter is known only by its name. One that restarts under a new name is another meter, even at the same address.
 - A job keeps its newest 128 unpaired readings, so a meter that takes 100 a second can only be paired with readings that arrive within about 3 seconds. Nobody is told when a waiting reading expires or is dropped.
 - A job is forgotten about ten minutes after both meters fall silent, or 12 hours if it has a result. It counts toward the quotas until then.

@@ -62,6 +62,8 @@ For a finish, it's the first of these that applies. Only `finished` ends the mea
 
 REASON is `flue-changed POSITION FROM TO`, `different-flues ROOF HEARTH`, `clocks-differ AT_LEAST_MS`, `clocks-unknown` or `meter-changed POSITION`. After a finish, an `ack` has `finished FLUE`, and no `refused` is sent.
 
+**The other position.** A meter that syncs as one position gives up the job's other one, if its name holds that, and another meter can take it at once. The measurement is refused once, as `meter-changed` with the position that it took, and the results stay. An answer that gets `taken` gives up nothing. One that would move a meter gets `late` instead, unless its SEQ is above all that the server has had from that meter, not counting any that got `unsynced`.
+
 **The next flue.** A finish voids the waiting readings, and each meter's first reading with a later number may name any flue. A reading that's marked with the finished measurement, or an earlier one, never counts. But if it's marked with the finished one, names another flue, and has a SEQ below the highest that the server had from its meter at the finish, then it gets `late`, and that result is withdrawn if the job still has it.
 
 **Which measurement is current.** The network can delay or repeat the server's datagrams too. So a meter should show a draft only if it's from its current measurement, and only once for its two SEQs. That measurement is the highest number that it has had in an `ack` or `refused`, except that a `result` for its current measurement moves it on by one. A meter that misses the `result` learns the new number from its next `ack`, and can get the line by `report`.
@@ -101,6 +103,7 @@ They share these limits:
 
 **Drafts**
 - A draft is only sent for one reading from each end, from the flue of both meters' newest readings, within the window and unexpired. It's sent to both. The draft is the difference of their pressures.
+- A draft's readings come from meters with different names. No name ever holds both positions, and a meter's waiting readings are void once it leaves or loses its own.
 - A draft is only sent if the clocks agree, both as they were when its readings arrived and by the meters' latest syncs, which are at most a minute old. Clocks that agree really are within the limit, for any network delay, if neither has been set since its sync, and each ticks every millisecond and drifts by at most 200 parts per million. A clock that slips unnoticed can still get drafts, and they're in the result unless an answer shows the difference before the finish.
 - A reading never counts if, when it arrives, its meter's sync is over a minute old, or its timestamp runs backward or lies in the future by more than 50 ms.
 - A sign of up to 50 ms leaves a clock known, and widens its range by the largest such sign until its meter gets `synced`. There's only a draft if the clocks are within the limit wherever in those wider ranges they are. A clock that stamps a reading backward is never behind that reading's range, however far it was set. But network delay can hide part of a step forward, and a slow answer part of a step either way.
@@ -128,8 +131,8 @@ They share these limits:
 
 **Who hears what**
 - A reading is only relayed to the partner's address, and always is if it's its meter's latest datagram and there's a partner. Drafts, refusals, results and withdrawals go only to the job's meters or the sender, and no datagram changes another job.
-- A position's address only changes when a meter syncs from there with a token that passes the check. It has to give the holder's name and a higher SEQ, unless the position is free or its holder has been silent for 30 seconds. Anyone who knows that name can do so.
-- A meter that's turned away is only told `taken`. A reading or a finish from anyone but a position's holder, at its address, only gets `unsynced`, whatever the job holds, and a `report` gets nothing. None of those changes the job.
+- A position's address only changes when a meter syncs from there with a token that passes the check. It has to give the holder's name and a higher SEQ, unless the position is free or its holder has been silent for 30 seconds. Anyone who knows that name can do so. A position is freed, and loses its address, just when its holder's name takes the other one.
+- A meter that's turned away is only told `taken`. A reading or a finish from anyone but a position's holder, at its address, only gets `unsynced`, whatever the job holds, and a `report` gets nothing. None of those changes the job, except that the SEQ of a `taken` answer from the other position's holder is noted, so that its copy can't move that meter.
 
 The sweep for idle jobs only forgets one whose meters have both been silent for ten minutes, or 12 hours if it has a result, and changes no other. Parsing a datagram never panics.
 

@@ -37,14 +37,12 @@ type Seat {
   // What flue_sequence was when its last change of flue was refused, or when it last had no flue.
   // That voided all that came before, so only a later reading can show another change.
   flue_since: Sequence,
+
+  // The highest SEQ of its answers for the other position that got `taken`. A copy of one mustn't
+  // move it later, but they don't make its datagrams for this position late.
+  turned_away: Sequence = 0,
 }
   claim @flue_since <= @flue_sequence <= @sequence
-
-fn Seat.after_setting_aside(self, sequence: Sequence, answer: Sample) -> Seat {
-  proved require @sequence < sequence
-
-  Seat { ..self, sequence, heard_at: answer.received, clock: @clock.after_slow_answer(answer) }
-}
 
 // Keeps the flue of the newest reading, and returns the change that this one shows, if any.
 fn Seat.note_flue(edit self, reading: Reading) -> Refusal? {
@@ -79,7 +77,7 @@ fn Seats.get(self, position: Position) -> read Seat? {
   }
 }
 
-fn Seats.put(edit self, position: Position, take seat: Seat) {
+fn Seats.put(edit self, position: Position, take seat: Seat?) {
   match position {
     :roof => @roof = seat
     :hearth => @hearth = seat
@@ -180,6 +178,22 @@ pub spec fn Job.has_passed(self, position: Position, meter: Name, sequence: Sequ
   @seats.get(position) is some(seat) and seat.meter == meter and sequence <= seat.sequence
 }
 
+// Whether an answer is behind its meter's other datagrams, here or in the position that it would
+// have to leave.
+pub spec fn Job.is_late_answer(
+  self,
+  position: Position,
+  meter: Name,
+  sequence: Sequence,
+  now: Millis,
+) -> Bool {
+  @has_passed(position, meter, sequence)
+    or (not @turns_away(position, meter, now)
+      and @seats.get(position.partner()) is some(own)
+      and own.meter == meter
+      and (sequence <= own.sequence or sequence <= own.turned_away))
+}
+
 // Returns the least that an answer from this position shows its clock to differ from the partner's
 // latest sync by, if that's over the limit.
 pub fn Job.shown_skew(self, position: Position, answer: Sample, limits: Limits) -> Int? {
@@ -210,9 +224,10 @@ pub fn Job.is_idle(self, now: Millis) -> Bool {
   })
 }
 
-// `replaced` means that the meter took over from a silent one, which abandons the measurement.
+// `changed` means that the meter took over from a silent one, or came from the other position, or
+// both. That abandons the measurement.
 // `slow` means that the answer was set aside, and the meter's earlier sync stays.
-pub type Synced = synced | replaced | slow | late | taken
+pub type Synced = synced | changed | slow | late | taken
 
 // Records a meter's answer to a clock probe. That's also how a meter takes its position. An answer
 // that's `synced` or `slow` refuses the drafts so far, if it shows that the clocks differ.
@@ -225,12 +240,27 @@ pub fn Job.sync(
   limits: Limits,
 ) -> Synced {
   spec holder = (old @seats).get(position)
+  spec neighbor = (old @seats).get(position.partner())
+  spec holds_other = neighbor?.meter == meter
 
   claim (result is :taken) == (old self).turns_away(position, meter, clock.received)
-  claim (result is :late) == (old self).has_passed(position, meter, sequence)
-  claim if result is :late | :taken { identical(self, old self) }
+  claim (result is :late) == (old self).is_late_answer(position, meter, sequence, clock.received)
+  claim if result is :late { identical(self, old self) }
   claim identical(@results, old @results) and @current.last_finished == old @current.last_finished
-  claim identical(@seats.get(position.partner()), (old @seats).get(position.partner()))
+  claim if result is :taken {
+    identical(@current, old @current) and identical(@seats.get(position), holder)
+  }
+
+  // Another meter's position is left alone. The meter gives up its own just when it gets this one.
+  claim if not holds_other { identical(@seats.get(position.partner()), neighbor) }
+  claim if holds_other and neighbor is some(was) {
+    match result {
+      :taken => @seats.get(position.partner())
+        == Seat { ..was, turned_away: max(was.turned_away, sequence) }
+      :changed => not @is_held(position.partner())
+      else => result is :late
+    }
+  }
 
   // No reading waits on after its meter has lost its position, so a pair is always of two meters.
   claim every side: Position {
@@ -267,7 +297,7 @@ pub fn Job.sync(
   }
 
   // The meter now has the position, and its next readings are dated by this sample.
-  claim if result is :synced | :replaced {
+  claim if result is :synced | :changed {
     @seats.get(position) is some(held)
       and held.meter == meter
       and held.sequence == sequence
@@ -276,7 +306,7 @@ pub fn Job.sync(
   }
 
   // A meter that stays keeps its flue, and a newcomer has none until it sends a later reading.
-  claim if result is :synced | :replaced and @seats.get(position) is some(held) {
+  claim if result is :synced | :changed and @seats.get(position) is some(held) {
     if holder is some(known) and known.meter == meter {
       held.flue == known.flue
         and held.flue_sequence == known.flue_sequence
@@ -300,48 +330,51 @@ pub fn Job.sync(
     }
   }
 
-  claim if result is :replaced {
+  claim if result is :changed {
     @current.number > old @current.number
       and @current.drafts.is_empty()
       and @current.last_ending == :refused(:meter_changed(position))
-      and holder is some(known)
-      and known.meter != meter
+      and (holds_other or (holder is some(known) and known.meter != meter))
   }
 
-  var outcome = Synced.synced, flue: Flue? = none, flue_sequence = sequence, flue_since = sequence
-  if @seats.get(position) is some(seat) {
-    if seat.meter == meter {
-      if sequence <= seat.sequence { return :late }
-      if @current.tally is not none and @shown_skew(position, clock, limits) is some(ms) {
-        @current.abandon(:clocks_differ(ms))
-      }
+  if @seats.get(position) is some(seat) and seat.meter == meter {
+    if sequence <= seat.sequence { return :late }
+    if @current.tally is not none and @shown_skew(position, clock, limits) is some(ms) {
+      @current.abandon(:clocks_differ(ms))
+    }
 
-      if seat.clock.last_sync.outranks(clock, limits.max_skew) {
-        @seats.put(position, seat.after_setting_aside(sequence, clock))
-        return :slow
-      }
+    is_set_aside = seat.clock.last_sync.outranks(clock, limits.max_skew)
+    updated = if is_set_aside { seat.clock.after_slow_answer(clock) } else { MeterClock(clock) }
+    @seats.put(position, Seat { ..seat, sequence, heard_at: clock.received, clock: updated })
+    return if is_set_aside { :slow } else { :synced }
+  }
 
-      flue = seat.flue
-      flue_sequence = seat.flue_sequence
-      flue_since = seat.flue_since
+  is_taken = @seats.get(position) is some(rival) and clock.received - rival.heard_at < seat_hold_ms
+  other = position.partner()
+  is_change = @holder(position) is not none or @holder(other) == meter
+  if @seats.get(other) is some(own) and own.meter == meter {
+    if is_taken {
+      @seats.put(other, Seat { ..own, turned_away: max(own.turned_away, sequence) })
+    } else if sequence <= max(own.sequence, own.turned_away) {
+      return :late
     } else {
-      if clock.received - seat.heard_at < seat_hold_ms { return :taken }
-      @current.abandon(:meter_changed(position))
-      outcome = :replaced
+      @seats.put(other, none)
     }
   }
 
+  if is_taken { return :taken }
+  if is_change { @current.abandon(:meter_changed(position)) }
   @seats.put(position, Seat {
     meter,
     sequence,
     heard_at: clock.received,
     clock: MeterClock(clock),
-    flue,
-    flue_sequence,
-    flue_since,
+    flue: none,
+    flue_sequence: sequence,
+    flue_since: sequence,
   })
 
-  outcome
+  if is_change { :changed } else { :synced }
 }
 
 // What became of a reading.

@@ -215,7 +215,7 @@ test "an answer that's set aside doesn't vouch for a clock that's unknown" {
 test "a new meter's slow answer isn't set aside for its predecessor's quick one" {
   var job = synced_job()
   slow = Sample { sent: 28_800, stamp: 30_000, received: 30_000 }
-  expect job.sync(:roof, "spare", 1, slow, limits) == :replaced
+  expect job.sync(:roof, "spare", 1, slow, limits) == :changed
 }
 
 test "a new meter abandons the measurement, and the old one is then a stranger" {
@@ -224,7 +224,7 @@ test "a new meter abandons the measurement, and the old one is then a stranger" 
   expect job.sync(:roof, "spare", 1, Sample { sent: 30_099, stamp: 0, received: 30_099 }, limits)
     == :taken
   expect job.sync(:roof, "spare", 2, Sample { sent: 30_100, stamp: 0, received: 30_100 }, limits)
-    == :replaced
+    == :changed
   expect job.current.number == 2 and job.current.last_ending == :refused(:meter_changed(:roof))
   expect job.measure(:roof, 30_200) == :unsynced
 }
@@ -394,10 +394,10 @@ test "a result is only withdrawn by a meter that took part, while it has its pos
     1,
     Sample { sent: 40_000, stamp: 40_000, received: 40_000 },
     limits,
-  ) == :replaced
+  ) == :changed
   expect job.receive("spare", visit, 40_000, limits) == :abandoned
   expect job.deliver(visit, 40_000) == :unsynced and job.flues_with_results() == [1]
-  expect job.sync_at(:roof, 70_000) == :replaced
+  expect job.sync_at(:roof, 70_000) == :changed
   expect job.deliver(visit, 70_000) is :withdrawn(_)
 }
 

@@ -116,12 +116,19 @@ pub fn Relay.sync(
   spec before = (old @sites).get(origin.job)
   spec is_taken =
     before is some(was) and was.job.turns_away(origin.position, origin.meter, clock.received)
-  spec is_late = before is some(was) and was.job.has_passed(origin.position, origin.meter, sequence)
+  spec is_late = before is some(was)
+    and was.job.is_late_answer(origin.position, origin.meter, sequence, clock.received)
+  spec partner = origin.position.partner()
+  spec holds_other = before?.job.is_held_by(partner, origin.meter) == true
 
-  // A meter that's turned away changes nothing, and learns nothing but that. An old answer doesn't
-  // move a meter back to its old address.
+  // A meter that's turned away learns nothing but that, and a stranger changes nothing. An old
+  // answer doesn't move a meter back to its old address or position.
   claim if is_taken { result == reject(sender, origin, sequence, :taken) }
-  claim if is_taken or is_late { identical(@sites.get(origin.job), before) }
+  claim if is_taken {
+    identical(@sites.get(origin.job)?.addresses, before?.addresses)
+  }
+
+  claim if (is_taken and not holds_other) or is_late { identical(@sites.get(origin.job), before) }
   claim if not @sites.has(origin.job) { result == reject(sender, origin, sequence, :full) }
 
   // Any other meter gets the position, which is then reached at its address.
@@ -150,9 +157,14 @@ pub fn Relay.sync(
     )
   }
 
-  // The partner's address is left alone, and so is every other job.
-  spec partner = origin.position.partner()
-  claim @sites.get(origin.job)?.addresses.get(partner) == before?.addresses.get(partner)
+  // The other position keeps its address unless the meter leaves it, and no other job changes.
+  claim @sites.get(origin.job)?.addresses.get(partner)
+    == if holds_other and not is_taken and not is_late {
+      none
+    } else {
+      before?.addresses.get(partner)
+    }
+
   claim every other: Name {
     other == origin.job or identical(@sites.get(other), (old @sites).get(other))
   }
@@ -205,13 +217,16 @@ pub fn Relay.sync(
   number = site.job.current.number
   outcome = site.job.sync(origin.position, origin.meter, sequence, clock, limits)
   status: Status = match outcome {
-    :synced | :replaced => :synced
+    :synced | :changed => :synced
     :slow => :slow
     :late => return site.ack(sender, origin, sequence, :late)
     :taken => return reject(sender, origin, sequence, :taken)
   }
 
   site.addresses[origin.position] = sender
+  other_end = origin.position.partner()
+  if site.job.holder(other_end) is none { _ = site.addresses.swap_remove(other_end) }
+
   ack = site.ack(sender, origin, sequence, status)
   if site.job.current.number == number { return ack }
   ack + site.tell_both(wire.refused(origin.job, site.job.current))

@@ -38,9 +38,9 @@ fn receive(socket: net.Socket, prefix: Str) -> List<Text> {
 }
 
 fn answer_probe(socket: net.Socket, job: Str, position: Str) {
-  send(socket, "sync {job} {position} m".pad_end(512))
+  send(socket, "sync {job} {position} m-{position}".pad_end(512))
   token = receive(socket, "probe {job} ")[2]
-  send(socket, "clock {job} {position} m 0 {Clock.now().ms()} {token}")
+  send(socket, "clock {job} {position} m-{position} 0 {Clock.now().ms()} {token}")
 }
 
 fn inspect(roof: net.Socket, hearth: net.Socket, job: Str) {
@@ -48,7 +48,7 @@ fn inspect(roof: net.Socket, hearth: net.Socket, job: Str) {
   number = receive(roof, "ack {job} 0 synced")[4]
   for first in 1..=readings_per_job by burst {
     for sequence in first..first + burst {
-      send(roof, "reading {job} roof m {sequence} {number} 1 {Clock.now().ms()} -500")
+      send(roof, "reading {job} roof m-roof {sequence} {number} 1 {Clock.now().ms()} -500")
     }
 
     for sequence in first..first + burst { _ = receive(roof, "ack {job} {sequence} waiting") }
@@ -56,7 +56,7 @@ fn inspect(roof: net.Socket, hearth: net.Socket, job: Str) {
 
   answer_probe(hearth, job, "hearth")
   _ = receive(hearth, "ack {job} 0 synced")
-  send(hearth, "reading {job} hearth m 1 {number} 1 {Clock.now().ms()} -12500")
+  send(hearth, "reading {job} hearth m-hearth 1 {number} 1 {Clock.now().ms()} -12500")
   _ = receive(hearth, "ack {job} 1 paired")
   _ = receive(roof, "relay {job} hearth 1")
   _ = receive(hearth, "draft {job} {number} 1 12000 ")
@@ -93,8 +93,8 @@ fn join_both(roof: net.Socket, hearth: net.Socket, job: Str) -> Int {
 
 // `fields` is the SEQ, the measurement and the flue. The draft is the largest that there can be.
 fn send_pair(roof: net.Socket, hearth: net.Socket, job: Str, fields: Str) {
-  send(roof, "reading {job} roof m {fields} {Clock.now().ms()} 2147483647")
-  send(hearth, "reading {job} hearth m {fields} {Clock.now().ms()} -2147483648")
+  send(roof, "reading {job} roof m-roof {fields} {Clock.now().ms()} 2147483647")
+  send(hearth, "reading {job} hearth m-hearth {fields} {Clock.now().ms()} -2147483648")
 }
 
 // Reads both meters' datagrams, up to a line that begins with `prefix`.
@@ -107,11 +107,11 @@ fn finish_every_flue(roof: net.Socket, hearth: net.Socket, job: Str) {
   first = join_both(roof, hearth, job)
   for flue in 0..flues_per_job {
     send_pair(roof, hearth, job, "{2 * flue + 1} {first + flue} {flue}")
-    send(roof, "finish {job} roof m {2 * flue + 2} {first + flue}")
+    send(roof, "finish {job} roof m-roof {2 * flue + 2} {first + flue}")
     if flue % 8 == 7 { skip_to(roof, hearth, "result {job} {first + flue} ") }
   }
 
-  send(roof, "report {job} roof m")
+  send(roof, "report {job} roof m-roof")
   for flue in 0..flues_per_job {
     _ = receive(roof, "result {job} {first + flue} {flue} 1 4294967295 4294967295 4294967295\n")
   }
@@ -128,7 +128,7 @@ fn fill_with_results(port: net.Port) {
     skip_to(roof, hearth, "draft ")
   }
 
-  send(roof, "finish long roof m {long_measurement + 1} {number}")
+  send(roof, "finish long roof m-roof {long_measurement + 1} {number}")
   skip_to(roof, hearth, "result long {number} 1 {long_measurement} 4294967295 ")
   for index in 1..job_count { finish_every_flue(roof, hearth, index.zero_pad(32)) }
 }
