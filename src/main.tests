@@ -3,6 +3,7 @@ import sim
 import tasks
 import server/scenarios { checkpoint, kill, move_clock, send_sigterm, start, udp_connect_to, wait }
 import ./datagrams { inbox, send, token_for }
+import ./meter_rules { Crew }
 import ./two_crews
 
 with scenarios
@@ -1125,5 +1126,51 @@ test "an answer only moves a meter if its SEQ is above all of its others, even o
     expect sync("bob", "j roof bob", highest) == "ack j {highest} late {number}"
     expect sync("bob", "j roof bob", highest + 1)
       == "ack j {highest + 1} synced {number + 1} meter-changed roof"
+  })
+}
+
+// Returns a crew whose job has a lower number since a restart, and a line from before it that the
+// roof has yet to get.
+fn restarted_crew() -> (Crew, Text) {
+  (roof, hearth) = (meter_rules.roof, meter_rules.hearth)
+  var crew = Crew()
+  first = crew.meters[roof].measurement
+  for flue in [1, 2] { _ = crew.measure(hearth, flue, deaf: [roof]) }
+  held: Text = "refused j {first + 1} flue-changed hearth 1 2"
+  expect crew.sent[roof].has(held)
+  kill()
+  start([])
+  crew.sync()
+  expect crew.meters[roof].measurement < first
+  (crew, held)
+}
+
+test "a line from before a restart costs a meter one reading" {
+  with_server(() => {
+    (roof, hearth) = (meter_rules.roof, meter_rules.hearth)
+    var (crew, held) = restarted_crew()
+    number = crew.meters[roof].measurement
+    crew.meters[roof].hear(held)
+    expect crew.measure(roof, 2) == "ack j 3 abandoned {number}"
+    expect crew.measure(roof, 2) == "ack j 4 waiting {number}"
+    expect crew.measure(hearth, 2) == "ack j 5 paired {number}"
+  })
+}
+
+test "a line from before a restart doesn't cost a meter a newer result, or bring back an older" {
+  with_server(() => {
+    roof = meter_rules.roof
+    var (crew, held) = restarted_crew()
+    var results = List<Text>()
+    for count in [3, 4] {
+      crew.take_drafts(2, count)
+      _ = crew.finish(roof)
+      results.push(crew.meters[roof].shown(2) else panic("it was finished"))
+    }
+
+    crew.meters[roof].hear(held)
+    crew.sync()
+    crew.meters[roof].hear(results[0])
+    expect crew.meters[roof].shown(2) == results[1]
   })
 }

@@ -1,0 +1,123 @@
+// A meter that follows README.md's rules, for the scenes in main.tests.
+import ./datagrams { inbox, send, token_for }
+
+// A `result` or a `withdrawn`.
+type Notice { number: Int, flue: Int, line: Text }
+
+pub type Follower {
+  pub readonly socket: Text,
+  origin: Text,
+  sequence: Int = 0,
+  pub readonly measurement: Int = -1,
+  sequence_at_change: Int = 0,  // the last SEQ that it had used when it got that number
+  left: List<Int> = [],
+  notices: List<Notice> = [],
+}
+
+fn number_at(line: Str, index: Int) -> Int {
+  line.words().get(index)?.to_int() else panic("not a number: {line}")
+}
+
+fn Follower.move_to(edit self, number: Int) {
+  if number == @measurement or @left.has(number) { return }
+  if number < @measurement { @notices.clear() }
+  @left.push(@measurement)
+  @measurement = number
+  @sequence_at_change = @sequence
+}
+
+pub fn Follower.hear(edit self, line: Str) {
+  if line.starts_with("ack ") {
+    number = number_at(line, 4)
+    if number > @measurement or number_at(line, 2) > @sequence_at_change { @move_to(number) }
+  } else if line.starts_with("refused ") {
+    @move_to(max(@measurement, number_at(line, 2)))
+  } else if line.starts_with("result ") {
+    @notices.push(Notice { number: number_at(line, 2), flue: number_at(line, 3), line })
+    if number_at(line, 2) == @measurement { @move_to(@measurement + 1) }
+  } else if line.starts_with("withdrawn ") {
+    @notices.push(Notice { number: number_at(line, 2), flue: number_at(line, 6), line })
+  }
+}
+
+// Returns the result that it shows for a flue.
+pub fn Follower.shown(self, flue: Int) -> Text? {
+  known = @notices.filter(notice => notice.flue == flue and notice.number <= @measurement)
+  last = try known.max_by(notice => (notice.number, notice.line.starts_with("withdrawn ")))
+  if last.line.starts_with("result ") { last.line } else { none }
+}
+
+// These three return a new datagram without sending it.
+pub fn Follower.answer(edit self) -> Text {
+  token = token_for(@socket, @origin)
+  @sequence += 1
+  "clock {@origin} {@sequence} {Clock.now().ms()} {token}"
+}
+
+pub fn Follower.reading(edit self, flue: Int, pressure: Int = 0) -> Text {
+  @sequence += 1
+  "reading {@origin} {@sequence} {@measurement} {flue} {Clock.now().ms()} {pressure}"
+}
+
+pub fn Follower.finish(edit self) -> Text {
+  @sequence += 1
+  "finish {@origin} {@sequence} {@measurement}"
+}
+
+// The meters of job j, and every line that the server has sent to each.
+pub type Crew {
+  pub meters: [Follower; 2] = [
+    Follower { socket: "ann", origin: "j roof ann" },
+    Follower { socket: "bob", origin: "j hearth bob" },
+  ],
+  pub readonly sent: [List<Text>; 2] = [[], []],
+}
+
+pub const roof = 0
+pub const hearth = 1
+
+// Both have synced.
+pub fn Crew.new() -> Crew {
+  var crew = Crew {}
+  crew.sync()
+  crew
+}
+
+// Gives the server a meter's datagram, and returns the reply. A `deaf` meter's lines are held up.
+pub fn Crew.deliver(edit self, from: Int, datagram: Str, deaf: [Int] = []) -> Text {
+  reply = send(@meters[from].socket, datagram)
+  for index in [roof, hearth] {
+    var lines = inbox(@meters[index].socket)
+    if index == from { lines.insert(0, reply) }
+    for line in lines {
+      @sent[index].push(line)
+      if not deaf.has(index) { @meters[index].hear(line) }
+    }
+  }
+
+  reply
+}
+
+pub fn Crew.sync(edit self) {
+  for index in [roof, hearth] {
+    answer = @meters[index].answer()
+    expect @deliver(index, answer).contains(" synced ")
+  }
+}
+
+pub fn Crew.measure(edit self, index: Int, flue: Int, deaf: [Int] = []) -> Text {
+  reading = @meters[index].reading(flue, pressure: if index == roof { 12_000 } else { 0 })
+  @deliver(index, reading, deaf)
+}
+
+pub fn Crew.take_drafts(edit self, flue: Int, count: Int) {
+  for _ in 0..count {
+    expect @measure(roof, flue).contains(" waiting ")
+    expect @measure(hearth, flue).contains(" paired ")
+  }
+}
+
+pub fn Crew.finish(edit self, index: Int, deaf: [Int] = []) -> Text {
+  line = @meters[index].finish()
+  @deliver(index, line, deaf)
+}
