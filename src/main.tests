@@ -1174,3 +1174,16 @@ test "a line from before a restart doesn't cost a meter a newer result, or bring
     expect crew.meters[roof].shown(2) == results[1]
   })
 }
+
+test "a new datagram's ack puts a meter right, and only a restart can take it back" (seed: u64) {
+  set_time_limit(120s)
+  with_server(["--min-drafts", "1"], () => {
+    _ = meter_rules.follow_the_numbers(seed, with_restarts: each(true, false))
+  })
+}
+
+test "the runs with restarts have misled meters to judge" {
+  with_server(() => {
+    expect meter_rules.follow_the_numbers(1, with_restarts: true) >= 3
+  })
+}

@@ -1,4 +1,6 @@
 // A meter that follows README.md's rules, for the scenes in main.tests.
+import random
+import server/scenarios { kill, start }
 import ./datagrams { inbox, send, token_for }
 
 // A `result` or a `withdrawn`.
@@ -120,4 +122,40 @@ pub fn Crew.take_drafts(edit self, flue: Int, count: Int) {
 pub fn Crew.finish(edit self, index: Int, deaf: [Int] = []) -> Text {
   line = @meters[index].finish()
   @deliver(index, line, deaf)
+}
+
+// The meters change flue, sync and finish, while the server's lines are held up and repeated.
+// Returns how often a late line misled a meter about its measurement.
+pub fn follow_the_numbers(seed: u64, with_restarts: Bool) -> Int {
+  var crew = Crew(), rng = random.new(seed), misled = 0
+  for _ in 0..100 {
+    if with_restarts and rng.below(25) == 0 {
+      kill()
+      start([])
+      crew.sync()
+    }
+
+    index = rng.below(2)
+    before = crew.meters.map(meter => meter.measurement)
+    if rng.below(2) == 0 {
+      late = copy (rng.choice(crew.sent[index]) else panic("it has synced"))
+      crew.meters[index].hear(late)
+    } else {
+      datagram = match rng.below(10) {
+        0 => crew.meters[index].answer()
+        1..=2 => crew.meters[index].finish()
+        3 => crew.meters[index].reading(flue: 2)
+        else => crew.meters[index].reading(flue: 1)
+      }
+
+      deaf = [roof, hearth].filter(_ => rng.below(4) == 0)
+      current = number_at(crew.deliver(index, datagram, deaf), 4)
+      if not deaf.has(index) { expect crew.meters[index].measurement == current }
+      if before[index] > current { misled += 1 }
+    }
+
+    for at, meter in crew.meters { expect with_restarts or meter.measurement >= before[at] }
+  }
+
+  misled
 }
