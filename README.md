@@ -68,9 +68,9 @@ REASON is `flue-changed POSITION FROM TO`, `different-flues ROOF HEARTH`, `clock
 
 **Which measurement is current.** The network can delay or repeat the server's datagrams too. So a meter should show a draft only if it's from its current measurement, and only once for its two SEQs. That measurement is the highest number that it has had in an `ack` or `refused`, except that a `result` for its current measurement moves it on by one. A meter that misses the `result` learns the new number from its next `ack`, and can get the line by `report`.
 
-A job's numbers start afresh if the server restarts or forgets it. So a meter does take a lower number from the `ack` of a datagram that it first sent after it got its current one. It never goes back to a number that it has left.
+A job's numbers start afresh if the server restarts or forgets it. So whenever its number changes, a meter notes the last SEQ that it has used. It always takes the number in an `ack` for a higher SEQ, even a lower number, and even one that it has left. No other line lowers its number. A late line from before a restart can give it an old number, but the `ack` of its next new datagram puts that right. Otherwise the job's numbers only rise, so such an `ack` never takes it back.
 
-**Which result to show.** For each flue, a meter remembers the highest MEASUREMENT that it has had in a `result` or a `withdrawn`, whose flue is TO. It only shows a `result` whose number is higher than that, in place of the one before. A `withdrawn` clears the flue, unless the result that's shown has a higher number. So a line that arrives late never brings back a replaced or withdrawn result. It sets aside a line whose number is above its current measurement until that catches up, and forgets all these numbers and results if the job's numbers go down.
+**Which result to show.** For each flue, a meter remembers the highest MEASUREMENT that it has had in a `result` or a `withdrawn`, whose flue is TO. It only shows a `result` whose number is higher than that, in place of the one before. A `withdrawn` clears the flue, unless the result that's shown has a higher number. So a line that arrives late never brings back a replaced or withdrawn result. It sets aside a line whose number is above its current measurement until that catches up. If its current measurement goes down, it forgets those of these numbers and lines that are above the new one, and asks for a `report`.
 
 A `result` or a `withdrawn` can also be lost. So before its figures are written down, a meter should ask for a `report`, and keep just the results in the answer. It asks again unless it gets `reported` and that many flues. A report's lines look like any others, so to be sure that no old one is among them, it can sync from a new port and ask from there.
 
@@ -147,7 +147,7 @@ The sweep for idle jobs only forgets one whose meters have both been silent for 
 - That different flues, or clocks that are or may be too far apart, get a refusal with the right reason. It's proved that they get no draft.
 - The quotas, that idle jobs do get forgotten, and that old measurements stay dead after a restart or once their job is forgotten. That rests on the random first number, so it's very likely and not certain.
 
-Two tests play meters through a network that loses, repeats and reorders, and judge each draft and change of flue by what really happened. One runs the rules alone, and also works out which clock answers should be set aside. The other runs the whole server with two crews and a stranger, and also checks who hears each line. It's run again with crews that finish flues, and works out every result, withdrawal and report for itself. A script fills the built server with 10,000 jobs and 1.3 million readings, and checks that a request for a new job is still quick among 30,000. It also gives 32 results to each job in a full server, and finishes a measurement of 50,000 drafts. The rules for meters aren't tested, since meters aren't part of this program.
+Two tests play meters through a network that loses, repeats and reorders, and judge each draft and change of flue by what really happened. One runs the rules alone, and also works out which clock answers should be set aside. The other runs the whole server with two crews and a stranger, and also checks who hears each line. It's run again with crews that finish flues, and works out every result, withdrawal and report for itself. A script fills the built server with 10,000 jobs and 1.3 million readings, and checks that a request for a new job is still quick among 30,000. It also gives 32 results to each job in a full server, and finishes a measurement of 50,000 drafts. Meters aren't part of this program, but one that follows this page's rules for its current measurement is tested against the server, with late lines and restarts.
 
 ## The code
 

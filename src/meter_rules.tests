@@ -12,7 +12,6 @@ pub type Follower {
   sequence: Int = 0,
   pub readonly measurement: Int = -1,
   sequence_at_change: Int = 0,  // the last SEQ that it had used when it got that number
-  left: List<Int> = [],
   notices: List<Notice> = [],
 }
 
@@ -21,9 +20,8 @@ fn number_at(line: Str, index: Int) -> Int {
 }
 
 fn Follower.move_to(edit self, number: Int) {
-  if number == @measurement or @left.has(number) { return }
-  if number < @measurement { @notices.clear() }
-  @left.push(@measurement)
+  if number == @measurement { return }
+  if number < @measurement { @notices.retain(notice => notice.number <= number) }
   @measurement = number
   @sequence_at_change = @sequence
 }
