@@ -1187,3 +1187,20 @@ test "the runs with restarts have misled meters to judge" {
     expect meter_rules.follow_the_numbers(1, with_restarts: true) >= 3
   })
 }
+
+test "a meter whose finish was overtaken by a sync finishes again" {
+  with_server(() => {
+    hearth = meter_rules.hearth
+    var crew = Crew()
+    first = crew.meters[hearth].measurement
+    crew.take_drafts(1, 20)
+    overtaken = crew.meters[hearth].finish()
+    crew.sync()
+    expect crew.deliver(hearth, overtaken) == "ack j 22 late {first}"
+    again = crew.meters[hearth].finish_again() else "it leaves the flue"
+    expect again == "finish j hearth bob 24 {first}"
+    _ = crew.deliver(hearth, again)
+    expect crew.meters.all(meter => meter.shown(1) == "result j {first} 1 20 12000 12000 12000")
+    expect crew.meters[hearth].finish_again() is none
+  })
+}

@@ -6,6 +6,9 @@ import ./datagrams { inbox, send, token_for }
 // A `result` or a `withdrawn`.
 type Notice { number: Int, flue: Int, line: Text }
 
+// A finish that its operator is waiting for, and the SEQ of its first try.
+type Finishing { number: Int, sequence: Int }
+
 pub type Follower {
   pub readonly socket: Text,
   origin: Text,
@@ -13,6 +16,7 @@ pub type Follower {
   pub readonly measurement: Int = -1,
   sequence_at_change: Int = 0,  // the last SEQ that it had used when it got that number
   notices: List<Notice> = [],
+  finishing: Finishing? = none,
 }
 
 fn number_at(line: Str, index: Int) -> Int {
@@ -30,6 +34,7 @@ pub fn Follower.hear(edit self, line: Str) {
   if line.starts_with("ack ") {
     number = number_at(line, 4)
     if number > @measurement or number_at(line, 2) > @sequence_at_change { @move_to(number) }
+    if @finishing?.sequence == number_at(line, 2) { @finishing = none }
   } else if line.starts_with("refused ") {
     @move_to(max(@measurement, number_at(line, 2)))
   } else if line.starts_with("result ") {
@@ -61,7 +66,14 @@ pub fn Follower.reading(edit self, flue: Int, pressure: Int = 0) -> Text {
 
 pub fn Follower.finish(edit self) -> Text {
   @sequence += 1
+  @finishing = Finishing { number: @measurement, sequence: @sequence }
   "finish {@origin} {@sequence} {@measurement}"
+}
+
+// Returns none once its operator may leave the flue.
+pub fn Follower.finish_again(edit self) -> Text? {
+  finishing = try @finishing
+  "finish {@origin} {finishing.sequence} {finishing.number}"
 }
 
 // The meters of job j, and every line that the server has sent to each.
