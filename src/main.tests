@@ -1204,3 +1204,8 @@ test "a meter whose finish was overtaken by a sync finishes again" {
     expect crew.meters[hearth].finish_again() is none
   })
 }
+
+test "a meter that follows the rules never leaves a flue without its result" (seed: u64) {
+  set_time_limit(120s)
+  with_server(() => meter_rules.finish_each_flue(seed))
+}

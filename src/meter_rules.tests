@@ -169,3 +169,32 @@ pub fn follow_the_numbers(seed: u64, with_restarts: Bool) -> Int {
 
   misled
 }
+
+// A meter finishes each flue, and leaves it as soon as the rules allow. Its finishes are lost,
+// overtaken and repeated, and so are the server's lines.
+pub fn finish_each_flue(seed: u64) {
+  var crew = Crew(), rng = random.new(seed), held = List<(Int, Text)>(), due = List<Text>()
+  for flue in 1..=5 {
+    crew.sync()
+    crew.take_drafts(flue, 3)
+    index = rng.below(2)
+    due.push("result j {crew.meters[index].measurement} {flue} 3 12000 12000 12000")
+    var next: Text? = crew.meters[index].finish()
+    while next.take() is some(finish) {
+      held.push((index, finish))
+      var arrivals = List<(Int, Text)>()
+      if rng.below(2) == 0 { arrivals.push((index, crew.meters[index].answer())) }
+      for _ in 0..rng.below(3) { arrivals.push((index, finish)) }
+      if rng.below(3) == 0 { arrivals.push(held[rng.below(held.size)]) }
+      for (from, datagram) in arrivals {
+        _ = crew.deliver(from, datagram, deaf: [roof, hearth].filter(_ => rng.below(2) == 0))
+      }
+
+      late = copy (rng.choice(crew.sent[index]) else panic("it has synced"))
+      crew.meters[index].hear(late)
+      next = crew.meters[index].finish_again()
+    }
+
+    expect [send("ann", "report j roof ann")] + inbox("ann") == due + ["reported j {flue}"]
+  }
+}
