@@ -20,6 +20,7 @@
 13. Forgiving a timestamp never gets us a draft from clocks that may be over the limit.
 14. A draft's readings come from two different meters.
 15. Unless the server restarts or forgets the job, no late line takes a meter that follows README.md back to a measurement that has ended. If one does, the `ack` of its next new datagram puts it right.
+16. A meter that follows README.md doesn't leave a flue on a finish that was lost or overtaken.
 
 ## Other rules
 - A measurement lasts until it's finished or refused. Moving to another flue without finishing is refused once for each meter.

@@ -64,6 +64,13 @@ REASON is `flue-changed POSITION FROM TO`, `different-flues ROOF HEARTH`, `clock
 
 **The other position.** A meter that syncs as one position gives up the job's other one, if its name holds that, and another meter can take it at once. The measurement is refused once, as `meter-changed` with the position that it took, and the results stay. An answer that gets `taken` gives up nothing. One that would move a meter gets `late` instead, unless its SEQ is above all that the server has had from that meter, not counting any that got `unsynced`.
 
+**Making sure of a finish.** A finish can be lost, or overtaken by its meter's next datagram, such as a routine sync. Going on to another flue would then void the drafts. The finish didn't take effect if its `ack`, or one for a later SEQ, still has the MEASUREMENT that it named, as in `ack j 22 late N`. A copy would only get `late` too, so the meter has to finish again **with a new SEQ**, and the same MEASUREMENT. It does the same if no `ack` comes, or once it has synced after `unsynced`. That never finishes a measurement twice.
+
+It doesn't leave the flue until it has one of these:
+- That measurement's `result`.
+- An `ack` with another number, for its first finish or a later SEQ. That measurement has ended, and it was finished if the `ack` has the next number and `finished FLUE`. Otherwise a `report` shows whether it has a result, or the flue has to be measured again.
+- `too-few` or `full`, which its operator has to deal with. Just finishing again won't help.
+
 **The next flue.** A finish voids the waiting readings, and each meter's first reading with a later number may name any flue. A reading that's marked with the finished measurement, or an earlier one, never counts. But if it's marked with the finished one, names another flue, and has a SEQ below the highest that the server had from its meter at the finish, then it gets `late`, and that result is withdrawn if the job still has it.
 
 **Which measurement is current.** The network can delay or repeat the server's datagrams too. So a meter should show a draft only if it's from its current measurement, and only once for its two SEQs. That measurement is the highest number that it has had in an `ack` or `refused`, except that a `result` for its current measurement moves it on by one. A meter that misses the `result` learns the new number from its next `ack`, and can get the line by `report`.
@@ -147,7 +154,7 @@ The sweep for idle jobs only forgets one whose meters have both been silent for 
 - That different flues, or clocks that are or may be too far apart, get a refusal with the right reason. It's proved that they get no draft.
 - The quotas, that idle jobs do get forgotten, and that old measurements stay dead after a restart or once their job is forgotten. That rests on the random first number, so it's very likely and not certain.
 
-Two tests play meters through a network that loses, repeats and reorders, and judge each draft and change of flue by what really happened. One runs the rules alone, and also works out which clock answers should be set aside. The other runs the whole server with two crews and a stranger, and also checks who hears each line. It's run again with crews that finish flues, and works out every result, withdrawal and report for itself. A script fills the built server with 10,000 jobs and 1.3 million readings, and checks that a request for a new job is still quick among 30,000. It also gives 32 results to each job in a full server, and finishes a measurement of 50,000 drafts. Meters aren't part of this program, but one that follows this page's rules for its current measurement is tested against the server, with late lines and restarts.
+Two tests play meters through a network that loses, repeats and reorders, and judge each draft and change of flue by what really happened. One runs the rules alone, and also works out which clock answers should be set aside. The other runs the whole server with two crews and a stranger, and also checks who hears each line. It's run again with crews that finish flues, and works out every result, withdrawal and report for itself. A script fills the built server with 10,000 jobs and 1.3 million readings, and checks that a request for a new job is still quick among 30,000. It also gives 32 results to each job in a full server, and finishes a measurement of 50,000 drafts. Meters aren't part of this program, but one that follows this page's rules for its current measurement and its finishes is tested against the server, with late lines, restarts and overtaken finishes.
 
 ## The code
 

@@ -30,18 +30,26 @@ fn Follower.move_to(edit self, number: Int) {
   @sequence_at_change = @sequence
 }
 
+fn Follower.hear_ack(edit self, sequence: Int, status: Str, number: Int) {
+  if number > @measurement or sequence > @sequence_at_change { @move_to(number) }
+  if @finishing is some(asked) and sequence >= asked.sequence {
+    if number != asked.number or status is "too-few" | "full" { @finishing = none }
+  }
+}
+
 pub fn Follower.hear(edit self, line: Str) {
-  if line.starts_with("ack ") {
-    number = number_at(line, 4)
-    if number > @measurement or number_at(line, 2) > @sequence_at_change { @move_to(number) }
-    if @finishing?.sequence == number_at(line, 2) { @finishing = none }
-  } else if line.starts_with("refused ") {
-    @move_to(max(@measurement, number_at(line, 2)))
-  } else if line.starts_with("result ") {
-    @notices.push(Notice { number: number_at(line, 2), flue: number_at(line, 3), line })
-    if number_at(line, 2) == @measurement { @move_to(@measurement + 1) }
-  } else if line.starts_with("withdrawn ") {
-    @notices.push(Notice { number: number_at(line, 2), flue: number_at(line, 6), line })
+  match line.words().list() {
+    ["ack", _, _, status, ..] => @hear_ack(number_at(line, 2), status, number_at(line, 4))
+    ["refused", ..] => @move_to(max(@measurement, number_at(line, 2)))
+    ["result", ..] => {
+      number = number_at(line, 2)
+      @notices.push(Notice { number, flue: number_at(line, 3), line })
+      if number == @measurement { @move_to(number + 1) }
+      if @finishing?.number == number { @finishing = none }
+    }
+    ["withdrawn", ..] =>
+      @notices.push(Notice { number: number_at(line, 2), flue: number_at(line, 6), line })
+    else => {}
   }
 }
 
@@ -73,7 +81,8 @@ pub fn Follower.finish(edit self) -> Text {
 // Returns none once its operator may leave the flue.
 pub fn Follower.finish_again(edit self) -> Text? {
   finishing = try @finishing
-  "finish {@origin} {finishing.sequence} {finishing.number}"
+  @sequence += 1
+  "finish {@origin} {@sequence} {finishing.number}"
 }
 
 // The meters of job j, and every line that the server has sent to each.
