@@ -1,7 +1,7 @@
 # Notes
 
 ## Open questions
-- **How much counts against `--max-skew` when a reading runs backward?** A clock that slips back 1030 ms, between readings a second apart, runs backward by only 30. Counting just the 30 would break rule 13, so all the time that the reading seems to have spent on its way counts, until a later one comes sooner. So a right clock can still lose a measurement, if one reading both runs backward and is delayed by about `--max-skew`. A `slow` answer's delay never counts, by rule 10, so it can still hide a slip.
+- **How much counts against `--max-skew` when a reading runs backward?** A clock that slips back 1030 ms, between readings a second apart, runs backward by only 30. Counting just the 30 would break rule 13, so all the time that the reading seems to have spent on its way counts, until a later one comes sooner. So a right clock can still lose a measurement, if one reading both runs backward and is delayed by about `--max-skew`. A `slow` answer's delay never counts, by rule 10, so it can still hide a slip. A reading's delay can hide part of a step forward too, and nothing can show how much.
 - **Which SEQs has the server "had from" a meter that would move?** Here, all that it acknowledged for the position that the meter holds, and those of its answers that got `taken` meanwhile. One that got `unsynced` doesn't count, since the server can't tell who sent it.
 
 ## Rules that must always hold

@@ -150,7 +150,7 @@ The sweep for idle jobs only forgets one whose meters have both been silent for 
 - The wording and parsing of messages, including the numbers in a `draft` or `result` line, and the status in an `ack`.
 - That the options and their defaults reach the server.
 - The probes: that a good answer is taken and its replies are sent, that a token is only good for its own meter and address, for five seconds, and that a stranger is sent no more than it sent.
-- That right clocks whose timestamps are up to 50 ms stale, as from a coarse tick, lose no drafts with the default options.
+- That right clocks whose timestamps are up to 50 ms stale, as from a coarse tick, lose no drafts with the default options, when readings take up to 200 ms to arrive.
 - That different flues, or clocks that are or may be too far apart, get a refusal with the right reason. It's proved that they get no draft.
 - The quotas, that idle jobs do get forgotten, and that old measurements stay dead after a restart or once their job is forgotten. That rests on the random first number, so it's very likely and not certain.
 

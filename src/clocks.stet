@@ -132,7 +132,14 @@ pub fn shown_skew(a: Sample, b: Sample, max_skew: Millis) -> Int? {
 }
 
 // How far apart two samples' ranges are. It's 0 for one clock, unless that was set between them.
-pub fn Sample.miss(self, other: Sample) -> Int { shown_skew(self, other, max_skew: 0) else 0 }
+pub fn Sample.miss(self, other: Sample) -> Int {
+  spec later = max(@received, other.received)
+  spec ours = @range(later)
+  spec theirs = other.range(later)
+  claim result == max(0, max(ours.low, theirs.low) - min(ours.high, theirs.high))
+
+  shown_skew(self, other, max_skew: 0) else 0
+}
 
 // Whether a clock that's this far ahead of the server's could have given the sample.
 pub spec fn Sample.allows(self, offset_us: Int) -> Bool {
