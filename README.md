@@ -154,7 +154,7 @@ The sweep for idle jobs only forgets one whose meters have both been silent for 
 - That different flues, or clocks that are or may be too far apart, get a refusal with the right reason. It's proved that they get no draft.
 - The quotas, that idle jobs do get forgotten, and that old measurements stay dead after a restart or once their job is forgotten. That rests on the random first number, so it's very likely and not certain.
 
-Two tests play meters through a network that loses, repeats and reorders, and judge each draft and change of flue by what really happened. One runs the rules alone, and also works out which clock answers should be set aside. The other runs the whole server with two crews and a stranger, and also checks who hears each line. It's run again with crews that finish flues, and works out every result, withdrawal and report for itself. A script fills the built server with 10,000 jobs and 1.3 million readings, and checks that a request for a new job is still quick among 30,000. It also gives 32 results to each job in a full server, and finishes a measurement of 50,000 drafts. Meters aren't part of this program, but one that follows this page's rules for its current measurement and its finishes is tested against the server, with late lines, restarts and overtaken finishes.
+Two tests play meters through a network that loses, repeats and reorders, and judge each draft and change of flue by what really happened. One runs the rules alone, and also works out which clock answers should be set aside. The other runs the whole server with two crews and a stranger, and also checks who hears each line. It's run again with crews that finish flues, and works out every result, withdrawal and report for itself. A script fills the built server with 10,000 jobs and 1.3 million readings, and checks that a request for a new job is still quick among 30,000. Another gives 32 results to each job in a full server, and finishes a measurement of 50,000 drafts. Meters aren't part of this program, but one that follows this page's rules for its current measurement and its finishes is tested against the server, with late lines, restarts and overtaken finishes.
 
 ## The code
 
