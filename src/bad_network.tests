@@ -4,9 +4,7 @@
 import random
 import ./clocks { Millis, Sample }
 import ./job { Job, Outcome, Synced }
-import ./pairing { Flue, Limits, Pair, Position, Reading, Refusal }
-
-const limits = Limits { max_skew: 500, window: 2000, lifetime: 10_000, min_drafts: 3 }
+import ./pairing { Flue, Pair, Position, Reading, Refusal, limits }
 
 type Meter { flue: Flue = 1, ahead: Int = 0, sequence: Int = 0, measurement: Int = 1 }
 

@@ -1,4 +1,4 @@
-const limits = Limits { max_skew: 500, window: 2000, lifetime: 10_000, min_drafts: 3 }
+import ./pairing { limits }
 
 // Syncs a meter that's named after its position, over a network with no delay.
 fn Job.sync_at(edit self, position: Position, now: Millis, ahead: Millis = 0) -> Synced {

@@ -1,15 +1,4 @@
-import ./clocks { Offset }
-import ./pairing { Flue, Position }
-
-const limits = Limits { max_skew: 500, window: 2000, lifetime: 10_000, min_drafts: 3 }
-
-// The meters' clocks match the server's exactly.
-fn dated(position: Position, stamp: Millis, flue: Flue = 1) -> Dated {
-  Dated {
-    reading: Reading { position, sequence: stamp, measurement: 7, flue, stamp, pressure: 0 },
-    offset: Offset { low: 0, high: 0 },
-  }
-}
+import ./pairing { dated, limits }
 
 fn with_roof_readings(stamps: [Millis]) -> Measurement {
   var measurement = Measurement(7)
@@ -35,9 +24,9 @@ test "readings from a slow link pair with those taken at the same time, once eac
 
 test "an unpaired reading expires" {
   var in_time = with_roof_readings([1000]), too_late = with_roof_readings([1000])
-  expect in_time.offer(dated(:hearth, 2000), 11_000, limits, clock_refusal: none)
+  expect in_time.offer(dated(:hearth, 2000), 10_990, limits, clock_refusal: none)
     == paired(1000, 2000)
-  expect too_late.offer(dated(:hearth, 2000), 11_001, limits, clock_refusal: none) == :waiting
+  expect too_late.offer(dated(:hearth, 2000), 10_991, limits, clock_refusal: none) == :waiting
 }
 
 test "a refusal drops every reading and starts a new measurement" {

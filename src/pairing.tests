@@ -1,8 +1,16 @@
-const limits = Limits { max_skew: 500, window: 2000, lifetime: 10_000, min_drafts: 3 }
+// The options' defaults. The tests of the other rules use these too.
+pub const limits = Limits { max_skew: 500, window: 2000, lifetime: 10_000, min_drafts: 3 }
 
-fn dated(position: Position, stamp: Millis, flue: Flue = 1, pressure: Millipascals = 0) -> Dated {
+// A reading of measurement 7, from a clock that's within 10 ms of the server's. Its timestamp
+// serves as its SEQ.
+pub fn dated(
+  position: Position,
+  stamp: Millis,
+  flue: Flue = 1,
+  pressure: Millipascals = 0,
+) -> Dated {
   Dated {
-    reading: Reading { position, sequence: 1, measurement: 1, flue, stamp, pressure },
+    reading: Reading { position, sequence: stamp, measurement: 7, flue, stamp, pressure },
     offset: Offset { low: -10, high: 10 },
   }
 }

@@ -2,9 +2,7 @@
 import random
 import ./clocks { Millis, Sample }
 import ./job { Job, Outcome, Synced }
-import ./pairing { Limits, Position, Reading }
-
-const limits = Limits { max_skew: 500, window: 2000, lifetime: 10_000, min_drafts: 3 }
+import ./pairing { Position, Reading, limits }
 
 type Crew { job: Job = Job(1), now: Millis = 1_000_000, sequence: Int = 0 }
 

@@ -1,15 +1,10 @@
-import ./clocks { Offset }
-import ./pairing { Dated, Millipascals, Position, Reading }
-
-fn dated(position: Position, pressure: Millipascals) -> Dated {
-  Dated {
-    reading: Reading { position, sequence: 1, measurement: 7, flue: 2, stamp: 0, pressure },
-    offset: Offset { low: 0, high: 0 },
-  }
-}
+import ./pairing { Millipascals, dated }
 
 fn pair(roof: Millipascals, hearth: Millipascals = 0) -> Pair {
-  Pair { roof: dated(:roof, roof), hearth: dated(:hearth, hearth) }
+  Pair {
+    roof: dated(:roof, 0, flue: 2, pressure: roof),
+    hearth: dated(:hearth, 0, flue: 2, pressure: hearth),
+  }
 }
 
 fn summary_of(drafts: [Millipascals]) -> Summary {
