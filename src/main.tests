@@ -2,9 +2,10 @@
 import sim
 import tasks
 import server/scenarios { checkpoint, kill, move_clock, send_sigterm, start, udp_connect_to, wait }
-import ./datagrams { inbox, send, token_for }
-import ./meter_rules { Crew }
-import ./two_crews
+import ./scenes/datagrams { inbox, send, token_for }
+import ./scenes/meter_rules { Crew }
+import ./scenes/meters { Meter, finish_flue, join, shared_news, sync, take_drafts, wait_until }
+import ./scenes/two_crews
 
 with scenarios
 
@@ -16,116 +17,6 @@ fn with_server(flags: [Str] = [], scenario: fn()) {
     for socket in sockets { udp_connect_to(socket, 8090) }
     scenario()
   })
-}
-
-fn wait_until(time: MonotonicTime) { wait(time - Clock.monotonic()) }
-
-fn sync(socket: Str, origin: Str, sequence: Int) -> Text {
-  token = token_for(socket, origin)
-  send(socket, "clock {origin} {sequence} {Clock.now().ms()} {token}")
-}
-
-// A meter that follows the protocol. Its clock is `ahead` of the true time.
-type Meter {
-  socket: Text,
-  origin: Text,
-  ahead: Duration = 0s,
-  sequence: Int = 0,
-  measurement: Int = 0,
-}
-
-fn Meter.time(self) -> Int { (Clock.now() + @ahead).ms() }
-
-// Sends a datagram, and takes the measurement's number from the acknowledgment. Returns its status.
-fn Meter.submit(edit self, line: Str) -> Text {
-  reply = send(@socket, line)
-  ["ack", _, _, status, number, ..] = reply.words().list() else return reply
-  @measurement = number.to_int() else panic("that isn't a number: {reply}")
-  status
-}
-
-// Asks for a probe, and returns its answer at the time that gives it this round trip, if it's sent
-// at once. That's exact if the simulation adds no delays.
-fn Meter.answer(edit self, round_trip: Duration?) -> Text {
-  asked = Clock.monotonic()
-  token = token_for(@socket, @origin)
-  if round_trip is some(time) { wait_until(asked + time) }
-  @sequence += 1
-  "clock {@origin} {@sequence} {@time()} {token}"
-}
-
-fn Meter.sync(edit self, round_trip: Duration? = none) -> Text {
-  line = @answer(round_trip)
-  @submit(line)
-}
-
-// Takes a reading, and returns its datagram without sending it.
-fn Meter.reading(edit self, flue: Int = 1, pressure: Int = 0) -> Text {
-  @sequence += 1
-  "reading {@origin} {@sequence} {@measurement} {flue} {@time()} {pressure}"
-}
-
-fn Meter.measure(edit self, flue: Int = 1, pressure: Int = 0) -> Text {
-  line = @reading(flue, pressure)
-  @submit(line)
-}
-
-// Returns the datagram that finishes a measurement, without sending it.
-fn Meter.finishing(edit self, number: Int) -> Text {
-  @sequence += 1
-  "finish {@origin} {@sequence} {number}"
-}
-
-fn Meter.finish(edit self) -> Text {
-  line = @finishing(@measurement)
-  @submit(line)
-}
-
-fn Meter.report(self) -> List<Text> {
-  first = send(@socket, "report {@origin}")
-  if first.is_empty() { [] } else { [first] + inbox(@socket) }
-}
-
-// Reads the meter's inbox, and returns all but the relayed readings.
-fn Meter.news(edit self) -> List<Text> {
-  lines = inbox(@socket).filter(line => not line.starts_with("relay "))
-  for line in lines {
-    [kind, _, field, ..] = line.words().list() else panic("too short: {line}")
-    number = field.to_int() else panic("that isn't a number: {line}")
-    if kind == "refused" { @measurement = number }
-    if kind == "result" and number == @measurement { @measurement = number + 1 }
-  }
-
-  lines
-}
-
-fn join(socket: Str, job_name: Str, position: Str, ahead: Duration = 0s) -> Meter {
-  var meter = Meter { socket, origin: "{job_name} {position} {socket}", ahead }
-  expect meter.sync() == "synced"
-  meter
-}
-
-// Returns the one line, other than a reading, that both have been sent.
-fn shared_news(edit roof: Meter, edit hearth: Meter) -> Text {
-  lines = roof.news()
-  expect lines.size == 1 and hearth.news() == lines
-  lines[0]
-}
-
-// Both take a reading for each of these drafts.
-fn take_drafts(edit roof: Meter, edit hearth: Meter, flue: Int, drafts: [Int]) {
-  for draft in drafts {
-    expect roof.measure(flue, pressure: draft) == "waiting" and hearth.news().is_empty()
-    expect hearth.measure(flue) == "paired"
-    expect shared_news(edit roof, edit hearth).starts_with("draft ")
-  }
-}
-
-// Measures a flue and finishes it. Returns the result that both are sent.
-fn finish_flue(edit roof: Meter, edit hearth: Meter, flue: Int, drafts: [Int]) -> Text {
-  take_drafts(edit roof, edit hearth, flue, drafts)
-  expect hearth.finish() == "finished"
-  shared_news(edit roof, edit hearth)
 }
 
 test "each reading is relayed to the partner, both get the draft, and another job hears nothing" {
@@ -279,8 +170,7 @@ test "by default, a pair's timestamps may differ by two seconds" {
     time = roof.time()
     expect roof.measure() == "waiting" and hearth.news().is_empty()
     wait(3s)
-    expect hearth.submit("reading {hearth.origin} 2 {hearth.measurement} 1 {time + gap} 0")
-      == status
+    expect hearth.submit(hearth.reading(stamp: time + gap)) == status
   })
 }
 
@@ -352,9 +242,7 @@ test "a meter that was turned away hears no readings, and the holder still does"
 test "a meter that has moved gets its readings at the new address, despite a late answer" {
   with_server(() => {
     var roof = join("ann", "elm", "roof"), hearth = join("bob", "elm", "hearth")
-    token = token_for("ann", roof.origin)
-    roof.sequence += 1
-    delayed = "clock {roof.origin} {roof.sequence} {roof.time()} {token}"
+    delayed = roof.answer()
     roof.socket = "cat"
     expect roof.sync() == "synced"
     expect send("ann", delayed) == "ack elm 2 late {roof.measurement}"
@@ -972,16 +860,6 @@ test "an answer that's set aside leaves nothing to finish, if its clock is far a
   })
 }
 
-// Returns an answer that has spent this long on its way. It's stamped as if the probe took no time,
-// though a scene's replies take 3 ms.
-fn Meter.delayed_answer(edit self, delay: Duration) -> Text {
-  stamp = @time()
-  token = token_for(@socket, @origin)
-  wait(delay)
-  @sequence += 1
-  "clock {@origin} {@sequence} {stamp} {token}"
-}
-
 test "an answer that shows the clocks to differ refuses the drafts so far, at once" {
   sim.set_max_delay(0ms)
   with_server(() => {
@@ -1058,9 +936,9 @@ test "a slow answer that's stamped 1 ms before its meter's last reading costs no
     token = token_for("ann", roof.origin)
     wait(probe_delay)
     time = roof.time()
-    expect roof.submit("reading {roof.origin} 22 {first} 1 {time + 1} 12000") == "waiting"
+    expect roof.submit(roof.reading(pressure: 12_000, stamp: time + 1)) == "waiting"
     wait(answer_delay)
-    expect send("ann", "clock {roof.origin} 23 {time} {token}") == "ack j 23 slow {first}"
+    expect send("ann", roof.clock(time, token)) == "ack j 23 slow {first}"
     expect hearth.news().is_empty() and hearth.measure() == "paired"
     expect shared_news(edit roof, edit hearth) == "draft j {first} 1 12000 22 22"
   })
@@ -1069,13 +947,13 @@ test "a slow answer that's stamped 1 ms before its meter's last reading costs no
 test "a meter that's switched to the other position gives up the first, and its readings" {
   with_server(() => {
     var meter = Meter { socket: "ann", origin: "j hearth m" }
-    first_answer = meter.answer(none)
+    first_answer = meter.answer()
     expect meter.submit(first_answer) == "synced"
     for _ in 0..3 { expect meter.measure() == "waiting" }
     next = meter.measurement + 1
 
     meter.origin = "j roof m"
-    expect send("ann", meter.answer(none)) == "ack j 5 synced {next} meter-changed roof"
+    expect send("ann", meter.answer()) == "ack j 5 synced {next} meter-changed roof"
     expect meter.news() == ["refused j {next} meter-changed roof"]
     expect send("ann", first_answer) == "ack j 1 late {next} meter-changed roof"
     expect send("ann", meter.reading().replace("roof", "hearth")) == "error j 6 unsynced"

@@ -3,7 +3,7 @@
 // any socket hears is judged by what really happened, and by the README's default limits.
 import random
 import server/scenarios { wait }
-import ./datagrams { inbox, send, token_for }
+import ./datagrams { inbox, number_at, send, token_for, word_at }
 
 const stranger = "eve"
 
@@ -68,12 +68,6 @@ type World {
 
 fn now() -> Int { Clock.now().ms() }
 
-fn word(line: Str, index: Int) -> Text { line.words().get(index) else panic("too short: {line}") }
-
-fn number(line: Str, index: Int) -> Int {
-  word(line, index).to_int() else panic("not a number: {line}")
-}
-
 fn World.answer_probe(edit self, index: Int) -> Datagram {
   edit meter = @meters[index]
   token = token_for(meter.socket, meter.origin())
@@ -130,9 +124,9 @@ fn World.count_reading(edit self, index: Int, sequence: Int, flue: Int, arrival:
 }
 
 fn World.check_draft(edit self, crew: Int, line: Str, arrival: Int) {
-  roof = @count_reading(crew * 2, number(line, 5), number(line, 3), arrival)
-  hearth = @count_reading(crew * 2 + 1, number(line, 6), number(line, 3), arrival)
-  expect number(line, 4) == roof.pressure - hearth.pressure
+  roof = @count_reading(crew * 2, number_at(line, 5), number_at(line, 3), arrival)
+  hearth = @count_reading(crew * 2 + 1, number_at(line, 6), number_at(line, 3), arrival)
+  expect number_at(line, 4) == roof.pressure - hearth.pressure
   expect (roof.ahead - hearth.ahead).abs() <= 500
   expect (@meters[crew * 2].ahead - @meters[crew * 2 + 1].ahead).abs() <= 500
   expect (roof.time + roof.ahead - hearth.time - hearth.ahead).abs() <= 2000
@@ -141,8 +135,8 @@ fn World.check_draft(edit self, crew: Int, line: Str, arrival: Int) {
 
 fn World.finish_status(self, index: Int, line: Str) -> Text {
   crew = @crews[index / 2]
-  if number(line, 4) <= @meters[index].highest { return "late" }
-  if number(line, 5) != crew.measurement { return "abandoned" }
+  if number_at(line, 4) <= @meters[index].highest { return "late" }
+  if number_at(line, 5) != crew.measurement { return "abandoned" }
   if crew.drafts.size < 3 { "too-few" } else { "finished" }
 }
 
@@ -214,15 +208,15 @@ fn World.deliver(edit self, datagram: Datagram) -> Text {
   @expect_silence()
 
   // Only a clock answer can be too old to be acknowledged.
-  sequence = number(datagram.line, 4)
+  sequence = number_at(datagram.line, 4)
   if reply == "error {job} {sequence} unsynced" {
     expect datagram.line.starts_with("clock ") and news.is_empty() and partner_heard.is_empty()
     return "unsynced"
   }
 
   expect reply.starts_with("ack {job} {sequence} ")
-  status = word(reply, 3)
-  measurement = number(reply, 4)
+  status = word_at(reply, 3)
+  measurement = number_at(reply, 4)
   if datagram.line.starts_with("finish ") {
     expect status == @finish_status(index, datagram.line)
     @seen.increment("finish-{status}")
@@ -232,7 +226,7 @@ fn World.deliver(edit self, datagram: Datagram) -> Text {
   has_refused = status == "refused" or (is_answer and not news.is_empty())
   if is_answer { @check_answer(index, has_refused) }
   if is_answer and has_refused {
-    expect word(reply, 5) == "clocks-differ"
+    expect word_at(reply, 5) == "clocks-differ"
     @seen.increment("{status}-refused")
   }
 
@@ -266,7 +260,7 @@ fn World.deliver(edit self, datagram: Datagram) -> Text {
     @check_draft(index / 2, news[0], arrival)
   } else if has_refused {
     expect news == [reply.replace("ack {job} {sequence} {status}", "refused {job}")]
-    @seen.increment(word(reply, 5))
+    @seen.increment(word_at(reply, 5))
   } else {
     expect news.is_empty()
   }
@@ -316,7 +310,7 @@ fn World.intrude(edit self, edit rng: random.Rng, index: Int) {
   expect send(stranger, "clock {origin} 1 {now()} {token_for(stranger, origin)}")
     == "error {meter.job} 1 taken"
   line = rng.choice(@sent)?.line else panic("the meters have synced")
-  expect send(stranger, line) == "error {word(line, 1)} {word(line, 4)} unsynced"
+  expect send(stranger, line) == "error {word_at(line, 1)} {word_at(line, 4)} unsynced"
   @expect_silence()
   @seen.increment("taken")
 }

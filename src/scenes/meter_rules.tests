@@ -1,7 +1,7 @@
 // A meter that follows README.md's rules, for the scenes in main.tests.
 import random
 import server/scenarios { kill, start }
-import ./datagrams { inbox, send, token_for }
+import ./datagrams { inbox, number_at, send, token_for }
 
 // A `result` or a `withdrawn`.
 type Notice { number: Int, flue: Int, line: Text }
@@ -17,10 +17,6 @@ pub type Follower {
   sequence_at_change: Int = 0,  // the last SEQ that it had used when it got that number
   notices: List<Notice> = [],
   finishing: Finishing? = none,
-}
-
-fn number_at(line: Str, index: Int) -> Int {
-  line.words().get(index)?.to_int() else panic("not a number: {line}")
 }
 
 fn Follower.move_to(edit self, number: Int) {

@@ -22,3 +22,11 @@ pub fn token_for(socket: Str, origin: Str) -> Text {
   ["probe", _, token] = probe.words().list() else panic("that isn't a probe: {probe}")
   token
 }
+
+pub fn word_at(line: Str, index: Int) -> Text {
+  line.words().get(index) else panic("too short: {line}")
+}
+
+pub fn number_at(line: Str, index: Int) -> Int {
+  word_at(line, index).to_int() else panic("not a number: {line}")
+}
