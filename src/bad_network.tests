@@ -6,7 +6,8 @@ import ./clocks { Millis, Sample }
 import ./job { Job, Outcome, Synced }
 import ./pairing { Flue, Pair, Position, Reading, Refusal, limits }
 
-type Meter { flue: Flue = 1, ahead: Int = 0, sequence: Int = 0, measurement: Int = 1 }
+// What's really so of a meter, whatever the server believes.
+type TrueMeter { flue: Flue = 1, ahead: Int = 0, sequence: Int = 0, measurement: Int = 1 }
 
 type Datagram =
   | answer(position: Position, sequence: Int, sent: Millis, stamp: Millis)
@@ -25,7 +26,7 @@ type Fact {
 type World {
   job: Job = Job(1),
   now: Millis = 1_000_000,
-  meters: [Meter; 2] = [Meter {}, Meter {}],
+  meters: [TrueMeter; 2] = [TrueMeter {}, TrueMeter {}],
   sent: List<Datagram> = [],
   facts: List<Fact> = [],
   joined_with: [Int?; 2] = [none, none],  // the SEQ with which each meter took its position

@@ -1012,14 +1012,14 @@ test "an answer only moves a meter if its SEQ is above all of its others, even o
 fn restarted_crew() -> (Crew, Text) {
   (roof, hearth) = (meter_rules.roof, meter_rules.hearth)
   var crew = Crew()
-  first = crew.meters[roof].measurement
+  first = crew.followers[roof].measurement()
   for flue in [1, 2] { _ = crew.measure(hearth, flue, deaf: [roof]) }
   held: Text = "refused j {first + 1} flue-changed hearth 1 2"
   expect crew.sent[roof].has(held)
   kill()
   start([])
   crew.sync()
-  expect crew.meters[roof].measurement < first
+  expect crew.followers[roof].measurement() < first
   (crew, held)
 }
 
@@ -1027,8 +1027,8 @@ test "a line from before a restart costs a meter one reading" {
   with_server(() => {
     (roof, hearth) = (meter_rules.roof, meter_rules.hearth)
     var (crew, held) = restarted_crew()
-    number = crew.meters[roof].measurement
-    crew.meters[roof].hear(held)
+    number = crew.followers[roof].measurement()
+    crew.followers[roof].hear(held)
     expect crew.measure(roof, 2) == "ack j 3 abandoned {number}"
     expect crew.measure(roof, 2) == "ack j 4 waiting {number}"
     expect crew.measure(hearth, 2) == "ack j 5 paired {number}"
@@ -1043,13 +1043,13 @@ test "a line from before a restart doesn't cost a meter a newer result, or bring
     for count in [3, 4] {
       crew.take_drafts(2, count)
       _ = crew.finish(roof)
-      results.push(crew.meters[roof].shown(2) else panic("it was finished"))
+      results.push(crew.followers[roof].shown(2) else panic("it was finished"))
     }
 
-    crew.meters[roof].hear(held)
+    crew.followers[roof].hear(held)
     crew.sync()
-    crew.meters[roof].hear(results[0])
-    expect crew.meters[roof].shown(2) == results[1]
+    crew.followers[roof].hear(results[0])
+    expect crew.followers[roof].shown(2) == results[1]
   })
 }
 
@@ -1070,16 +1070,18 @@ test "a meter whose finish was overtaken by a sync finishes again" {
   with_server(() => {
     hearth = meter_rules.hearth
     var crew = Crew()
-    first = crew.meters[hearth].measurement
+    first = crew.followers[hearth].measurement()
     crew.take_drafts(1, 20)
-    overtaken = crew.meters[hearth].finish()
+    overtaken = crew.followers[hearth].finish()
     crew.sync()
     expect crew.deliver(hearth, overtaken) == "ack j 22 late {first}"
-    again = crew.meters[hearth].finish_again() else "it leaves the flue"
+    again = crew.followers[hearth].finish_again() else "it leaves the flue"
     expect again == "finish j hearth bob 24 {first}"
     _ = crew.deliver(hearth, again)
-    expect crew.meters.all(meter => meter.shown(1) == "result j {first} 1 20 12000 12000 12000")
-    expect crew.meters[hearth].finish_again() is none
+    expect crew.followers.all(
+      follower => follower.shown(1) == "result j {first} 1 20 12000 12000 12000"
+    )
+    expect crew.followers[hearth].finish_again() is none
   })
 }
 

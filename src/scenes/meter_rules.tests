@@ -1,7 +1,8 @@
 // A meter that follows README.md's rules, for the scenes in main.tests.
 import random
 import server/scenarios { kill, start }
-import ./datagrams { inbox, number_at, send, token_for }
+import ./datagrams { inbox, number_at, send }
+import ./meters { Meter }
 
 // A `result` or a `withdrawn`.
 type Notice { number: Int, flue: Int, line: Text }
@@ -9,25 +10,29 @@ type Notice { number: Int, flue: Int, line: Text }
 // A finish that its operator is waiting for, and the SEQ of its first try.
 type Finishing { number: Int, sequence: Int }
 
+// Its Meter only builds the datagrams. What it makes of the server's lines is all worked out here.
 pub type Follower {
-  pub readonly socket: Text,
-  origin: Text,
-  sequence: Int = 0,
-  pub readonly measurement: Int = -1,
-  sequence_at_change: Int = 0,  // the last SEQ that it had used when it got that number
+  meter: Meter,
+  sequence_at_change: Int = 0,  // the last SEQ that it had used when it got its current number
   notices: List<Notice> = [],
   finishing: Finishing? = none,
 }
 
+fn Follower.new(socket: Str, position: Str) -> Follower {
+  Follower { meter: Meter { socket, origin: "j {position} {socket}", measurement: -1 } }
+}
+
+pub fn Follower.measurement(self) -> Int { @meter.measurement }
+
 fn Follower.move_to(edit self, number: Int) {
-  if number == @measurement { return }
-  if number < @measurement { @notices.retain(notice => notice.number <= number) }
-  @measurement = number
-  @sequence_at_change = @sequence
+  if number == @measurement() { return }
+  if number < @measurement() { @notices.retain(notice => notice.number <= number) }
+  @meter.measurement = number
+  @sequence_at_change = @meter.sequence
 }
 
 fn Follower.hear_ack(edit self, sequence: Int, status: Str, number: Int) {
-  if number > @measurement or sequence > @sequence_at_change { @move_to(number) }
+  if number > @measurement() or sequence > @sequence_at_change { @move_to(number) }
   if @finishing is some(asked) and sequence >= asked.sequence {
     if number != asked.number or status is "too-few" | "full" { @finishing = none }
   }
@@ -36,11 +41,11 @@ fn Follower.hear_ack(edit self, sequence: Int, status: Str, number: Int) {
 pub fn Follower.hear(edit self, line: Str) {
   match line.words().list() {
     ["ack", _, _, status, ..] => @hear_ack(number_at(line, 2), status, number_at(line, 4))
-    ["refused", ..] => @move_to(max(@measurement, number_at(line, 2)))
+    ["refused", ..] => @move_to(max(@measurement(), number_at(line, 2)))
     ["result", ..] => {
       number = number_at(line, 2)
       @notices.push(Notice { number, flue: number_at(line, 3), line })
-      if number == @measurement { @move_to(number + 1) }
+      if number == @measurement() { @move_to(number + 1) }
       if @finishing?.number == number { @finishing = none }
     }
     ["withdrawn", ..] =>
@@ -51,42 +56,28 @@ pub fn Follower.hear(edit self, line: Str) {
 
 // Returns the result that it shows for a flue.
 pub fn Follower.shown(self, flue: Int) -> Text? {
-  known = @notices.filter(notice => notice.flue == flue and notice.number <= @measurement)
+  known = @notices.filter(notice => notice.flue == flue and notice.number <= @measurement())
   last = try known.max_by(notice => (notice.number, notice.line.starts_with("withdrawn ")))
   if last.line.starts_with("result ") { last.line } else { none }
 }
 
-// These three return a new datagram without sending it.
-pub fn Follower.answer(edit self) -> Text {
-  token = token_for(@socket, @origin)
-  @sequence += 1
-  "clock {@origin} {@sequence} {Clock.now().ms()} {token}"
-}
-
-pub fn Follower.reading(edit self, flue: Int, pressure: Int = 0) -> Text {
-  @sequence += 1
-  "reading {@origin} {@sequence} {@measurement} {flue} {Clock.now().ms()} {pressure}"
-}
-
+// Returns the datagram that finishes its current measurement, without sending it.
 pub fn Follower.finish(edit self) -> Text {
-  @sequence += 1
-  @finishing = Finishing { number: @measurement, sequence: @sequence }
-  "finish {@origin} {@sequence} {@measurement}"
+  number = @measurement()
+  line = @meter.finishing(number)
+  @finishing = Finishing { number, sequence: @meter.sequence }
+  line
 }
 
 // Returns none once its operator may leave the flue.
 pub fn Follower.finish_again(edit self) -> Text? {
   finishing = try @finishing
-  @sequence += 1
-  "finish {@origin} {@sequence} {finishing.number}"
+  @meter.finishing(finishing.number)
 }
 
 // The meters of job j, and every line that the server has sent to each.
 pub type Crew {
-  pub meters: [Follower; 2] = [
-    Follower { socket: "ann", origin: "j roof ann" },
-    Follower { socket: "bob", origin: "j hearth bob" },
-  ],
+  pub followers: [Follower; 2] = [Follower("ann", "roof"), Follower("bob", "hearth")],
   pub readonly sent: [List<Text>; 2] = [[], []],
 }
 
@@ -102,13 +93,13 @@ pub fn Crew.new() -> Crew {
 
 // Gives the server a meter's datagram, and returns the reply. A `deaf` meter's lines are held up.
 pub fn Crew.deliver(edit self, from: Int, datagram: Str, deaf: [Int] = []) -> Text {
-  reply = send(@meters[from].socket, datagram)
+  reply = send(@followers[from].meter.socket, datagram)
   for index in [roof, hearth] {
-    var lines = inbox(@meters[index].socket)
+    var lines = inbox(@followers[index].meter.socket)
     if index == from { lines.insert(0, reply) }
     for line in lines {
       @sent[index].push(line)
-      if not deaf.has(index) { @meters[index].hear(line) }
+      if not deaf.has(index) { @followers[index].hear(line) }
     }
   }
 
@@ -117,13 +108,13 @@ pub fn Crew.deliver(edit self, from: Int, datagram: Str, deaf: [Int] = []) -> Te
 
 pub fn Crew.sync(edit self) {
   for index in [roof, hearth] {
-    answer = @meters[index].answer()
+    answer = @followers[index].meter.answer()
     expect @deliver(index, answer).contains(" synced ")
   }
 }
 
 pub fn Crew.measure(edit self, index: Int, flue: Int, deaf: [Int] = []) -> Text {
-  reading = @meters[index].reading(flue, pressure: if index == roof { 12_000 } else { 0 })
+  reading = @followers[index].meter.reading(flue, pressure: if index == roof { 12_000 } else { 0 })
   @deliver(index, reading, deaf)
 }
 
@@ -135,7 +126,7 @@ pub fn Crew.take_drafts(edit self, flue: Int, count: Int) {
 }
 
 pub fn Crew.finish(edit self, index: Int, deaf: [Int] = []) -> Text {
-  line = @meters[index].finish()
+  line = @followers[index].finish()
   @deliver(index, line, deaf)
 }
 
@@ -151,25 +142,27 @@ pub fn follow_the_numbers(seed: u64, with_restarts: Bool) -> Int {
     }
 
     index = rng.below(2)
-    before = crew.meters.map(meter => meter.measurement)
+    before = crew.followers.map(follower => follower.measurement())
     if rng.below(2) == 0 {
       late = copy (rng.choice(crew.sent[index]) else panic("it has synced"))
-      crew.meters[index].hear(late)
+      crew.followers[index].hear(late)
     } else {
       datagram = match rng.below(10) {
-        0 => crew.meters[index].answer()
-        1..=2 => crew.meters[index].finish()
-        3 => crew.meters[index].reading(flue: 2)
-        else => crew.meters[index].reading(flue: 1)
+        0 => crew.followers[index].meter.answer()
+        1..=2 => crew.followers[index].finish()
+        3 => crew.followers[index].meter.reading(flue: 2)
+        else => crew.followers[index].meter.reading(flue: 1)
       }
 
       deaf = [roof, hearth].filter(_ => rng.below(4) == 0)
       current = number_at(crew.deliver(index, datagram, deaf), 4)
-      if not deaf.has(index) { expect crew.meters[index].measurement == current }
+      if not deaf.has(index) { expect crew.followers[index].measurement() == current }
       if before[index] > current { misled += 1 }
     }
 
-    for at, meter in crew.meters { expect with_restarts or meter.measurement >= before[at] }
+    for at, follower in crew.followers {
+      expect with_restarts or follower.measurement() >= before[at]
+    }
   }
 
   misled
@@ -183,12 +176,12 @@ pub fn finish_each_flue(seed: u64) {
     crew.sync()
     crew.take_drafts(flue, 3)
     index = rng.below(2)
-    due.push("result j {crew.meters[index].measurement} {flue} 3 12000 12000 12000")
-    var next: Text? = crew.meters[index].finish()
+    due.push("result j {crew.followers[index].measurement()} {flue} 3 12000 12000 12000")
+    var next: Text? = crew.followers[index].finish()
     while next.take() is some(finish) {
       held.push((index, finish))
       var arrivals = List<(Int, Text)>()
-      if rng.below(2) == 0 { arrivals.push((index, crew.meters[index].answer())) }
+      if rng.below(2) == 0 { arrivals.push((index, crew.followers[index].meter.answer())) }
       for _ in 0..rng.below(3) { arrivals.push((index, finish)) }
       if rng.below(3) == 0 { arrivals.push(held[rng.below(held.size)]) }
       for (from, datagram) in arrivals {
@@ -196,8 +189,8 @@ pub fn finish_each_flue(seed: u64) {
       }
 
       late = copy (rng.choice(crew.sent[index]) else panic("it has synced"))
-      crew.meters[index].hear(late)
-      next = crew.meters[index].finish_again()
+      crew.followers[index].hear(late)
+      next = crew.followers[index].finish_again()
     }
 
     expect [send("ann", "report j roof ann")] + inbox("ann") == due + ["reported j {flue}"]

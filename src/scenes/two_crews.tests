@@ -3,7 +3,8 @@
 // any socket hears is judged by what really happened, and by the README's default limits.
 import random
 import server/scenarios { wait }
-import ./datagrams { inbox, number_at, send, token_for, word_at }
+import ./datagrams { inbox, number_at, send, word_at }
+import ./meters { Meter, sync }
 
 const stranger = "eve"
 
@@ -20,32 +21,36 @@ type Fact {
   is_counted: Bool = false,
 }
 
-// `fact` is none for a clock answer or a finish.
-type Datagram { meter: Int, line: Text, fact: Fact? = none }
+// `sender` is an index in `World.operators`. `fact` is none for a clock answer or a finish.
+type Datagram { sender: Int, line: Text, fact: Fact? = none }
 
-type Meter {
-  socket: Text,
+// Someone at one end of a chimney, and what has happened to their meter.
+type Operator {
+  meter: Meter,
   job: Text,
   position: Text,
   flue: Int = 1,
-  ahead: Int = 0,
-  sequence: Int = 0,
-  measurement: Int = 0,
   numbers_sent: List<Int> = [],   // the measurement in each ack or refusal that it was sent
   facts: Map<Int, Fact> = Map(),  // by SEQ
   newest: Fact? = none,           // of its readings that have arrived, since the last finish
   highest: Int = 0,               // of the SEQs that the server has acknowledged
-  synced_ahead: Int = 0,          // what `ahead` was at its last accepted sync
+  synced_ahead: Int = 0,          // what `ahead()` was at its last accepted sync
   answered_at: Int = 0,
   answered_with: Int = 0,  // the SEQ of its last clock answer that was accepted or set aside
 }
 
-fn Meter.origin(self) -> Text { "{@job} {@position} {@socket}" }
+fn Operator.new(socket: Str, job: Str, position: Str) -> Operator {
+  Operator { meter: Meter { socket, origin: "{job} {position} {socket}" }, job, position }
+}
+
+// How far its clock is ahead of the true time, in milliseconds.
+fn Operator.ahead(self) -> Int { @meter.ahead.ms() }
 
 // A result that the job should have, and each meter's highest SEQ when it was finished.
 type Finished { measurement: Int, line: Text, highest: [Int; 2] }
 
-type Crew {
+// What the server should hold for a crew's job.
+type JobModel {
   endings: Int = 0,  // how many measurements have been refused or finished
   measurement: Int = 0,
   last_finished: Int = -1,
@@ -55,13 +60,13 @@ type Crew {
 
 // A crew is a roof and the hearth after it.
 type World {
-  meters: List<Meter> = [
-    Meter { socket: "ann", job: "elm", position: "roof" },
-    Meter { socket: "bob", job: "elm", position: "hearth" },
-    Meter { socket: "cat", job: "oak", position: "roof" },
-    Meter { socket: "dan", job: "oak", position: "hearth" },
+  operators: List<Operator> = [
+    Operator("ann", "elm", "roof"),
+    Operator("bob", "elm", "hearth"),
+    Operator("cat", "oak", "roof"),
+    Operator("dan", "oak", "hearth"),
   ],
-  crews: [Crew; 2] = [Crew {}, Crew {}],
+  jobs: [JobModel; 2] = [JobModel {}, JobModel {}],
   sent: List<Datagram> = [],
   seen: Map<Text, Int> = Map(),  // how often each status and reason has come up
 }
@@ -69,55 +74,52 @@ type World {
 fn now() -> Int { Clock.now().ms() }
 
 fn World.answer_probe(edit self, index: Int) -> Datagram {
-  edit meter = @meters[index]
-  token = token_for(meter.socket, meter.origin())
-  meter.sequence += 1
-  line = "clock {meter.origin()} {meter.sequence} {now() + meter.ahead} {token}"
-  Datagram { meter: index, line }
+  Datagram { sender: index, line: @operators[index].meter.answer() }
 }
 
 fn World.take_reading(edit self, index: Int, pressure: Int) -> Datagram {
-  edit meter = @meters[index]
-  meter.sequence += 1
+  edit operator = @operators[index]
   time = now()
-  fields = "{meter.sequence} {meter.measurement} {meter.flue} {time + meter.ahead} {pressure}"
+  stamp = time + operator.ahead()
+  line = operator.meter.reading(operator.flue, pressure, stamp)
+  Meter { sequence, measurement, .. } = operator.meter
+  fields = "{sequence} {measurement} {operator.flue} {stamp} {pressure}"
   fact = Fact {
-    sequence: meter.sequence,
-    measurement: meter.measurement,
-    flue: meter.flue,
+    sequence,
+    measurement,
+    flue: operator.flue,
     pressure,
     time,
-    ahead: meter.ahead,
-    endings_before: @crews[index / 2].endings,
-    relayed: "relay {meter.job} {meter.position} {fields}",
+    ahead: operator.ahead(),
+    endings_before: @jobs[index / 2].endings,
+    relayed: "relay {operator.job} {operator.position} {fields}",
   }
 
-  meter.facts[meter.sequence] = fact
-  Datagram { meter: index, line: "reading {meter.origin()} {fields}", fact }
+  operator.facts[sequence] = fact
+  Datagram { sender: index, line, fact }
 }
 
 fn World.ask_to_finish(edit self, index: Int) -> Datagram {
-  edit meter = @meters[index]
-  meter.sequence += 1
-  Datagram { meter: index, line: "finish {meter.origin()} {meter.sequence} {meter.measurement}" }
+  edit meter = @operators[index].meter
+  Datagram { sender: index, line: meter.finishing(meter.measurement) }
 }
 
 // Returns the reason that's due if this is its meter's newest reading, and is from another flue.
 fn World.note_arrival(edit self, index: Int, fact: Fact) -> Text? {
-  if fact.measurement <= @crews[index / 2].last_finished { return none }
-  edit meter = @meters[index]
-  if meter.newest is some(newest) and newest.sequence >= fact.sequence { return none }
-  from = try replace(edit meter.newest, fact)?.flue
+  if fact.measurement <= @jobs[index / 2].last_finished { return none }
+  edit operator = @operators[index]
+  if operator.newest is some(newest) and newest.sequence >= fact.sequence { return none }
+  from = try replace(edit operator.newest, fact)?.flue
   if from == fact.flue { return none }
-  if fact.sequence < meter.answered_with { @seen.increment("overtaken-change") }
-  "flue-changed {meter.position} {from} {fact.flue}"
+  if fact.sequence < operator.answered_with { @seen.increment("overtaken-change") }
+  "flue-changed {operator.position} {from} {fact.flue}"
 }
 
 fn World.count_reading(edit self, index: Int, sequence: Int, flue: Int, arrival: Int) -> Fact {
-  edit meter = @meters[index]
-  edit fact = meter.facts.get(sequence) else panic("no reading {sequence} was taken")
-  expect fact.flue == flue and meter.newest?.flue == flue
-  expect not fact.is_counted and fact.endings_before == @crews[index / 2].endings
+  edit operator = @operators[index]
+  edit fact = operator.facts.get(sequence) else panic("no reading {sequence} was taken")
+  expect fact.flue == flue and operator.newest?.flue == flue
+  expect not fact.is_counted and fact.endings_before == @jobs[index / 2].endings
   expect arrival - fact.time <= 10_000
   fact.is_counted = true
   fact
@@ -128,23 +130,23 @@ fn World.check_draft(edit self, crew: Int, line: Str, arrival: Int) {
   hearth = @count_reading(crew * 2 + 1, number_at(line, 6), number_at(line, 3), arrival)
   expect number_at(line, 4) == roof.pressure - hearth.pressure
   expect (roof.ahead - hearth.ahead).abs() <= 500
-  expect (@meters[crew * 2].ahead - @meters[crew * 2 + 1].ahead).abs() <= 500
+  expect (@operators[crew * 2].ahead() - @operators[crew * 2 + 1].ahead()).abs() <= 500
   expect (roof.time + roof.ahead - hearth.time - hearth.ahead).abs() <= 2000
-  @crews[crew].drafts.push((roof.flue, roof.pressure - hearth.pressure))
+  @jobs[crew].drafts.push((roof.flue, roof.pressure - hearth.pressure))
 }
 
 fn World.finish_status(self, index: Int, line: Str) -> Text {
-  crew = @crews[index / 2]
-  if number_at(line, 4) <= @meters[index].highest { return "late" }
-  if number_at(line, 5) != crew.measurement { return "abandoned" }
-  if crew.drafts.size < 3 { "too-few" } else { "finished" }
+  model = @jobs[index / 2]
+  if number_at(line, 4) <= @operators[index].highest { return "late" }
+  if number_at(line, 5) != model.measurement { return "abandoned" }
+  if model.drafts.size < 3 { "too-few" } else { "finished" }
 }
 
 // Judges whether an answer that got `synced` or `slow` should have refused the measurement. Slow
 // answers can hide a small difference between the clocks.
 fn World.check_answer(self, index: Int, has_refused: Bool) {
-  skew = (@meters[index].ahead - @meters[index ^ 1].synced_ahead).abs()
-  if @crews[index / 2].drafts.is_empty() or skew <= 500 {
+  skew = (@operators[index].ahead() - @operators[index ^ 1].synced_ahead).abs()
+  if @jobs[index / 2].drafts.is_empty() or skew <= 500 {
     expect not has_refused
   } else if skew > 11_000 {
     expect has_refused
@@ -153,58 +155,60 @@ fn World.check_answer(self, index: Int, has_refused: Bool) {
 
 // Works out the result from all the drafts, and returns its line.
 fn World.note_finish(edit self, roof: Int) -> Text {
-  edit crew = @crews[roof / 2]
-  flue = crew.drafts[0].0
-  expect crew.drafts.all(draft => draft.0 == flue)
-  drafts = crew.drafts.map(draft => draft.1).sorted()
+  edit model = @jobs[roof / 2]
+  flue = model.drafts[0].0
+  expect model.drafts.all(draft => draft.0 == flue)
+  drafts = model.drafts.map(draft => draft.1).sorted()
   mean = (F64(drafts.sum()) / F64(drafts.size)).round().to_int() else panic("it's small")
   figures = "{drafts.size} {mean} {drafts[0]} {drafts[drafts.size - 1]}"
-  line = "result {@meters[roof].job} {crew.measurement} {flue} {figures}"
-  highest = [@meters[roof].highest, @meters[roof + 1].highest]
-  if crew.results.has(flue) { @seen.increment("replaced") }
-  crew.results[flue] = Finished { measurement: crew.measurement, line, highest }
-  crew.last_finished = crew.measurement
-  for index in [roof, roof + 1] { @meters[index].newest = none }
+  line = "result {@operators[roof].job} {model.measurement} {flue} {figures}"
+  highest = [@operators[roof].highest, @operators[roof + 1].highest]
+  if model.results.has(flue) { @seen.increment("replaced") }
+  model.results[flue] = Finished { measurement: model.measurement, line, highest }
+  model.last_finished = model.measurement
+  for index in [roof, roof + 1] { @operators[index].newest = none }
   line
 }
 
 // Returns the line that's due if the reading was from another flue, during a finished measurement.
 fn World.note_withdrawal(edit self, index: Int, fact: Fact) -> Text? {
-  edit crew = @crews[index / 2]
-  for flue, finished in copy crew.results {
+  edit model = @jobs[index / 2]
+  for flue, finished in copy model.results {
     if finished.measurement != fact.measurement or flue == fact.flue { continue }
     if fact.sequence >= finished.highest[index % 2] { continue }
-    _ = crew.results.swap_remove(flue)
-    change = "flue-changed {@meters[index].position} {fact.flue} {flue}"
-    return "withdrawn {@meters[index].job} {fact.measurement} {change}"
+    _ = model.results.swap_remove(flue)
+    change = "flue-changed {@operators[index].position} {fact.flue} {flue}"
+    return "withdrawn {@operators[index].job} {fact.measurement} {change}"
   }
 
   none
 }
 
 fn World.check_report(self, index: Int) {
-  meter = @meters[index]
-  results = @crews[index / 2].results
+  operator = @operators[index]
+  results = @jobs[index / 2].results
   expected = results.keys().sorted().filter_map(flue => results.get(flue)?.line)
-  expect send(stranger, "report {meter.origin()}", limit: 10ms) == ""
-  first = send(meter.socket, "report {meter.origin()}")
-  expect [first] + inbox(meter.socket) == expected + ["reported {meter.job} {results.size}"]
+  expect send(stranger, "report {operator.meter.origin}", limit: 10ms) == ""
+  first = send(operator.meter.socket, "report {operator.meter.origin}")
+  expect [first] + inbox(operator.meter.socket)
+    == expected + ["reported {operator.job} {results.size}"]
   @expect_silence()
 }
 
 fn World.expect_silence(self) {
-  expect @meters.all(meter => inbox(meter.socket).is_empty()) and inbox(stranger).is_empty()
+  expect @operators.all(operator => inbox(operator.meter.socket).is_empty())
+    and inbox(stranger).is_empty()
 }
 
 // Gives the datagram to the server, checks all that anyone hears, and returns its status.
 fn World.deliver(edit self, datagram: Datagram) -> Text {
-  index = datagram.meter
+  index = datagram.sender
   partner = index ^ 1
-  job = copy @meters[index].job
+  job = copy @operators[index].job
   arrival = now()
-  reply = send(@meters[index].socket, datagram.line)
-  news = inbox(@meters[index].socket)
-  partner_heard = inbox(@meters[partner].socket)
+  reply = send(@operators[index].meter.socket, datagram.line)
+  news = inbox(@operators[index].meter.socket)
+  partner_heard = inbox(@operators[partner].meter.socket)
   @expect_silence()
 
   // Only a clock answer can be too old to be acknowledged.
@@ -231,8 +235,8 @@ fn World.deliver(edit self, datagram: Datagram) -> Text {
   }
 
   @seen.increment(status)
-  @meters[index].highest = max(@meters[index].highest, sequence)
-  @meters[index].numbers_sent.push(measurement)
+  @operators[index].highest = max(@operators[index].highest, sequence)
+  @operators[index].numbers_sent.push(measurement)
 
   // The partner hears the reading, and then whatever the sender does.
   relayed: List<Text> = if datagram.fact is some(fact) and status != "late" {
@@ -246,7 +250,7 @@ fn World.deliver(edit self, datagram: Datagram) -> Text {
     expect news == ["refused {job} {measurement} {reason}"]
   }
 
-  if datagram.fact is some(fact) and fact.measurement <= @crews[index / 2].last_finished {
+  if datagram.fact is some(fact) and fact.measurement <= @jobs[index / 2].last_finished {
     expect status == "late" or status == "abandoned"
   }
 
@@ -265,19 +269,19 @@ fn World.deliver(edit self, datagram: Datagram) -> Text {
     expect news.is_empty()
   }
 
-  edit crew = @crews[index / 2]
+  edit model = @jobs[index / 2]
   if has_refused or status == "finished" {
-    expect measurement == crew.measurement + 1
-    crew.endings += 1
-    crew.drafts.clear()
-    @meters[partner].numbers_sent.push(measurement)
+    expect measurement == model.measurement + 1
+    model.endings += 1
+    model.drafts.clear()
+    @operators[partner].numbers_sent.push(measurement)
   }
 
-  crew.measurement = measurement
-  if status == "synced" { @meters[index].synced_ahead = @meters[index].ahead }
+  model.measurement = measurement
+  if status == "synced" { @operators[index].synced_ahead = @operators[index].ahead() }
   if is_answer {
-    @meters[index].answered_at = arrival
-    @meters[index].answered_with = sequence
+    @operators[index].answered_at = arrival
+    @operators[index].answered_with = sequence
   }
 
   status
@@ -292,8 +296,9 @@ fn World.sync(edit self, index: Int, is_slow: Bool = false) {
 
 // The meter gets one of the last `count` numbers that it was sent.
 fn World.hear_from_server(edit self, edit rng: random.Rng, index: Int, count: Int) {
-  edit meter = @meters[index]
-  meter.measurement = rng.choice(meter.numbers_sent.last_items(count)) else panic("it has synced")
+  edit operator = @operators[index]
+  operator.meter.measurement =
+    rng.choice(operator.numbers_sent.last_items(count)) else panic("it has synced")
 }
 
 // The datagram may be held back for now, and any that has been sent may turn up later.
@@ -304,11 +309,10 @@ fn World.transmit(edit self, edit rng: random.Rng, datagram: Datagram) {
 
 // The stranger asks for a position that's in use, and sends a copy of a meter's datagram.
 fn World.intrude(edit self, edit rng: random.Rng, index: Int) {
-  meter = copy @meters[index]
-  if now() - meter.answered_at > 29_000 { return }
-  origin = "{meter.job} {meter.position} {stranger}"
-  expect send(stranger, "clock {origin} 1 {now()} {token_for(stranger, origin)}")
-    == "error {meter.job} 1 taken"
+  operator = copy @operators[index]
+  if now() - operator.answered_at > 29_000 { return }
+  origin = "{operator.job} {operator.position} {stranger}"
+  expect sync(stranger, origin, 1) == "error {operator.job} 1 taken"
   line = rng.choice(@sent)?.line else panic("the meters have synced")
   expect send(stranger, line) == "error {word_at(line, 1)} {word_at(line, 4)} unsynced"
   @expect_silence()
@@ -318,17 +322,18 @@ fn World.intrude(edit self, edit rng: random.Rng, index: Int) {
 fn World.step(edit self, edit rng: random.Rng) {
   index = rng.below(4)
   match rng.below(100) {
-    0..=1 => @meters[index].flue = 1 + rng.below(2)
+    0..=1 => @operators[index].flue = 1 + rng.below(2)
     2..=3 => {
       // A clock answer overtakes a reading, which may be from a new flue.
-      @meters[index].flue = 1 + rng.below(2)
+      @operators[index].flue = 1 + rng.below(2)
       held = @take_reading(index, rng.below(1000))
       @sync(index)
       @transmit(edit rng, held)
     }
     4..=5 => {
       // A meter whose clock is set has to sync before it takes another reading.
-      @meters[index].ahead = [0, 0, 0, 200, 450, 501, -501, 60_000][rng.below(8)]
+      @operators[index].meter.ahead =
+        [0ms, 0ms, 0ms, 200ms, 450ms, 501ms, -501ms, 60s][rng.below(8)]
       @sync(index)
     }
     6 => {
@@ -351,7 +356,7 @@ fn World.step(edit self, edit rng: random.Rng) {
 fn World.measure_flue(edit self, edit rng: random.Rng, finisher: Int) {
   flue = 1 + rng.below(3)
   for index in [finisher, finisher ^ 1] {
-    @meters[index].ahead = 0
+    @operators[index].meter.ahead = 0s
     @sync(index)
   }
 
@@ -359,13 +364,13 @@ fn World.measure_flue(edit self, edit rng: random.Rng, finisher: Int) {
   for turn in 0..6 + rng.below(10) {
     index = finisher ^ (turn % 2)
     @hear_from_server(edit rng, index, count: 1)
-    @meters[index].flue = if rng.below(12) == 0 { 4 } else { flue }
+    @operators[index].flue = if rng.below(12) == 0 { 4 } else { flue }
     reading = @take_reading(index, rng.below(60_000) - 30_000)
-    if @meters[index].flue != flue { held.push(reading) } else { @transmit(edit rng, reading) }
+    if @operators[index].flue != flue { held.push(reading) } else { @transmit(edit rng, reading) }
   }
 
   if rng.below(5) == 0 {
-    @meters[finisher].ahead = 60_000
+    @operators[finisher].meter.ahead = 60s
     @sync(finisher, is_slow: rng.below(2) == 0)
   }
 
@@ -385,10 +390,10 @@ fn World.step_toward_results(edit self, edit rng: random.Rng) {
 // Once the trouble is over and both are on one flue, a crew's next two readings make a draft.
 fn World.recover(edit self, edit rng: random.Rng, roof: Int, hearth: Int) {
   for index in [roof, hearth] {
-    @meters[index].ahead = 0
-    @meters[index].flue = 3
+    @operators[index].meter.ahead = 0s
+    @operators[index].flue = 3
     @sync(index)
-    if @crews[index / 2].last_finished >= 0 { @hear_from_server(edit rng, index, count: 1) }
+    if @jobs[index / 2].last_finished >= 0 { @hear_from_server(edit rng, index, count: 1) }
     _ = @deliver(@take_reading(index, 0))
   }
 
