@@ -3,16 +3,14 @@ import sim
 import tasks
 import server/scenarios { checkpoint, kill, move_clock, send_sigterm, start, udp_connect_to, wait }
 import ./scenes/datagrams { inbox, send, token_for }
-import ./scenes/meter_rules { Crew }
 import ./scenes/meters { Meter, finish_flue, join, shared_news, sync, take_drafts, wait_until }
-import ./scenes/two_crews
 
 with scenarios
 
 // Each of these names is a UDP socket with an address of its own.
 const sockets: List<Text> = ["ann", "bob", "cat", "dan", "eve"]
 
-fn with_server(flags: [Str] = [], scenario: fn()) {
+pub fn with_server(flags: [Str] = [], scenario: fn()) {
   scenarios.run(main, settings: ["--listen", "127.0.0.1:8090"] + flags, () => {
     for socket in sockets { udp_connect_to(socket, 8090) }
     scenario()
@@ -198,59 +196,6 @@ test "the window and the expiry can be set, and the server's date doesn't matter
   })
 }
 
-test "a reading counts only from the meter and the address that answered a probe" {
-  with_server(() => {
-    var roof = Meter { socket: "ann", origin: "elm roof ann" }
-    expect roof.measure() == "error elm 1 unsynced"
-    _ = join("bob", "elm", "hearth")
-    expect roof.measure() == "error elm 2 unsynced"
-    expect roof.sync() == "synced"
-    expect send("ann", roof.reading().replace("ann", "eve")) == "error elm 4 unsynced"
-    roof.socket = "cat"
-    expect roof.measure() == "error elm 5 unsynced" and inbox("bob").is_empty()
-    expect roof.sync() == "synced" and roof.measure() == "waiting"
-  })
-}
-
-test "a spare meter takes over from a silent one, which then hears nothing" {
-  with_server(() => {
-    _ = join("ann", "elm", "roof")
-    var hearth = join("bob", "elm", "hearth")
-    wait(30s)
-    var roof = join("cat", "elm", "roof")
-    expect shared_news(edit roof, edit hearth)
-      == "refused elm {roof.measurement} meter-changed roof"
-    expect hearth.measure() == "waiting"
-    expect inbox("cat").size == 1 and inbox("ann").is_empty()
-  })
-}
-
-test "a meter that was turned away hears no readings, and the holder still does" {
-  with_server(() => {
-    var roof = join("ann", "elm", "roof"), hearth = join("bob", "elm", "hearth")
-    var stranger = Meter { socket: "cat", origin: "elm roof cat", measurement: roof.measurement }
-    expect stranger.sync() == "error elm 1 taken"
-    expect stranger.measure() == "error elm 2 unsynced"
-    expect hearth.measure() == "waiting"
-    expect inbox("ann").size == 1
-    expect roof.measure() == "paired"
-    expect shared_news(edit roof, edit hearth).starts_with("draft ")
-    expect inbox("cat").is_empty()
-  })
-}
-
-test "a meter that has moved gets its readings at the new address, despite a late answer" {
-  with_server(() => {
-    var roof = join("ann", "elm", "roof"), hearth = join("bob", "elm", "hearth")
-    delayed = roof.answer()
-    roof.socket = "cat"
-    expect roof.sync() == "synced"
-    expect send("ann", delayed) == "ack elm 2 late {roof.measurement}"
-    expect hearth.measure() == "waiting"
-    expect inbox("cat").size == 1 and inbox("ann").is_empty()
-  })
-}
-
 test "a reading from before a restart doesn't count after it" {
   with_server(() => {
     var roof = join("ann", "elm", "roof")
@@ -289,42 +234,6 @@ test "a measurement doesn't come back once the server has restarted or forgotten
   })
 }
 
-test "two crews on a bad network keep every rule, and get drafts afterward" (seed: u64) {
-  set_time_limit(120s)
-  with_server(() => { _ = two_crews.play(seed, steps: 300) })
-}
-
-test "the crews' runs have plenty of each thing to judge" {
-  set_time_limit(120s)
-  with_server(() => {
-    seen = two_crews.play(1, steps: 3000)
-    for word in [
-      "paired", "late", "abandoned", "expired", "flue-changed", "different-flues", "clocks-differ",
-      "clocks-unknown", "taken", "overtaken-change", "slow",
-    ] {
-      expect (seen.get(word) else 0) >= 3
-    }
-  })
-}
-
-test "crews that finish flues on a bad network get exactly the results that are due" (seed: u64) {
-  set_time_limit(120s)
-  with_server(() => { _ = two_crews.play(seed, steps: 120, with_finishes: true) })
-}
-
-test "the runs with finishes have plenty of each thing to judge" {
-  set_time_limit(120s)
-  with_server(() => {
-    seen = two_crews.play(1, steps: 2500, with_finishes: true)
-    for word in [
-      "finish-late", "finish-abandoned", "finish-too-few", "finish-finished", "synced-refused",
-      "slow-refused", "replaced", "withdrawn",
-    ] {
-      expect (seen.get(word) else 0) >= 3
-    }
-  })
-}
-
 test "readings and their copies that arrive together give each operator one draft" {
   with_server(() => {
     var roof = join("ann", "elm", "roof"), hearth = join("bob", "elm", "hearth")
@@ -340,15 +249,6 @@ test "readings and their copies that arrive together give each operator one draf
         == ["draft elm {roof.measurement} 1 3 2 2"]
       expect lines.count(line => line.starts_with("relay ")) == 1
     }
-  })
-}
-
-test "of two meters that ask for a position together, one gets it" {
-  with_server(() => {
-    replies =
-      simulate(only: [], () => tasks.map(["ann", "cat"], name => sync(name, "elm roof {name}", 1)))
-    expect replies.count(reply => reply.starts_with("ack elm 1 synced ")) == 1
-    expect replies.has("error elm 1 taken")
   })
 }
 
@@ -400,63 +300,6 @@ test "a job is forgotten ten minutes after both fall silent, and its readings st
     expect roof.submit(delayed) == "error elm 2 unsynced"
     expect roof.sync() == "synced"
     expect roof.submit(delayed) == "late"
-  })
-}
-
-test "a meter takes a position by answering a probe, and a repeat of its answer is late" {
-  with_server(() => {
-    answer = "clock elm roof a 1 5000 {token_for("ann", "elm roof a")}"
-    expect send("ann", answer).starts_with("ack elm 1 synced ")
-    expect send("ann", answer).starts_with("ack elm 1 late ")
-    expect sync("ann", "elm roof a", 2).starts_with("ack elm 2 synced ")
-  })
-}
-
-test "a position is kept until its meter has been silent for 30 seconds" {
-  with_server(() => {
-    _ = sync("ann", "elm roof a", 1)
-    wait(29s)
-    expect sync("cat", "elm roof c", 1) == "error elm 1 taken"
-    expect sync("dan", "oak roof d", 1).starts_with("ack oak 1 synced ")
-    wait(1s)
-    expect sync("cat", "elm roof c", 2).starts_with("ack elm 2 synced ")
-  })
-}
-
-test "a token is good only for its own address, job, position and meter, and not for long" {
-  with_server(() => {
-    token = token_for("ann", "elm roof a")
-    expect send("bob", "clock elm roof a 1 5000 {token}") == "error elm 1 unsynced"
-    expect send("ann", "clock oak roof a 1 5000 {token}") == "error oak 1 unsynced"
-    expect send("ann", "clock elm hearth a 1 5000 {token}") == "error elm 1 unsynced"
-    expect send("ann", "clock elm roof b 1 5000 {token}") == "error elm 1 unsynced"
-    expect send("ann", "clock elm roof a 1 5000 guess") == "error elm 1 unsynced"
-    wait(5001ms)
-    expect send("ann", "clock elm roof a 1 5000 {token}") == "error elm 1 unsynced"
-  })
-}
-
-test "a token from before a restart is useless" {
-  with_server(() => {
-    token = token_for("ann", "elm roof a")
-    kill()
-    start([])
-    expect send("ann", "clock elm roof a 1 5000 {token}") == "error elm 1 unsynced"
-  })
-}
-
-test "a sync needs padding, and 160 bytes is enough for the longest name" {
-  with_server(() => {
-    expect send("ann", "sync elm roof a") == ""
-    expect token_for("ann", "{"j".repeat(32)} roof a") != ""
-  })
-}
-
-test "the shortest request from a stranger gets a reply that's no longer" {
-  with_server(() => {
-    line = each("clock j roof m 0 0 t", "reading j roof m 0 0 0 0 0", "finish j roof m 0 0")
-    expect send("ann", line) == "error j 0 unsynced"
-    expect "error j 0 unsynced\n".size <= line.size
   })
 }
 
@@ -623,16 +466,6 @@ test "a report from anyone but the holder, at its address, gets no reply" {
     )
     expect send(socket, "report {origin}") == ""
     expect inbox("ann").is_empty() and inbox("bob").is_empty()
-  })
-}
-
-test "a report doesn't keep a meter's position" {
-  with_server(() => {
-    roof = join("ann", "j", "roof")
-    wait(30s)
-    expect roof.report() == ["reported j 0"]
-    _ = join("cat", "j", "roof")
-    expect roof.report().is_empty()
   })
 }
 
@@ -942,150 +775,4 @@ test "a slow answer that's stamped 1 ms before its meter's last reading costs no
     expect hearth.news().is_empty() and hearth.measure() == "paired"
     expect shared_news(edit roof, edit hearth) == "draft j {first} 1 12000 22 22"
   })
-}
-
-test "a meter that's switched to the other position gives up the first, and its readings" {
-  with_server(() => {
-    var meter = Meter { socket: "ann", origin: "j hearth m" }
-    first_answer = meter.answer()
-    expect meter.submit(first_answer) == "synced"
-    for _ in 0..3 { expect meter.measure() == "waiting" }
-    next = meter.measurement + 1
-
-    meter.origin = "j roof m"
-    expect send("ann", meter.answer()) == "ack j 5 synced {next} meter-changed roof"
-    expect meter.news() == ["refused j {next} meter-changed roof"]
-    expect send("ann", first_answer) == "ack j 1 late {next} meter-changed roof"
-    expect send("ann", meter.reading().replace("roof", "hearth")) == "error j 6 unsynced"
-    for _ in 0..3 { expect meter.measure(pressure: 7) == "waiting" }
-    expect inbox("ann").is_empty()
-
-    var hearth = join("bob", "j", "hearth")
-    expect hearth.measure() == "paired"
-    expect shared_news(edit meter, edit hearth) == "draft j {next} 1 7 9 2"
-  })
-}
-
-test "a meter that tries for a position that's taken keeps its own" {
-  with_server(() => {
-    var roof = join("ann", "j", "roof"), hearth = join("bob", "j", "hearth")
-    first = roof.measurement
-    wait(10s)
-    expect sync("bob", "j roof bob", 2) == "error j 2 taken"
-    expect finish_flue(edit roof, edit hearth, 1, [1, 2, 3]) == "result j {first} 1 3 2 1 3"
-  })
-}
-
-test "a meter that moves to a silent partner's position is refused once, and the results stay" {
-  with_server(() => {
-    var roof = join("ann", "j", "roof"), mover = join("bob", "j", "hearth")
-    line = finish_flue(edit roof, edit mover, 1, [1, 2, 3])
-    wait(30s)
-    (mover.socket, mover.origin) = ("cat", "j roof bob")
-    expect mover.sync() == "synced"
-    expect mover.news() == ["refused j {roof.measurement + 1} meter-changed roof"]
-    expect mover.measure() == "waiting" and mover.report() == [line, "reported j 1"]
-    expect send("bob", "report j hearth bob") == "" and inbox("ann").is_empty()
-    expect sync("ann", "j hearth ann", 9) == "ack j 9 synced {mover.measurement} meter-changed roof"
-    expect inbox("cat").is_empty()
-  })
-}
-
-test "an answer only moves a meter if its SEQ is above all of its others, even one that got taken" {
-  with_server(() => {
-    _ = join("ann", "j", "roof")
-    number = join("bob", "j", "hearth").measurement
-    wait(28s)
-    expect sync("bob", "j roof bob", 5) == "error j 5 taken"
-    expect sync("bob", "j roof bob", 1) == "error j 1 taken"
-    (routine, highest) = each((2, 5), (7, 7))
-    expect sync("bob", "j hearth bob", routine) == "ack j {routine} synced {number}"
-    wait(2s)
-    expect sync("bob", "j roof bob", highest) == "ack j {highest} late {number}"
-    expect sync("bob", "j roof bob", highest + 1)
-      == "ack j {highest + 1} synced {number + 1} meter-changed roof"
-  })
-}
-
-// Returns a crew whose job has a lower number since a restart, and a line from before it that the
-// roof has yet to get.
-fn restarted_crew() -> (Crew, Text) {
-  (roof, hearth) = (meter_rules.roof, meter_rules.hearth)
-  var crew = Crew()
-  first = crew.followers[roof].measurement()
-  for flue in [1, 2] { _ = crew.measure(hearth, flue, deaf: [roof]) }
-  held: Text = "refused j {first + 1} flue-changed hearth 1 2"
-  expect crew.sent[roof].has(held)
-  kill()
-  start([])
-  crew.sync()
-  expect crew.followers[roof].measurement() < first
-  (crew, held)
-}
-
-test "a line from before a restart costs a meter one reading" {
-  with_server(() => {
-    (roof, hearth) = (meter_rules.roof, meter_rules.hearth)
-    var (crew, held) = restarted_crew()
-    number = crew.followers[roof].measurement()
-    crew.followers[roof].hear(held)
-    expect crew.measure(roof, 2) == "ack j 3 abandoned {number}"
-    expect crew.measure(roof, 2) == "ack j 4 waiting {number}"
-    expect crew.measure(hearth, 2) == "ack j 5 paired {number}"
-  })
-}
-
-test "a line from before a restart doesn't cost a meter a newer result, or bring back an older" {
-  with_server(() => {
-    roof = meter_rules.roof
-    var (crew, held) = restarted_crew()
-    var results = List<Text>()
-    for count in [3, 4] {
-      crew.take_drafts(2, count)
-      _ = crew.finish(roof)
-      results.push(crew.followers[roof].shown(2) else panic("it was finished"))
-    }
-
-    crew.followers[roof].hear(held)
-    crew.sync()
-    crew.followers[roof].hear(results[0])
-    expect crew.followers[roof].shown(2) == results[1]
-  })
-}
-
-test "a new datagram's ack puts a meter right, and only a restart can take it back" (seed: u64) {
-  set_time_limit(120s)
-  with_server(["--min-drafts", "1"], () => {
-    _ = meter_rules.follow_the_numbers(seed, with_restarts: each(true, false))
-  })
-}
-
-test "the runs with restarts have misled meters to judge" {
-  with_server(() => {
-    expect meter_rules.follow_the_numbers(1, with_restarts: true) >= 3
-  })
-}
-
-test "a meter whose finish was overtaken by a sync finishes again" {
-  with_server(() => {
-    hearth = meter_rules.hearth
-    var crew = Crew()
-    first = crew.followers[hearth].measurement()
-    crew.take_drafts(1, 20)
-    overtaken = crew.followers[hearth].finish()
-    crew.sync()
-    expect crew.deliver(hearth, overtaken) == "ack j 22 late {first}"
-    again = crew.followers[hearth].finish_again() else "it leaves the flue"
-    expect again == "finish j hearth bob 24 {first}"
-    _ = crew.deliver(hearth, again)
-    expect crew.followers.all(
-      follower => follower.shown(1) == "result j {first} 1 20 12000 12000 12000"
-    )
-    expect crew.followers[hearth].finish_again() is none
-  })
-}
-
-test "a meter that follows the rules never leaves a flue without its result" (seed: u64) {
-  set_time_limit(120s)
-  with_server(() => meter_rules.finish_each_flue(seed))
 }

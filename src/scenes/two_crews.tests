@@ -1,10 +1,13 @@
-// A scene for main.tests. Two crews use the real server through a network that loses, delays,
-// reorders and repeats datagrams in both directions, while a stranger tries to listen in. Whatever
-// any socket hears is judged by what really happened, and by the README's default limits.
+// Two crews use the real server through a network that loses, delays, reorders and repeats
+// datagrams in both directions, while a stranger tries to listen in. Whatever any socket hears is
+// judged by what really happened, and by the README's default limits.
 import random
 import server/scenarios { wait }
+import ../main { with_server }
 import ./datagrams { inbox, number_at, send, word_at }
 import ./meters { Meter, sync }
+
+with scenarios
 
 const stranger = "eve"
 
@@ -405,7 +408,7 @@ fn World.recover(edit self, edit rng: random.Rng, roof: Int, hearth: Int) {
 }
 
 // Returns how often each status and reason came up.
-pub fn play(seed: u64, steps: Int, with_finishes: Bool = false) -> Map<Text, Int> {
+fn play(seed: u64, steps: Int, with_finishes: Bool = false) -> Map<Text, Int> {
   var world = World {}, rng = random.new(seed)
   for index in 0..4 {
     world.sync(index)
@@ -420,4 +423,40 @@ pub fn play(seed: u64, steps: Int, with_finishes: Bool = false) -> Map<Text, Int
   for index in 0..4 { world.check_report(index) }
   for roof in [0, 2] { world.recover(edit rng, roof, roof + 1) }
   world.seen
+}
+
+test "two crews on a bad network keep every rule, and get drafts afterward" (seed: u64) {
+  set_time_limit(120s)
+  with_server(() => { _ = play(seed, steps: 300) })
+}
+
+test "the crews' runs have plenty of each thing to judge" {
+  set_time_limit(120s)
+  with_server(() => {
+    seen = play(1, steps: 3000)
+    for word in [
+      "paired", "late", "abandoned", "expired", "flue-changed", "different-flues", "clocks-differ",
+      "clocks-unknown", "taken", "overtaken-change", "slow",
+    ] {
+      expect (seen.get(word) else 0) >= 3
+    }
+  })
+}
+
+test "crews that finish flues on a bad network get exactly the results that are due" (seed: u64) {
+  set_time_limit(120s)
+  with_server(() => { _ = play(seed, steps: 120, with_finishes: true) })
+}
+
+test "the runs with finishes have plenty of each thing to judge" {
+  set_time_limit(120s)
+  with_server(() => {
+    seen = play(1, steps: 2500, with_finishes: true)
+    for word in [
+      "finish-late", "finish-abandoned", "finish-too-few", "finish-finished", "synced-refused",
+      "slow-refused", "replaced", "withdrawn",
+    ] {
+      expect (seen.get(word) else 0) >= 3
+    }
+  })
 }
