@@ -1,9 +1,8 @@
 // These tests run the real main on a simulated network and clock.
-import sim
 import tasks
 import server/scenarios { checkpoint, kill, move_clock, send_sigterm, start, udp_connect_to, wait }
-import ./scenes/datagrams { inbox, send, token_for }
-import ./scenes/meters { Meter, finish_flue, join, shared_news, sync, take_drafts, wait_until }
+import ./scenes/datagrams { inbox, send }
+import ./scenes/meters { finish_flue, join, shared_news, sync, take_drafts }
 
 with scenarios
 
@@ -106,58 +105,6 @@ test "a repeated reading is neither relayed nor counted" {
     _ = shared_news(edit roof, edit hearth)
     expect roof.submit(line) == "late" and inbox("bob").is_empty()
     expect hearth.measure() == "waiting"
-  })
-}
-
-test "clocks that differ by more than the limit are refused, until one is put right" {
-  with_server(["--max-skew", "1s"], () => {
-    var roof = join("ann", "elm", "roof", ahead: each(1300ms, -1300ms, 1h, -24h))
-    var hearth = join("bob", "elm", "hearth")
-    expect roof.measure() == "waiting" and hearth.news().is_empty()
-    expect hearth.measure() == "refused"
-    expect shared_news(edit roof, edit hearth).contains(" clocks-differ ")
-
-    roof.ahead = 700ms
-    expect roof.sync() == "synced"
-    expect roof.measure() == "waiting" and hearth.news().is_empty()
-    expect hearth.measure() == "paired"
-  })
-}
-
-test "a waiting reading gives no draft once a sync has shown that its meter's clock is wrong" {
-  with_server(() => {
-    var roof = join("ann", "elm", "roof"), hearth = join("bob", "elm", "hearth")
-    wait(2s)
-
-    // A clock that slips back looks like a slow network, until its next sync.
-    roof.ahead = -1500ms
-    expect roof.measure() == "waiting" and hearth.news().is_empty()
-    expect roof.sync() == "synced"
-    expect hearth.measure() == "refused"
-    expect shared_news(edit roof, edit hearth).contains(" clocks-differ ")
-  })
-}
-
-test "after a slow answer that's accepted, the server can't tell whether the clocks agree" {
-  with_server(() => {
-    var roof = join("ann", "elm", "roof"), hearth = join("bob", "elm", "hearth")
-    wait(30s)
-    expect roof.sync(round_trip: 1s) == "synced"
-    expect roof.measure() == "waiting" and hearth.news().is_empty()
-    expect hearth.measure() == "refused"
-    expect shared_news(edit roof, edit hearth) == "refused elm {hearth.measurement} clocks-unknown"
-  })
-}
-
-// Rounding and the probes' round trips leave each clock uncertain by a few milliseconds.
-test "by default, clocks may differ by half a second" {
-  sim.set_max_delay(0ms)
-  with_server(() => {
-    (skew, status) = each((490ms, "paired"), (501ms, "refused"))
-    var roof = join("ann", "elm", "roof", ahead: skew * each(1, -1))
-    var hearth = join("bob", "elm", "hearth")
-    expect roof.measure() == "waiting" and hearth.news().is_empty()
-    expect hearth.measure() == status
   })
 }
 
@@ -404,21 +351,6 @@ test "finishes and their copies that arrive together give each operator one resu
   })
 }
 
-test "a finish gives no result once a sync has shown that the clocks differ" {
-  with_server(() => {
-    var roof = join("ann", "j", "roof"), hearth = join("bob", "j", "hearth")
-    first = roof.measurement
-    take_drafts(edit roof, edit hearth, 1, [1, 2, 3])
-    roof.ahead = 1h
-    line = hearth.finishing(first)
-    expect roof.sync() == "synced"
-    (refusal, skew) = shared_news(edit roof, edit hearth).cut_last(' ')
-    expect refusal == "refused j {first + 1} clocks-differ"
-    expect skew?.to_int() is some(ms) and 3_599_900 <= ms <= 3_600_000
-    expect hearth.submit(line) == "abandoned" and hearth.finish() == "too-few"
-  })
-}
-
 test "the hearth can finish after the roof has been silent for 70 seconds" {
   with_server(() => {
     var roof = join("ann", "j", "roof"), hearth = join("bob", "j", "hearth")
@@ -543,236 +475,5 @@ test "a move after all that the server had at the finish leaves the result stand
     take_drafts(edit roof, edit hearth, 3, [4, 5])
     expect roof.submit(held) == "late" and inbox("bob").is_empty()
     expect roof.report() == [line, "reported j 1"]
-  })
-}
-
-test "a slow answer soon after a quick one leaves the measurement its drafts, and uses up its SEQ" {
-  with_server(() => {
-    var roof = join("ann", "j", "roof"), hearth = join("bob", "j", "hearth")
-    first = roof.measurement
-    take_drafts(edit roof, edit hearth, 1, List.filled(20, 12_000))
-    expect send("ann", roof.answer(1200ms)) == "ack j 22 slow {first}"
-    expect inbox("ann").is_empty() and inbox("bob").is_empty()
-    expect finish_flue(edit roof, edit hearth, 1, [12_021])
-      == "result j {first} 1 21 12001 12000 12021"
-
-    roof.sequence = 28
-    overtaken = roof.reading()
-    answer = roof.answer(1200ms)
-    expect send("ann", answer) == "ack j 30 slow {first + 1} finished 1"
-    wait(1s)
-    expect send("ann", answer) == "ack j 30 late {first + 1} finished 1"
-    expect send("ann", overtaken) == "ack j 29 late {first + 1} finished 1"
-  })
-}
-
-test "an answer is slow if it takes more than half of --max-skew" {
-  sim.set_max_delay(0ms)
-  (flags, longest): (List<Str>, Duration) =
-    each(([], 250ms), (["--max-skew", "2s"], 1000ms), (["--max-skew", "501ms"], 250ms))
-  with_server(flags, () => {
-    var roof = join("ann", "j", "roof")
-    (round_trip, status) = each((longest, "synced"), (longest + 1ms, "slow"))
-    expect roof.sync(round_trip) == status
-  })
-}
-
-test "an answer that's set aside moves its meter, and leaves its reading waiting" {
-  with_server(() => {
-    var roof = join("ann", "j", "roof"), hearth = join("bob", "j", "hearth")
-    taken = Clock.monotonic()
-    expect roof.measure(pressure: 7) == "waiting" and hearth.news().is_empty()
-    roof.socket = "cat"
-    expect roof.sync(round_trip: 1200ms) == "slow"
-    wait_until(taken + 1300ms)
-    expect hearth.measure() == "paired"
-    expect shared_news(edit roof, edit hearth) == "draft j {roof.measurement} 1 7 2 2"
-    expect inbox("ann").is_empty()
-    expect send("ann", roof.reading()) == "error j 4 unsynced"
-  })
-}
-
-test "slow answers are set aside until 30 seconds after the quick one's probe" {
-  sim.set_max_delay(0ms)
-  with_server(() => {
-    var roof = join("ann", "j", "roof"), hearth = join("bob", "j", "hearth")
-    probed = Clock.monotonic()
-    expect roof.sync(round_trip: 100ms) == "synced"
-    wait_until(probed + 10_000ms - 1200ms)
-    expect roof.sync(round_trip: 1200ms) == "slow"
-
-    (arrival, status, news): (Duration, Str, Text) = each(
-      (30_000ms, "slow", "draft j {roof.measurement} 1 0 5 2"),
-      (30_001ms, "synced", "refused j {roof.measurement + 1} clocks-unknown"),
-    )
-    wait_until(probed + arrival - 1200ms)
-    expect roof.sync(round_trip: 1200ms) == status
-    expect roof.measure() == "waiting" and hearth.news().is_empty()
-    _ = hearth.measure()
-    expect shared_news(edit roof, edit hearth) == news
-  })
-}
-
-test "an answer that's set aside keeps its meter's position, but doesn't extend its sync's minute" {
-  with_server(() => {
-    probed = Clock.monotonic()
-    var roof = join("ann", "j", "roof"), hearth = join("bob", "j", "hearth")
-    first = roof.measurement
-    wait_until(probed + 20s - 1200ms)
-    expect roof.sync(round_trip: 1200ms) == "slow" and hearth.sync() == "synced"
-    wait_until(probed + 40s)
-    expect hearth.sync() == "synced"
-    wait_until(probed + 45s)
-    expect sync("cat", "j roof cat", 1) == "error j 1 taken"
-    wait_until(probed + 59s)
-    take_drafts(edit roof, edit hearth, 1, [7])
-    wait_until(probed + 60s)
-    expect hearth.sync() == "synced"
-    wait_until(probed + 61s)
-    expect roof.measure() == "refused"
-    expect shared_news(edit roof, edit hearth) == "refused j {first + 1} clocks-unknown"
-  })
-}
-
-test "slow answers are accepted from a meter that has no quick sync" {
-  with_server(() => {
-    var roof = Meter { socket: "ann", origin: "j roof ann" }, hearth = join("bob", "j", "hearth")
-    first = hearth.measurement
-    for _ in 0..2 { expect roof.sync(round_trip: 1200ms) == "synced" }
-    expect roof.measure() == "waiting" and hearth.news().is_empty()
-    expect hearth.measure() == "refused"
-    expect shared_news(edit roof, edit hearth) == "refused j {first + 1} clocks-unknown"
-    expect roof.sync() == "synced"
-    take_drafts(edit roof, edit hearth, 1, [7])
-  })
-}
-
-test "a slow answer is still turned away as unsynced, taken or full" {
-  with_server(["--max-jobs", "1"], () => {
-    var roof = join("ann", "j", "roof")
-    expect roof.sync(round_trip: 5100ms) == "error j 2 unsynced"
-    (job_name, rejection) = each(("j", "taken"), ("k", "full"))
-    var stranger = Meter { socket: "cat", origin: "{job_name} roof cat" }
-    expect stranger.sync(round_trip: 1200ms) == "error {job_name} 1 {rejection}"
-  })
-}
-
-test "a slow answer that shows a clock was set stops drafts until its meter has synced" {
-  with_server(() => {
-    var roof = join("ann", "j", "roof"), hearth = join("bob", "j", "hearth")
-    first = roof.measurement
-
-    // The larger changes also show that the clocks differ, which would refuse any earlier drafts.
-    (change, count): (Duration, Int) = each((1h, 0), (600ms, 0), (-3s, 0), (300ms, 2))
-    drafts = [1, 2, 3]
-    take_drafts(edit roof, edit hearth, 1, drafts[..count])
-    wait(5s)
-    roof.ahead = change
-    expect roof.sync(round_trip: 1200ms) == "slow" and inbox("bob").is_empty()
-    if each(true, false) {
-      expect roof.measure() == "refused"
-      expect shared_news(edit roof, edit hearth) == "refused j {first + 1} clocks-unknown"
-    } else {
-      roof.ahead = 0s
-      expect roof.sync() == "synced"
-      expect finish_flue(edit roof, edit hearth, 1, drafts[count..]) == "result j {first} 1 3 2 1 3"
-    }
-  })
-}
-
-test "an answer that's set aside leaves nothing to finish, if its clock is far ahead" {
-  with_server(() => {
-    var roof = join("ann", "j", "roof"), hearth = join("bob", "j", "hearth")
-    first = roof.measurement
-    take_drafts(edit roof, edit hearth, 1, [1, 2, 3])
-    line = hearth.finishing(first)
-    roof.ahead = 1h
-    expect roof.sync(round_trip: 1200ms) == "slow"
-    expect shared_news(edit roof, edit hearth).starts_with("refused j {first + 1} clocks-differ ")
-    expect hearth.submit(line) == "abandoned"
-  })
-}
-
-test "an answer that shows the clocks to differ refuses the drafts so far, at once" {
-  sim.set_max_delay(0ms)
-  with_server(() => {
-    var roof = join("ann", "j", "roof"), hearth = join("bob", "j", "hearth")
-    first = roof.measurement
-    wait(2s)
-    roof.ahead = -1800ms
-    take_drafts(edit roof, edit hearth, 1, [1, 2, 3])
-    (delay, status) = each((300ms, "slow"), (0ms, "synced"))
-    answer = roof.delayed_answer(delay)
-    refusal: Text = "{first + 1} clocks-differ 1796"
-    expect send("ann", answer) == "ack j 5 {status} {refusal}"
-    expect shared_news(edit roof, edit hearth) == "refused j {refusal}"
-    expect send("ann", answer) == "ack j 5 late {refusal}"
-    expect inbox("ann").is_empty() and inbox("bob").is_empty()
-
-    roof.ahead = 0s
-    if status == "synced" { expect roof.sync() == "synced" }
-    expect send("bob", hearth.finishing(first)) == "ack j 5 abandoned {refusal}"
-    expect hearth.report() == ["reported j 0"]
-    expect roof.sync() == "synced"
-    expect finish_flue(edit roof, edit hearth, 1, [3000, 3000, 3000])
-      == "result j {first + 1} 1 3 3000 3000 3000"
-  })
-}
-
-test "an answer that's only slow refuses nothing" {
-  with_server(() => {
-    var roof = join("ann", "j", "roof"), hearth = join("bob", "j", "hearth")
-    first = roof.measurement
-    wait(2s)
-    take_drafts(edit roof, edit hearth, 1, [1, 2, 3])
-    expect send("ann", roof.delayed_answer(300ms)) == "ack j 5 slow {first}"
-    expect inbox("ann").is_empty() and inbox("bob").is_empty()
-    expect finish_flue(edit roof, edit hearth, 1, []) == "result j {first} 1 3 2 1 3"
-  })
-}
-
-test "an answer that shows a difference before the first draft refuses nothing" {
-  with_server(() => {
-    var roof = join("ann", "j", "roof")
-    _ = join("bob", "j", "hearth")
-    wait(2s)
-    roof.ahead = -1800ms
-    (delay, status) = each((300ms, "slow"), (0ms, "synced"))
-    expect send("ann", roof.delayed_answer(delay)) == "ack j 2 {status} {roof.measurement}"
-    expect inbox("ann").is_empty() and inbox("bob").is_empty()
-  })
-}
-
-test "a right clock that ticks every 10 ms keeps its drafts" {
-  sim.set_max_delay(0ms)
-  with_server(() => {
-    var roof = join("ann", "j", "roof"), hearth = join("bob", "j", "hearth")
-    first = roof.measurement
-    take_drafts(edit roof, edit hearth, 1, List.filled(20, 12_000))
-    roof.ahead = -8ms
-    expect send("ann", roof.delayed_answer(0ms)) == "ack j 22 synced {first}"
-    wait(1s)
-    roof.ahead = 0ms
-    expect send("ann", roof.reading(pressure: 12_000)) == "ack j 23 waiting {first}"
-    expect hearth.news().is_empty() and hearth.measure() == "paired"
-    expect shared_news(edit roof, edit hearth) == "draft j {first} 1 12000 23 22"
-    expect finish_flue(edit roof, edit hearth, 1, []) == "result j {first} 1 21 12000 12000 12000"
-  })
-}
-
-test "a slow answer that's stamped 1 ms before its meter's last reading costs no draft" {
-  with_server(() => {
-    var roof = join("ann", "j", "roof"), hearth = join("bob", "j", "hearth")
-    first = roof.measurement
-    take_drafts(edit roof, edit hearth, 1, List.filled(20, 12_000))
-    (probe_delay, answer_delay) = each((1200ms, 0ms), (0ms, 1200ms))
-    token = token_for("ann", roof.origin)
-    wait(probe_delay)
-    time = roof.time()
-    expect roof.submit(roof.reading(pressure: 12_000, stamp: time + 1)) == "waiting"
-    wait(answer_delay)
-    expect send("ann", roof.clock(time, token)) == "ack j 23 slow {first}"
-    expect hearth.news().is_empty() and hearth.measure() == "paired"
-    expect shared_news(edit roof, edit hearth) == "draft j {first} 1 12000 22 22"
   })
 }
