@@ -442,6 +442,23 @@ test "what's forgiven counts against the limit, and doesn't hide a known differe
   expect if refusal is some(reason) { outcome == :refused(reason) } else { outcome is :paired(_) }
 }
 
+test "the two meters' forgiven amounts add up" {
+  var job = Job(1)
+  (ahead, agrees): (Millis, Bool) = each((420, true), (421, false))
+  expect job.sync_at(:roof, 0, ahead) == :synced and job.sync_at(:hearth, 0) == :synced
+  expect job.stamped(:roof, 1042 + ahead, now: 1000) == :waiting
+  outcome = job.stamped(:hearth, 1038, now: 1000)
+  expect if agrees { outcome is :paired(_) } else { outcome == :refused(:clocks_unknown) }
+}
+
+test "a reading that was forgiven expires that much sooner" {
+  var job = synced_job()
+  expect job.stamped(:roof, 1042, now: 1000) == :waiting
+  (now, is_fresh): (Millis, Bool) = each((11_000, true), (11_001, false))
+  outcome = job.stamped(:hearth, 2000, now)
+  expect if is_fresh { outcome is :paired(_) } else { outcome == :waiting }
+}
+
 test "each sign counts for a reading that was already waiting, until its meter gets synced" {
   var job = synced_job()
   _ = job.sync_at(:hearth, 100, ahead: 480)

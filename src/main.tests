@@ -1,6 +1,6 @@
 // A scene runs the real main on a simulated network and clock. Those here are about the program as
 // a whole, and scenes/ has a file for each other subject.
-import server/scenarios { checkpoint, send_sigterm, udp_connect_to }
+import server/scenarios { checkpoint, run_command, send_sigterm, udp_connect_to }
 import ./scenes/datagrams { send }
 import ./scenes/meters { sync }
 
@@ -13,6 +13,14 @@ pub fn with_server(flags: [Str] = [], scenario: fn()) {
   scenarios.run(main, settings: ["--listen", "127.0.0.1:8090"] + flags, () => {
     for socket in sockets { udp_connect_to(socket, 8090) }
     scenario()
+  })
+}
+
+test "the server doesn't start with an option that's out of range, and names it" {
+  (option, value) = each(("--min-drafts", "0"), ("--window", "0ms"), ("--max-skew", "25h"))
+  scenarios.run(main, autostart: false, () => {
+    run = run_command("--listen 127.0.0.1:8090 {option} {value}")
+    expect run.exit_code == 2 and run.stdout == "" and run.stderr.contains(option)
   })
 }
 

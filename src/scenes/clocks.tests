@@ -126,6 +126,18 @@ test "an answer that shows a difference before the first draft refuses nothing" 
   })
 }
 
+test "an answer that shows a difference after the finish leaves the result standing" {
+  with_server(() => {
+    var roof = join("ann", "j", "roof"), hearth = join("bob", "j", "hearth")
+    first = roof.measurement
+    _ = finish_flue(edit roof, edit hearth, 1, [12_000, 12_000, 12_000])
+    roof.ahead = 1h
+    expect send("ann", roof.answer()) == "ack j 5 synced {first + 1} finished 1"
+    expect inbox("ann").is_empty() and inbox("bob").is_empty()
+    expect hearth.report() == ["result j {first} 1 3 12000 12000 12000", "reported j 1"]
+  })
+}
+
 test "a slow answer that shows a clock was set stops drafts until its meter has synced" {
   with_server(() => {
     var roof = join("ann", "j", "roof"), hearth = join("bob", "j", "hearth")

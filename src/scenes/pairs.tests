@@ -3,7 +3,7 @@ import tasks
 import server/scenarios { move_clock, wait }
 import ../main { with_server }
 import ./datagrams { inbox, send }
-import ./meters { join, shared_news }
+import ./meters { join, shared_news, wait_until }
 
 with scenarios
 
@@ -87,5 +87,26 @@ test "the window and the expiry can be set, and the server's date doesn't matter
     move_clock(1h)
     hearth.ahead = -1h
     expect hearth.measure() == status
+  })
+}
+
+test "one lost reading puts the later pairs out of step, unless the window is narrow" {
+  (flags, figures): (List<Str>, Str) =
+    each(([], "10571 2000 22000"), (["--window", "400ms"], "12000 12000 12000"))
+  with_server(flags, () => {
+    var roof = join("ann", "j", "roof"), hearth = join("bob", "j", "hearth")
+    first = roof.measurement
+    start = Clock.monotonic()
+    for turn in 0..8 {
+      wait_until(start + 1s * (turn + 1))
+      gust = turn % 2 * 10_000
+      (above, below) = (roof.reading(pressure: gust), hearth.reading(pressure: gust - 12_000))
+      if turn > 0 { _ = send("bob", below) }
+      _ = send("ann", above)
+      _ = (inbox("ann"), inbox("bob"))
+    }
+
+    expect hearth.finish() == "finished"
+    expect shared_news(edit roof, edit hearth) == "result j {first} 1 7 {figures}"
   })
 }

@@ -3,7 +3,7 @@ import tasks
 import server/scenarios { wait }
 import ../main { with_server }
 import ./datagrams { inbox, send, token_for }
-import ./meters { Meter, finish_flue, join, shared_news, sync }
+import ./meters { Meter, finish_flue, join, shared_news, sync, take_drafts, wait_until }
 
 with scenarios
 
@@ -159,5 +159,25 @@ test "an answer only moves a meter if its SEQ is above all of its others, even o
     expect sync("bob", "j roof bob", highest) == "ack j {highest} late {number}"
     expect sync("bob", "j roof bob", highest + 1)
       == "ack j {highest + 1} synced {number + 1} meter-changed roof"
+  })
+}
+
+test "two meters can swap ends after 30 seconds, with one refusal" {
+  with_server(() => {
+    start = Clock.monotonic()
+    var ann = join("ann", "j", "roof"), bob = join("bob", "j", "hearth")
+    (ann.origin, bob.origin) = ("j hearth ann", "j roof bob")
+    wait_until(start + 10s)
+    expect ann.sync() == "error j 2 taken" and bob.sync() == "error j 2 taken"
+
+    wait_until(start + 30_100ms)
+    next = ann.measurement + 1
+    expect send("ann", ann.answer()) == "ack j 3 synced {next} meter-changed hearth"
+    expect ann.news() == ["refused j {next} meter-changed hearth"] and inbox("bob").is_empty()
+    expect send("bob", bob.answer()) == "ack j 3 synced {next} meter-changed hearth"
+    expect inbox("ann").is_empty() and inbox("bob").is_empty()
+
+    bob.measurement = next
+    take_drafts(edit bob, edit ann, 1, [12_000])
   })
 }

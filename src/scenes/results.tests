@@ -108,3 +108,23 @@ test "a move after all that the server had at the finish leaves the result stand
     expect roof.report() == [line, "reported j 1"]
   })
 }
+
+test "a withdrawal makes room for a flue whose finish got full" {
+  with_server(() => {
+    var roof = join("ann", "j", "roof"), hearth = join("bob", "j", "hearth")
+    first = roof.measurement
+    held = roof.reading(flue: 99)
+    drafts = [12_000, 12_000, 12_000]
+    for flue in 1..=32 {
+      _ = finish_flue(edit roof, edit hearth, flue, drafts)
+      expect roof.sync() == "synced" and hearth.sync() == "synced"
+    }
+
+    take_drafts(edit roof, edit hearth, 33, drafts)
+    expect hearth.finish() == "full" and roof.submit(held) == "late"
+    expect shared_news(edit roof, edit hearth) == "withdrawn j {first} flue-changed roof 99 1"
+    expect finish_flue(edit roof, edit hearth, 33, [])
+      == "result j {first + 32} 33 3 12000 12000 12000"
+    expect hearth.report().last() == "reported j 32"
+  })
+}
