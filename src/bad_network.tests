@@ -98,8 +98,14 @@ fn World.note_arrival(edit self, reading: Reading) -> Refusal? {
   if from == reading.flue { none } else { :flue_changed(reading.position, from, reading.flue) }
 }
 
-// Returns the outcome that's due for a clock answer.
-fn World.note_answer(edit self, position: Position, sequence: Int, clock: Sample) -> Synced {
+// Returns the outcome that's due for a clock answer, given the refusal that followed it, if any.
+fn World.note_answer(
+  edit self,
+  position: Position,
+  sequence: Int,
+  clock: Sample,
+  refusal: Refusal?,
+) -> Synced {
   if sequence <= @highest[Int(position)] { return :late }
   @highest[Int(position)] = sequence
   if @now - clock.sent > 250
@@ -107,11 +113,11 @@ fn World.note_answer(edit self, position: Position, sequence: Int, clock: Sample
       and last.received - last.sent <= 250
       and @now - last.sent <= 30_000 {
     @set_aside += 1
-    return :slow
+    return :slow(refusal)
   }
 
   @accepted[Int(position)] = clock
-  :synced
+  :synced(refusal)
 }
 
 fn World.deliver(edit self, datagram: Datagram) {
@@ -120,8 +126,13 @@ fn World.deliver(edit self, datagram: Datagram) {
       clock = clocks.sample(sent, stamp, @now) else return
       number = @job.current.number
       outcome = @job.sync(position, position.name, sequence, clock, limits)
-      expect outcome == @note_answer(position, sequence, clock)
-      if @job.current.number != number { @refusals += 1 }
+      var refusal: Refusal? = none
+      if @job.current.number != number {
+        @refusals += 1
+        if @job.current.last_ending is some(:refused(reason)) { refusal = reason }
+      }
+
+      expect outcome == @note_answer(position, sequence, clock, refusal)
       if @joined_with[Int(position)] is none { @joined_with[Int(position)] = sequence }
     }
     :reading(reading) => {

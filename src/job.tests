@@ -14,7 +14,7 @@ fn Job.sync_at(edit self, position: Position, now: Millis, ahead: Millis = 0) ->
 
 fn synced_job() -> Job {
   var job = Job(1)
-  for position in Position.all { expect job.sync_at(position, 0) == :synced }
+  for position in Position.all { expect job.sync_at(position, 0) == :synced(none) }
   job
 }
 

@@ -3,7 +3,7 @@ import addr
 import net
 import shared_state { SharedState, Table, Visitor }
 import ./clocks { Millis, Sample }
-import ./job { Finish, Job, Name, Outcome }
+import ./job { Finish, Job, Name, Outcome, Synced }
 import ./pairing { Flue, Limits, Pair, Position, Reading, Sequence }
 import ./tally { Summary }
 import ./wire { Origin, Rejection, Status }
@@ -214,22 +214,49 @@ pub fn Relay.sync(
   }
 
   edit site = @sites.at_to_edit(origin.job)
-  number = site.job.current.number
-  outcome = site.job.sync(origin.position, origin.meter, sequence, clock, limits)
-  status: Status = match outcome {
-    :synced | :changed => :synced
-    :slow => :slow
-    :late => return site.ack(sender, origin, sequence, :late)
-    :taken => return reject(sender, origin, sequence, :taken)
+  outcome = site.sync(sender, origin, sequence, clock, limits)
+  site.answer_sync(sender, origin, sequence, outcome)
+}
+
+// Gives the job a clock answer, and keeps the addresses in step with its positions.
+fn Site.sync(
+  edit self,
+  sender: net.Peer,
+  origin: Origin,
+  sequence: Sequence,
+  clock: Sample,
+  limits: Limits,
+) -> Synced {
+  outcome = @job.sync(origin.position, origin.meter, sequence, clock, limits)
+  match outcome {
+    :late | :taken => {}
+    :synced(_) | :slow(_) | :took_over => @addresses[origin.position] = sender
+    :moved => {
+      @addresses[origin.position] = sender
+      _ = @addresses.swap_remove(origin.position.partner())
+    }
   }
 
-  site.addresses[origin.position] = sender
-  other_end = origin.position.partner()
-  if site.job.holder(other_end) is none { _ = site.addresses.swap_remove(other_end) }
+  outcome
+}
 
-  ack = site.ack(sender, origin, sequence, status)
-  if site.job.current.number == number { return ack }
-  ack + site.tell_both(wire.refused(origin.job, site.job.current))
+fn Site.answer_sync(
+  self,
+  sender: net.Peer,
+  origin: Origin,
+  sequence: Sequence,
+  outcome: Synced,
+) -> List<Outgoing> {
+  (status, has_refused): (Status, Bool) = match outcome {
+    :taken => return reject(sender, origin, sequence, :taken)
+    :late => (:late, false)
+    :synced(refusal) => (:synced, refusal is not none)
+    :slow(refusal) => (:slow, refusal is not none)
+    :took_over | :moved => (:synced, true)
+  }
+
+  ack = @ack(sender, origin, sequence, status)
+  if has_refused { ack + @tell_both(wire.refused(origin.job, @job.current)) } else { ack }
 }
 
 pub fn Relay.receive(

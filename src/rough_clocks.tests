@@ -37,7 +37,8 @@ test "right clocks whose timestamps are up to 50 ms stale never lose a draft" (s
   var bench = Bench {}, rng = random.new(seed)
   for _ in 0..10 {
     for position in Position.all {
-      expect bench.answer(position, roughness(edit rng), rng.below(20), rng.below(20)) == :synced
+      expect bench.answer(position, roughness(edit rng), rng.below(20), rng.below(20))
+        == :synced(none)
     }
 
     for _ in 0..10 {
@@ -47,7 +48,7 @@ test "right clocks whose timestamps are up to 50 ms stale never lose a draft" (s
       if rng.below(3) == 0 {
         down = [0, 1200, rng.below(1200)][rng.below(3)]
         position = Position.all[rng.below(2)]
-        expect bench.answer(position, roughness(edit rng), down, 1200 - down) == :slow
+        expect bench.answer(position, roughness(edit rng), down, 1200 - down) == :slow(none)
       }
 
       expect bench.measure(first.partner(), roughness(edit rng)) is :paired(_)
@@ -63,8 +64,8 @@ fn drafts_from_a_clock_that_is_set(seed: u64) -> Int {
     position = Position.all[rng.below(2)]
     synced_ahead = [-480, -400, 0, 400, 480][rng.below(5)]
     var ahead = synced_ahead
-    expect bench.answer(position, ahead) == :synced
-      and bench.answer(position.partner(), 0) == :synced
+    expect bench.answer(position, ahead) is :synced(_)
+      and bench.answer(position.partner(), 0) is :synced(_)
     var highest = bench.now + ahead
     for _ in 0..10 {
       bench.now += [0, 60, 1000][rng.below(3)]

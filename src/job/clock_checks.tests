@@ -48,7 +48,7 @@ test "a waiting reading gives no draft once its meter's clock is unknown" {
 test "a sync that finds the clock right leaves a waiting reading its draft" {
   var job = synced_job()
   expect job.measure(:roof, 100) == :waiting
-  expect job.sync_at(:roof, 200, ahead: each(0, 496)) == :synced
+  expect job.sync_at(:roof, 200, ahead: each(0, 496)) == :synced(none)
   expect job.measure(:hearth, 300) is :paired(_)
 }
 
@@ -65,7 +65,7 @@ test "putting a clock right doesn't vouch for the readings that it stamped befor
 test "setting a clock wrong spoils the readings that it stamped before, and later ones" {
   var job = synced_job()
   expect job.measure(:roof, 100) == :waiting
-  expect job.sync_at(:roof, 200, ahead: 1000) == :synced
+  expect job.sync_at(:roof, 200, ahead: 1000) == :synced(none)
   expect job.measure(:hearth, 300) == :refused(:clocks_differ(996))
   expect job.deliver(Reading { ..job.reading(:roof, 400), stamp: 1400 }, 400) == :waiting
   expect job.measure(:hearth, 500) == :refused(:clocks_differ(996))
@@ -76,7 +76,7 @@ test "setting a clock wrong spoils the readings that it stamped before, and late
 test "a sync that's only slow or old doesn't stop a finish" {
   var job = synced_job()
   job.take_drafts(100)
-  (received, outcome): (Millis, Synced) = each((5200, :slow), (35_200, :synced))
+  (received, outcome): (Millis, Synced) = each((5200, :slow(none)), (35_200, :synced(none)))
   if each(true, false) {
     slow = Sample { sent: received - 5000, stamp: received, received }
     expect job.sync(:roof, "roof", received, slow, limits) == outcome
@@ -108,8 +108,9 @@ test "an answer is compared with the partner's latest sync, even one that's old 
   }
 
   // In 100 seconds, the hearth's clock may have drifted by 20 ms.
-  (ahead, number): (Millis, Int) = each((524, 1), (525, 2))
-  expect job.sync_at(:roof, 100_000, ahead) == :synced and job.current.number == number
+  (ahead, refusal, number): (Millis, Refusal?, Int) =
+    each((524, none, 1), (525, :clocks_differ(501), 2))
+  expect job.sync_at(:roof, 100_000, ahead) == :synced(refusal) and job.current.number == number
 }
 
 test "a clock that's put right only costs a measurement that had a draft" {
@@ -139,7 +140,7 @@ test "a timestamp may be 50 ms behind its meter's highest" {
   if each(true, false) {
     expect job.stamped(:roof, 2000, now: 2000) == :waiting
   } else {
-    expect job.sync_at(:roof, 2000) == :synced
+    expect job.sync_at(:roof, 2000) == :synced(none)
   }
 
   expect job.stamped(:roof, 1950, now: 2000) == :waiting
@@ -182,7 +183,7 @@ test "a slow answer only stops a draft if its range misses the earlier sync's by
   expect job.measure(:roof, 500) == :waiting
   (stamp, fits): (Millis, Bool) =
     each((945, false), (946, true), (1600, true), (2254, true), (2255, false), (1 << 53, false))
-  expect job.answer_slowly(stamp) == :slow
+  expect job.answer_slowly(stamp) == :slow(none)
   outcome = job.measure(:hearth, 2300)
   expect if fits { outcome is :paired(_) } else { outcome == :refused(:clocks_unknown) }
 }
@@ -191,7 +192,7 @@ test "timestamps that run 51 ms backward, to a slow answer or from it, make the 
   var job = synced_job()
   expect job.measure(:roof, 2000) == :waiting
   (answered, taken): (Millis, Millis) = each((1949, 2300), (2100, 2049))
-  expect job.answer_slowly(answered) == :slow
+  expect job.answer_slowly(answered) == :slow(none)
   expect job.deliver(Reading { ..job.reading(:roof, 2300), stamp: taken }, 2300)
     == :refused(:clocks_unknown)
 }
@@ -200,14 +201,14 @@ test "an answer that's set aside doesn't vouch for a clock that's unknown" {
   var job = synced_job()
   jumped = Reading { ..job.reading(:roof, 100), stamp: 900 }
   expect job.deliver(jumped, 100) == :refused(:clocks_unknown)
-  expect job.answer_slowly(2000) == :slow
+  expect job.answer_slowly(2000) == :slow(none)
   expect job.measure(:roof, 2300) == :refused(:clocks_unknown)
 }
 
 test "a new meter's slow answer isn't set aside for its predecessor's quick one" {
   var job = synced_job()
   slow = Sample { sent: 28_800, stamp: 30_000, received: 30_000 }
-  expect job.sync(:roof, "spare", 1, slow, limits) == :changed
+  expect job.sync(:roof, "spare", 1, slow, limits) == :took_over
 }
 
 // What's forgiven.
@@ -232,7 +233,7 @@ test "what's forgiven counts against the limit, and doesn't hide a known differe
 test "the two meters' forgiven amounts add up" {
   var job = Job(1)
   (ahead, agrees): (Millis, Bool) = each((420, true), (421, false))
-  expect job.sync_at(:roof, 0, ahead) == :synced and job.sync_at(:hearth, 0) == :synced
+  expect job.sync_at(:roof, 0, ahead) == :synced(none) and job.sync_at(:hearth, 0) == :synced(none)
   expect job.stamped(:roof, 1042 + ahead, now: 1000) == :waiting
   outcome = job.stamped(:hearth, 1038, now: 1000)
   expect if agrees { outcome is :paired(_) } else { outcome == :refused(:clocks_unknown) }
@@ -256,11 +257,11 @@ test "each sign counts for a reading that was already waiting, until its meter g
       expect job.measure(:roof, 1000) == :waiting
       expect job.stamped(:roof, 960, now: 1000) == :waiting
     }
-    else => expect job.answer_slowly(960) == :slow
+    else => expect job.answer_slowly(960) == :slow(none)
   }
 
   has_synced = each(true, false)
-  if has_synced { expect job.sync_at(:roof, 2300) == :synced }
+  if has_synced { expect job.sync_at(:roof, 2300) == :synced(none) }
   outcome = job.stamped(:hearth, 900, now: 2400)
   expect if has_synced { outcome is :paired(_) } else { outcome == :refused(:clocks_unknown) }
 }
@@ -269,6 +270,6 @@ test "a sync doesn't vouch for a reading that was forgiven before it" {
   var job = synced_job()
   _ = job.sync_at(:roof, 100, ahead: 480)
   expect job.stamped(:roof, 1520, now: 1000) == :waiting
-  expect job.sync_at(:roof, 1100) == :synced
+  expect job.sync_at(:roof, 1100) == :synced(none)
   expect job.measure(:hearth, 1200) == :refused(:clocks_unknown)
 }

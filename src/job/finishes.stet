@@ -95,6 +95,8 @@ pub fn Job.finish(
 }
 
 fn Seats.progress(self, position: Position) -> Progress {
-  seat = @get(position) else panic("a measurement with a draft has both meters")
+  proved require @get(position) is not none
+
+  seat = @held(position)
   Progress { meter: seat.meter, sequence: seat.sequence }
 }

@@ -53,9 +53,9 @@ test "a result is only withdrawn by a meter that took part, while it has its pos
     1,
     Sample { sent: 40_000, stamp: 40_000, received: 40_000 },
     limits,
-  ) == :changed
+  ) == :took_over
   expect job.receive("spare", visit, 40_000, limits) == :abandoned
   expect job.deliver(visit, 40_000) == :unsynced and job.flues_with_results() == [1]
-  expect job.sync_at(:roof, 70_000) == :changed
+  expect job.sync_at(:roof, 70_000) == :took_over
   expect job.deliver(visit, 70_000) is :withdrawn(_)
 }

@@ -41,7 +41,7 @@ test "a change of flue is noticed in a reading that a clock answer overtook, and
   var job = synced_job()
   expect job.measure(:roof, 100) == :waiting
   moved = job.reading(:roof, 200, flue: 2)
-  expect job.sync_at(:roof, 300) == :synced
+  expect job.sync_at(:roof, 300) == :synced(none)
   expect job.deliver(moved, 400) == :refused(:flue_changed(:roof, 1, 2))
   expect job.deliver(moved, 450) == :late
   expect job.measure(:hearth, 500) == :waiting
@@ -52,7 +52,7 @@ test "of the readings that a clock answer overtook, the newest gives the flue an
   var job = synced_job()
   older = job.reading(:roof, 100, flue: 2)
   newer = job.reading(:roof, 200)
-  expect job.sync_at(:roof, 300) == :synced
+  expect job.sync_at(:roof, 300) == :synced(none)
   expect job.deliver(newer, 400) == :late
   expect job.deliver(older, 400) == :refused(:flue_changed(:roof, 2, 1))
   expect job.measure(:hearth, 500) == :waiting
@@ -61,7 +61,7 @@ test "of the readings that a clock answer overtook, the newest gives the flue an
 
 test "readings from before a meter took its position say nothing of its flue" {
   var job = Job(1)
-  expect job.sync_at(:roof, 300) == :synced
+  expect job.sync_at(:roof, 300) == :synced(none)
   expect job.deliver(job.reading(:roof, 100), 400) == :late
   expect job.deliver(job.reading(:roof, 200, flue: 2), 400) == :late
   expect job.measure(:roof, 500, flue: 3) == :waiting

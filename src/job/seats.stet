@@ -23,6 +23,19 @@ type Seat {
 }
   claim @flue_since <= @flue_sequence <= @sequence
 
+// A meter that has just taken its position, by this clock answer.
+fn Seat.new(meter: Name, sequence: Sequence, answer: Sample) -> Seat {
+  Seat {
+    meter,
+    sequence,
+    heard_at: answer.received,
+    clock: MeterClock(answer),
+    flue: none,
+    flue_sequence: sequence,
+    flue_since: sequence,
+  }
+}
+
 type Seats { roof: Seat? = none, hearth: Seat? = none }
 
 fn Seats.get(self, position: Position) -> read Seat? {
@@ -32,11 +45,25 @@ fn Seats.get(self, position: Position) -> read Seat? {
   }
 }
 
+fn Seats.held(self, position: Position) -> read Seat {
+  proved require @get(position) is not none
+
+  @get(position) else panic("the position is held")
+}
+
 fn Seats.put(edit self, position: Position, take seat: Seat?) {
   match position {
     :roof => @roof = seat
     :hearth => @hearth = seat
   }
+}
+
+// Notes that this position's holder tried for the other one, and got `taken`.
+fn Seats.note_turned_away(edit self, position: Position, sequence: Sequence) {
+  proved require @get(position) is not none
+
+  seat = @held(position)
+  @put(position, Seat { ..seat, turned_away: max(seat.turned_away, sequence) })
 }
 
 // Whether the reading's meter has got as far as that reading.

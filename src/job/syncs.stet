@@ -25,10 +25,15 @@ pub spec fn Job.is_late_answer(
       and (sequence <= own.sequence or sequence <= own.turned_away))
 }
 
-// `changed` means that the meter took over from a silent one, or came from the other position, or
-// both. That abandons the measurement.
-// `slow` means that the answer was set aside, and the meter's earlier sync stays.
-pub type Synced = synced | changed | slow | late | taken
+// What became of a clock answer. `synced` and `slow` hold the refusal that it caused, if any. A
+// meter that takes over or moves always refuses the measurement, as `meter_changed`.
+pub type Synced =
+  | synced(Refusal?)  // It's accepted, from the holder or for a free position.
+  | slow(Refusal?)    // It's the holder's and is set aside, so the earlier sync stays.
+  | took_over         // Its meter replaced one that had fallen silent.
+  | moved             // Its meter came from the other position, which is now free.
+  | late
+  | taken
 
 // Records a meter's answer to a clock probe. That's also how a meter takes its position. An answer
 // that's `synced` or `slow` refuses the drafts so far, if it shows that the clocks differ.
@@ -58,7 +63,7 @@ pub fn Job.sync(
     match result {
       :taken => @seats.get(position.partner())
         == Seat { ..was, turned_away: max(was.turned_away, sequence) }
-      :changed => not @is_held(position.partner())
+      :moved => not @is_held(position.partner())
       else => result is :late
     }
   }
@@ -71,7 +76,7 @@ pub fn Job.sync(
   }
 
   // An answer is set aside just when it's the holder's, isn't late, and yields to its last sync.
-  claim (result is :slow)
+  claim (result is :slow(_))
     == (holder is some(known)
       and known.meter == meter
       and known.sequence < sequence
@@ -79,7 +84,7 @@ pub fn Job.sync(
 
   // Then the earlier sync stays, and is only put out of use if the answer shows a clock that was
   // set.
-  claim if result is :slow {
+  claim if result is :slow(_) {
     holder is some(was)
       and @seats.get(position) is some(held)
       and held == Seat { ..was, sequence, heard_at: clock.received, clock: held.clock }
@@ -87,7 +92,7 @@ pub fn Job.sync(
   }
 
   // So no run of such answers lets that sync vouch for a draft past its minute.
-  claim if result is :slow {
+  claim if result is :slow(_) {
     every now: Millis {
       if @seats.have_close_clocks(now, limits) {
         (old @seats).have_close_clocks(now, limits)
@@ -98,7 +103,7 @@ pub fn Job.sync(
   }
 
   // The meter now has the position, and its next readings are dated by this sample.
-  claim if result is :synced | :changed {
+  claim if result is :synced(_) | :took_over | :moved {
     @seats.get(position) is some(held)
       and held.meter == meter
       and held.sequence == sequence
@@ -107,7 +112,7 @@ pub fn Job.sync(
   }
 
   // A meter that stays keeps its flue, and a newcomer has none until it sends a later reading.
-  claim if result is :synced | :changed and @seats.get(position) is some(held) {
+  claim if result is :synced(_) | :took_over | :moved and @seats.get(position) is some(held) {
     if holder is some(known) and known.meter == meter {
       held.flue == known.flue
         and held.flue_sequence == known.flue_sequence
@@ -119,61 +124,83 @@ pub fn Job.sync(
 
   // The measurement goes on, unless it has a draft and the answer shows that the clocks differ, or
   // the position changes hands.
-  claim if result is :synced | :slow { holder is none or holder?.meter == meter }
-  claim if result is :synced | :slow {
+  claim if result is :synced(_) | :slow(_) { holder is none or holder?.meter == meter }
+  claim if result is :synced(refusal) | :slow(refusal) {
     if not (old @current.drafts).is_empty() and @shown_skew(position, clock, limits) is some(ms) {
-      @current.number == old @current.number + 1
+      refusal == :clocks_differ(ms)
+        and @current.number == old @current.number + 1
         and @current.waiting.is_empty()
         and @current.drafts.is_empty()
         and @current.last_ending == :refused(:clocks_differ(ms))
     } else {
-      identical(@current, old @current)
+      refusal is none and identical(@current, old @current)
     }
   }
 
-  claim if result is :changed {
+  claim if result is :took_over | :moved {
     @current.number > old @current.number
       and @current.drafts.is_empty()
       and @current.last_ending == :refused(:meter_changed(position))
+      and (result is :moved) == holds_other
       and (holds_other or (holder is some(known) and known.meter != meter))
   }
 
-  if @seats.get(position) is some(seat) and seat.meter == meter {
-    if sequence <= seat.sequence { return :late }
-    if @current.tally is not none and @shown_skew(position, clock, limits) is some(ms) {
-      @current.abandon(:clocks_differ(ms))
-    }
+  if @holder(position) == meter { return @sync_again(position, sequence, clock, limits) }
 
-    is_set_aside = seat.clock.last_sync.outranks(clock, limits.max_skew)
-    updated = if is_set_aside { seat.clock.after_slow_answer(clock) } else { MeterClock(clock) }
-    @seats.put(position, Seat { ..seat, sequence, heard_at: clock.received, clock: updated })
-    return if is_set_aside { :slow } else { :synced }
+  is_moving = @holder(position.partner()) == meter
+  if @seats.get(position) is some(rival) and clock.received - rival.heard_at < seat_hold_ms {
+    if is_moving { @seats.note_turned_away(position.partner(), sequence) }
+    return :taken
   }
 
-  is_taken = @seats.get(position) is some(rival) and clock.received - rival.heard_at < seat_hold_ms
-  other = position.partner()
-  is_change = @holder(position) is not none or @holder(other) == meter
-  if @seats.get(other) is some(own) and own.meter == meter {
-    if is_taken {
-      @seats.put(other, Seat { ..own, turned_away: max(own.turned_away, sequence) })
-    } else if sequence <= max(own.sequence, own.turned_away) {
-      return :late
-    } else {
-      @seats.put(other, none)
-    }
+  newcomer = Seat(meter, sequence, clock)
+  if is_moving { @move_to(position, newcomer) } else { @take_position(position, newcomer) }
+}
+
+// Handles an answer from the position's holder.
+fn Job.sync_again(
+  edit self,
+  position: Position,
+  sequence: Sequence,
+  clock: Sample,
+  limits: Limits,
+) -> Synced {
+  proved require @is_held(position)
+
+  seat = @seats.held(position)
+  if sequence <= seat.sequence { return :late }
+
+  var refusal: Refusal? = none
+  if @current.tally is not none and @shown_skew(position, clock, limits) is some(ms) {
+    refusal = :clocks_differ(ms)
+    @current.abandon(:clocks_differ(ms))
   }
 
-  if is_taken { return :taken }
-  if is_change { @current.abandon(:meter_changed(position)) }
-  @seats.put(position, Seat {
-    meter,
-    sequence,
-    heard_at: clock.received,
-    clock: MeterClock(clock),
-    flue: none,
-    flue_sequence: sequence,
-    flue_since: sequence,
-  })
+  is_set_aside = seat.clock.last_sync.outranks(clock, limits.max_skew)
+  updated = if is_set_aside { seat.clock.after_slow_answer(clock) } else { MeterClock(clock) }
+  @seats.put(position, Seat { ..seat, sequence, heard_at: clock.received, clock: updated })
+  if is_set_aside { :slow(refusal) } else { :synced(refusal) }
+}
 
-  if is_change { :changed } else { :synced }
+// Gives a position that's free, or whose holder is silent, to a meter that has neither.
+fn Job.take_position(edit self, position: Position, take newcomer: Seat) -> Synced {
+  proved require not @is_held_by(position.partner(), newcomer.meter)
+
+  is_takeover = @holder(position) is not none
+  if is_takeover { @current.abandon(:meter_changed(position)) }
+  @seats.put(position, newcomer)
+  if is_takeover { :took_over } else { :synced(none) }
+}
+
+// Gives such a position to the meter that holds the other one.
+fn Job.move_to(edit self, position: Position, take newcomer: Seat) -> Synced {
+  proved require @is_held_by(position.partner(), newcomer.meter)
+
+  own = @seats.held(position.partner())
+  if newcomer.sequence <= max(own.sequence, own.turned_away) { return :late }
+
+  @current.abandon(:meter_changed(position))
+  @seats.put(position.partner(), none)
+  @seats.put(position, newcomer)
+  :moved
 }
