@@ -136,7 +136,9 @@ fn World.deliver(edit self, datagram: Datagram) {
       if @joined_with[Int(position)] is none { @joined_with[Int(position)] = sequence }
     }
     :reading(reading) => {
-      outcome = @job.receive(reading.position.name, reading, @now, limits)
+      // The relay turns away a reading from a meter that has no position.
+      if @joined_with[Int(reading.position)] is none { return }
+      outcome = @job.receive(reading, @now, limits)
       if @note_arrival(reading) is some(refusal) { expect outcome == :refused(refusal) }
       if outcome is :refused(_) { @refusals += 1 }
       if outcome is :paired(pair) { @check_draft(pair) }

@@ -90,22 +90,25 @@ pub fn Job.after_sync(
   job
 }
 
-pub fn Job.after_reading(self, meter: Name, reading: Reading, now: Millis, limits: Limits) -> Job {
+pub fn Job.after_reading(self, reading: Reading, now: Millis, limits: Limits) -> Job {
+  proved require @is_held(reading.position)
+
   var job = copy self
-  _ = job.receive(meter, reading, now, limits)
+  _ = job.receive(reading, now, limits)
   job
 }
 
 pub fn Job.after_finish(
   self,
   position: Position,
-  meter: Name,
   sequence: Sequence,
   number: Int,
   now: Millis,
   limits: Limits,
 ) -> (Job, Finish) {
+  proved require @is_held(position)
+
   var job = copy self
-  outcome = job.finish(position, meter, sequence, number, now, limits)
+  outcome = job.finish(position, sequence, number, now, limits)
   (job, outcome)
 }

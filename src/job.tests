@@ -24,7 +24,7 @@ fn Job.reading(self, position: Position, time: Millis, flue: Flue = 1) -> Readin
 }
 
 fn Job.deliver(edit self, reading: Reading, now: Millis) -> Outcome {
-  @receive(reading.position.name, reading, now, limits)
+  @receive(reading, now, limits)
 }
 
 // Takes a reading and delivers it at once.
@@ -41,7 +41,7 @@ fn Job.take_drafts(edit self, start: Millis, flue: Flue = 1) {
 }
 
 fn Job.finish_at(edit self, position: Position, now: Millis) -> Finish {
-  @finish(position, position.name, now, @current.number, now, limits)
+  @finish(position, now, @current.number, now, limits)
 }
 
 // Measurement 1 has been finished on flue 1, by the hearth's datagram 200.

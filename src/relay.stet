@@ -81,6 +81,19 @@ pub fn reject(
   [Outgoing { to: sender, line: wire.rejected(origin.job, sequence, why) }]
 }
 
+// Whether a datagram is from the position's holder, at its address. Only such a reading, finish or
+// report reaches the job.
+fn Site.accepts(self, sender: net.Peer, position: Position, meter: Name) -> Bool {
+  @addresses.get(position) == sender and @job.holder(position) == meter
+}
+
+// The same rule for the claims, which mustn't share the code that they check.
+spec fn Relay.is_from_holder(self, sender: net.Peer, origin: Origin, position: Position) -> Bool {
+  @sites.get(origin.job) is some(site)
+    and site.addresses.get(position) == sender
+    and site.job.is_held_by(position, origin.meter)
+}
+
 fn Site.tell(self, position: Position, line: Str) -> List<Outgoing> {
   address = @addresses.get(position) else return []
   [Outgoing { to: address, line }]
@@ -268,8 +281,7 @@ pub fn Relay.receive(
   limits: Limits,
 ) -> List<Outgoing> {
   spec before = (old @sites).get(origin.job)
-  spec is_from_holder = before?.addresses.get(reading.position) == sender
-    and before?.job.is_held_by(reading.position, origin.meter) == true
+  spec is_from_holder = (old self).is_from_holder(sender, origin, reading.position)
 
   // A stranger changes nothing, and learns nothing of the job, not even that it exists.
   claim if not is_from_holder {
@@ -282,7 +294,7 @@ pub fn Relay.receive(
     if reply.line.starts_with("draft ") {
       before is some(was) and @sites.get(origin.job) is some(updated) and any pair: Pair {
         reply.line == wire.draft(origin.job, pair)
-          and updated.job.is_fair_draft(pair, was.job, origin.meter, reading, now, limits)
+          and updated.job.is_fair_draft(pair, was.job, reading, now, limits)
           and was.sends_to_both(result, reply.line)
       }
     }
@@ -290,7 +302,7 @@ pub fn Relay.receive(
 
   // If there's such a pair and nothing is wrong, a draft is sent.
   claim if is_from_holder and before is some(was) {
-    if was.job.owes_draft(origin.meter, reading, now, limits) {
+    if was.job.owes_draft(reading, now, limits) {
       any reply in result { reply.line.starts_with("draft ") }
     }
   }
@@ -326,7 +338,7 @@ pub fn Relay.receive(
 
   // A change of flue abandons the measurement, and both are told whenever one is abandoned.
   claim if is_from_holder and before is some(was) and @sites.get(origin.job) is some(updated) {
-    if was.job.change_of_flue(origin.meter, reading) is some(refusal) {
+    if was.job.change_of_flue(reading) is some(refusal) {
       updated.job.current.number > was.job.current.number
         and updated.job.current.last_ending == :refused(refusal)
     }
@@ -348,7 +360,7 @@ pub fn Relay.receive(
   }
 
   claim if is_from_holder and before is some(was) {
-    was.job.has_passed(reading.position, origin.meter, reading.sequence)
+    was.job.has_passed(reading.position, reading.sequence)
       or if was.addresses.get(reading.position.partner()) is some(to) {
         result.has(Outgoing { to, line: wire.relayed(origin.job, reading) })
       }
@@ -361,7 +373,7 @@ pub fn Relay.receive(
 
   // All that Job.receive claims is true of the job that's kept.
   claim if is_from_holder and before is some(was) and @sites.get(origin.job) is some(updated) {
-    identical(updated.job, was.job.after_reading(origin.meter, reading, now, limits))
+    identical(updated.job, was.job.after_reading(reading, now, limits))
   }
 
   // No address changes, and nor does any other job.
@@ -378,8 +390,8 @@ pub fn Relay.receive(
   }
 
   if edit @sites.get_to_edit(origin.job) is some(site)
-      and site.addresses.get(reading.position) == sender {
-    outcome = site.job.receive(origin.meter, reading, now, limits)
+      and site.accepts(sender, reading.position, origin.meter) {
+    outcome = site.job.receive(reading, now, limits)
     return site.answer_reading(sender, origin, reading, outcome)
   }
 
@@ -430,7 +442,7 @@ fn Site.answer_reading(
     }
   }
 
-  claim if outcome is not :unsynced | :late | :withdrawn(_) and partner is some(to) {
+  claim if outcome is not :late | :withdrawn(_) and partner is some(to) {
     result.has(Outgoing { to, line: wire.relayed(origin.job, reading) })
   }
 
@@ -439,7 +451,6 @@ fn Site.answer_reading(
   }
 
   (status, news): (Status, Text?) = match outcome {
-    :unsynced => return reject(sender, origin, reading.sequence, :unsynced)
     :late => return @ack(sender, origin, reading.sequence, :late)
     :withdrawn(summary) => return @ack(sender, origin, reading.sequence, :late)
       + @tell_both(wire.withdrawn(origin.job, summary, reading))
@@ -466,8 +477,7 @@ pub fn Relay.finish(
   limits: Limits,
 ) -> List<Outgoing> {
   spec before = (old @sites).get(origin.job)
-  spec is_from_holder = before?.addresses.get(origin.position) == sender
-    and before?.job.is_held_by(origin.position, origin.meter) == true
+  spec is_from_holder = (old self).is_from_holder(sender, origin, origin.position)
 
   // A stranger changes nothing, and learns nothing of the job, not even that it exists.
   claim if not is_from_holder {
@@ -477,8 +487,7 @@ pub fn Relay.finish(
 
   // All that Job.finish claims is true of the job that's kept, and of what's announced.
   claim if is_from_holder and before is some(was) {
-    (after, outcome) =
-      was.job.after_finish(origin.position, origin.meter, sequence, number, now, limits)
+    (after, outcome) = was.job.after_finish(origin.position, sequence, number, now, limits)
     @sites.get(origin.job) is some(updated) and identical(updated.job, after) and match outcome {
       :finished(summary) => updated.announces(result, sender, wire.result_line(origin.job, summary))
       else => updated.announces(result, sender, none)
@@ -492,8 +501,8 @@ pub fn Relay.finish(
   }
 
   if edit @sites.get_to_edit(origin.job) is some(site)
-      and site.addresses.get(origin.position) == sender {
-    outcome = site.job.finish(origin.position, origin.meter, sequence, number, now, limits)
+      and site.accepts(sender, origin.position, origin.meter) {
+    outcome = site.job.finish(origin.position, sequence, number, now, limits)
     return site.answer_finish(sender, origin, sequence, outcome)
   }
 
@@ -506,8 +515,7 @@ spec fn Site.announces(self, replies: [Outgoing], sender: net.Peer, line: Text?)
   (if line is some(news) { @sends_to_both(replies, news) }) and every reply in replies {
     (reply.line == line
         and (@addresses.get(:roof) == reply.to or @addresses.get(:hearth) == reply.to))
-      or (reply.to == sender
-        and (reply.line.starts_with("ack ") or reply.line.starts_with("error ")))
+      or (reply.to == sender and reply.line.starts_with("ack "))
   }
 }
 
@@ -519,7 +527,6 @@ fn Site.answer_finish(
   outcome: Finish,
 ) -> List<Outgoing> {
   match outcome {
-    :unsynced => reject(sender, origin, sequence, :unsynced)
     :late => @ack(sender, origin, sequence, :late)
     :abandoned => @ack(sender, origin, sequence, :abandoned)
     :too_few => @ack(sender, origin, sequence, :too_few)
@@ -532,8 +539,7 @@ fn Site.answer_finish(
 pub fn Relay.report(self, sender: net.Peer, origin: Origin) -> List<Outgoing> {
   // Only the asker hears anything, and only if it holds the position.
   spec asked = @sites.get(origin.job)
-  spec is_from_holder = asked?.addresses.get(origin.position) == sender
-    and asked?.job.is_held_by(origin.position, origin.meter) == true
+  spec is_from_holder = @is_from_holder(sender, origin, origin.position)
   claim is_from_holder or result.is_empty()
   claim every reply in result { reply.to == sender }
 
@@ -546,8 +552,7 @@ pub fn Relay.report(self, sender: net.Peer, origin: Origin) -> List<Outgoing> {
   }
 
   site = @sites.get(origin.job) else return []
-  if site.addresses.get(origin.position) != sender { return [] }
-  if site.job.holder(origin.position) != origin.meter { return [] }
+  if not site.accepts(sender, origin.position, origin.meter) { return [] }
 
   summaries = site.job.results.in_order()
   summaries.map(summary => Outgoing { to: sender, line: wire.result_line(origin.job, summary) })

@@ -27,7 +27,7 @@ fn Bench.measure(edit self, position: Position, ahead: Int, delay: Int = 0) -> O
   }
 
   @now += delay
-  @job.receive(position.name, reading, @now, limits)
+  @job.receive(reading, @now, limits)
 }
 
 // How far out a right clock's timestamp is, from a coarse tick or from being read a little early.

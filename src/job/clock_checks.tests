@@ -95,7 +95,7 @@ test "a sync that shows the clocks to differ leaves nothing to finish, however l
   }
 
   now: Millis = each(400, 70_000, 500_000)
-  expect job.finish(:hearth, "hearth", now, 1, now, limits) == :abandoned
+  expect job.finish(:hearth, now, 1, now, limits) == :abandoned
   expect job.current.number == 2 and job.current.last_ending == :refused(:clocks_differ(501))
 }
 

@@ -2,23 +2,23 @@
 part of job
 
 // What became of a request to finish a measurement.
-pub type Finish = unsynced | late | abandoned | too_few | full | finished(Summary)
+pub type Finish = late | abandoned | too_few | full | finished(Summary)
 
+// Handles a finish from the position's holder. The caller has turned away any other.
 pub fn Job.finish(
   edit self,
   position: Position,
-  meter: Name,
   sequence: Sequence,
   number: Int,
   now: Millis,
   limits: Limits,
 ) -> Finish {
+  proved require @is_held(position)
+
   spec drafts = old @current.drafts
 
   // The outcome is the first that applies.
-  claim if not (old self).is_held_by(position, meter) {
-    result is :unsynced
-  } else if (old self).has_passed(position, meter, sequence) {
+  claim if (old self).has_passed(position, sequence) {
     result is :late
   } else if number != old @current.number {
     result is :abandoned
@@ -31,10 +31,10 @@ pub fn Job.finish(
     result is :finished(_)
   }
 
-  claim if result is :unsynced | :late { identical(self, old self) }
+  claim if result is :late { identical(self, old self) }
 
   // A copy of this datagram would be late.
-  claim result is :unsynced or @has_passed(position, meter, sequence)
+  claim @has_passed(position, sequence)
 
   // Only a result ends the measurement.
   claim @current.counted == old @current.counted
@@ -65,7 +65,7 @@ pub fn Job.finish(
   claim every side: Position { @is_held(side) == (old self).is_held(side) }
   claim every side: Position {
     if (old @seats).get(side) is some(was) and @seats.get(side) is some(held) {
-      heard = if side == position and result is not :unsynced | :late {
+      heard = if side == position and result is not :late {
         Seat { ..was, sequence, heard_at: now }
       } else {
         was
@@ -80,8 +80,7 @@ pub fn Job.finish(
     }
   }
 
-  seat = @seats.get(position) else return :unsynced
-  if seat.meter != meter { return :unsynced }
+  seat = @seats.held(position)
   if sequence <= seat.sequence { return :late }
   @seats.put(position, Seat { ..seat, sequence, heard_at: now })
 

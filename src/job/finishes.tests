@@ -3,7 +3,7 @@ import ../pairing { limits }
 test "a finish counts as hearing from its meter, unless it's late" {
   var job = synced_job()
   expect job.finish_at(:roof, 1000) == :too_few
-  expect job.finish(:roof, "roof", 1000, 1, 2000, limits) == :late
+  expect job.finish(:roof, 1000, 1, 2000, limits) == :late
   expect not job.is_idle(600_999) and job.is_idle(601_000)
 }
 
@@ -54,8 +54,7 @@ test "a result is only withdrawn by a meter that took part, while it has its pos
     Sample { sent: 40_000, stamp: 40_000, received: 40_000 },
     limits,
   ) == :took_over
-  expect job.receive("spare", visit, 40_000, limits) == :abandoned
-  expect job.deliver(visit, 40_000) == :unsynced and job.flues_with_results() == [1]
+  expect job.deliver(visit, 40_000) == :abandoned and job.flues_with_results() == [1]
   expect job.sync_at(:roof, 70_000) == :took_over
   expect job.deliver(visit, 70_000) is :withdrawn(_)
 }

@@ -36,21 +36,19 @@ spec fn Seats.are_still_on(self, reading: Reading) -> Bool {
 }
 
 // Whether the reading is ahead of its meter's other readings. A clock answer may be ahead of it.
-spec fn Job.is_newest(self, meter: Name, reading: Reading) -> Bool {
-  @seats.get(reading.position) is some(seat)
-    and seat.meter == meter
-    and seat.flue_sequence < reading.sequence
+spec fn Job.is_newest(self, reading: Reading) -> Bool {
+  @seats.get(reading.position) is some(seat) and seat.flue_sequence < reading.sequence
 }
 
 // Returns the change of flue that a reading shows, if it was taken since its meter's last one. An
 // overtaken reading shows the flue that its meter left, and not the one that it went to.
-pub spec fn Job.change_of_flue(self, meter: Name, reading: Reading) -> Refusal? {
+pub spec fn Job.change_of_flue(self, reading: Reading) -> Refusal? {
   seat = try @seats.get(reading.position)
   flue = try seat.flue
   if @current.has_closed(reading) { return none }
-  if seat.meter != meter or reading.flue == flue or reading.sequence <= seat.flue_since {
+  if reading.flue == flue or reading.sequence <= seat.flue_since {
     none
-  } else if @is_newest(meter, reading) {
+  } else if @is_newest(reading) {
     :flue_changed(reading.position, flue, reading.flue)
   } else {
     :flue_changed(reading.position, reading.flue, flue)

@@ -5,25 +5,23 @@ part of job
 // abandoned, whichever of them was taken first.
 pub proof fn order_hides_no_change_of_flue(
   job: Job,
-  meter: Name,
   one: Reading,
   other: Reading,
   now: Millis,
   later: Millis,
   limits: Limits,
 ) {
-  require job.is_newest(meter, one) and job.is_newest(meter, other)
+  require job.is_newest(one) and job.is_newest(other)
   require not job.current.has_closed(one) and not job.current.has_closed(other)
   require one.position == other.position and one.flue != other.flue
 
-  spec between = job.after_reading(meter, one, now, limits)
-  claim between.after_reading(meter, other, later, limits).current.number > job.current.number
+  spec between = job.after_reading(one, now, limits)
+  claim between.after_reading(other, later, limits).current.number > job.current.number
 }
 
 // No clock answer can hide a change of flue, whatever its number. This makes the calls for a proof.
 pub fn sync_hides_no_change_of_flue(
   job: Job,
-  meter: Name,
   reading: Reading,
   sequence: Sequence,
   clock: Sample,
@@ -32,11 +30,12 @@ pub fn sync_hides_no_change_of_flue(
 ) -> Bool {
   claim result
 
+  meter = job.holder(reading.position) else return true
   var direct = copy job, overtaken = copy job
-  outcome = direct.receive(meter, reading, now, limits)
+  outcome = direct.receive(reading, now, limits)
   if outcome is not :refused(:flue_changed(_, _, _)) { return true }
   _ = overtaken.sync(reading.position, meter, sequence, clock, limits)
-  overtaken.receive(meter, reading, now, limits) == outcome
+  overtaken.receive(reading, now, limits) == outcome
 }
 
 // A slow answer that fits the quick one before it costs no draft, whether that's due to a reading
@@ -46,12 +45,11 @@ pub proof fn slow_answer_costs_no_draft(
   position: Position,
   sequence: Sequence,
   answer: Sample,
-  reader: Name,
   reading: Reading,
   now: Millis,
   limits: Limits,
 ) {
-  require job.owes_draft(reader, reading, now, limits)
+  require job.owes_draft(reading, now, limits)
   require reading.position != position
     or (sequence < reading.sequence and answer.stamp <= reading.stamp)
 
@@ -59,7 +57,6 @@ pub proof fn slow_answer_costs_no_draft(
       and seat.clock.last_sync.outranks(answer, limits.max_skew)
       and seat.clock.highest <= answer.stamp
       and answer.miss(seat.clock.last_sync) == 0 {
-    job.after_sync(position, seat.meter, sequence, answer, limits)
-      .owes_draft(reader, reading, now, limits)
+    job.after_sync(position, seat.meter, sequence, answer, limits).owes_draft(reading, now, limits)
   }
 }

@@ -3,7 +3,6 @@ part of job
 
 // What became of a reading.
 pub type Outcome =
-  | unsynced   // Its meter doesn't hold that position.
   | late       // It's a repeat, or was overtaken by a later datagram from its meter.
   | abandoned  // It isn't from the current measurement.
   | expired
@@ -13,11 +12,10 @@ pub type Outcome =
   | withdrawn(Summary)  // It's late, and shows a change of flue during this finished measurement.
 
 // Returns the reading with its clock's bounds, if there's nothing wrong with it by itself.
-spec fn Job.admitted(self, meter: Name, reading: Reading, now: Millis, limits: Limits) -> Dated? {
+spec fn Job.admitted(self, reading: Reading, now: Millis, limits: Limits) -> Dated? {
   seat = try @seats.get(reading.position)
   dated = Dated { reading, offset: try @dating(reading, now) }
-  is_sound = seat.meter == meter
-    and seat.sequence < reading.sequence
+  is_sound = seat.sequence < reading.sequence
     and (seat.flue is none or seat.flue == reading.flue)
     and reading.measurement == @current.number
     and dated.is_fresh(now, limits)
@@ -26,14 +24,8 @@ spec fn Job.admitted(self, meter: Name, reading: Reading, now: Millis, limits: L
 
 // Whether nothing is wrong with the reading, its flue or the clocks, and a reading from the other
 // end is waiting within the window.
-pub spec fn Job.owes_draft(
-  self,
-  meter: Name,
-  reading: Reading,
-  now: Millis,
-  limits: Limits,
-) -> Bool {
-  @admitted(meter, reading, now, limits) is some(arrived)
+pub spec fn Job.owes_draft(self, reading: Reading, now: Millis, limits: Limits) -> Bool {
+  @admitted(reading, now, limits) is some(arrived)
     and @seats.get(reading.position.partner())?.clock.offset(now) is some(partner)
     and arrived.offset.most() - partner.least() <= limits.max_skew
     and partner.most() - arrived.offset.least() <= limits.max_skew
@@ -49,12 +41,11 @@ pub spec fn Job.is_fair_draft(
   self,
   pair: Pair,
   was: Job,
-  meter: Name,
   reading: Reading,
   now: Millis,
   limits: Limits,
 ) -> Bool {
-  admitted = was.admitted(meter, reading, now, limits)
+  admitted = was.admitted(reading, now, limits)
   pair.deserves_draft(limits)
     and @current.drafts == was.current.drafts + [pair]
     and @seats.have_close_clocks(now, limits)
@@ -71,40 +62,35 @@ pub spec fn Job.is_fair_draft(
     }
 }
 
-pub fn Job.receive(
-  edit self,
-  meter: Name,
-  reading: Reading,
-  now: Millis,
-  limits: Limits,
-) -> Outcome {
-  spec sender = (old @seats).get(reading.position)
-  spec is_holder = (old self).is_held_by(reading.position, meter)
-  spec is_newest = (old self).is_newest(meter, reading)
-  spec is_new = is_holder and not (old self).has_passed(reading.position, meter, reading.sequence)
-  spec is_closed = (old @current).has_closed(reading)
-  spec change = (old self).change_of_flue(meter, reading)
+// Handles a reading from its position's holder. The caller has turned away any other.
+pub fn Job.receive(edit self, reading: Reading, now: Millis, limits: Limits) -> Outcome {
+  proved require @is_held(reading.position)
 
-  // A stranger's reading changes nothing. Nor does one that's no later than its meter's newest,
-  // unless it shows a change of flue, in this measurement or a finished one.
-  claim (result is :unsynced) == not is_holder
+  spec sender = (old @seats).held(reading.position)
+  spec is_newest = (old self).is_newest(reading)
+  spec is_new = not (old self).has_passed(reading.position, reading.sequence)
+  spec is_closed = (old @current).has_closed(reading)
+  spec change = (old self).change_of_flue(reading)
+
+  // A reading that's no later than its meter's newest changes nothing, unless it shows a change of
+  // flue, in this measurement or a finished one.
   claim if not is_newest and change is none and result is not :withdrawn(_) {
     identical(self, old self)
   }
 
   // An overtaken reading never counts, and can only be news of the flue.
-  claim (result is :late | :withdrawn(_)) == (is_holder and not is_new and change is none)
+  claim (result is :late | :withdrawn(_)) == (not is_new and change is none)
   claim if result is :late | :withdrawn(_) { identical(@current, old @current) }
 
   // A result is withdrawn just when a late reading shows a change of flue. No other one changes.
   claim every flue: Flue {
-    if is_holder and not is_new and (old @results).must_withdraw(flue, meter, reading) {
+    if not is_new and (old @results).must_withdraw(flue, sender.meter, reading) {
       result is :withdrawn(summary) and summary.flue == flue
     }
   }
 
   claim if result is :withdrawn(summary) {
-    (old @results).must_withdraw(summary.flue, meter, reading)
+    (old @results).must_withdraw(summary.flue, sender.meter, reading)
       and (old @results).get(summary.flue)?.summary == summary
       and @results.get(summary.flue) is none
       and @results.differ_only_in(summary.flue, old @results)
@@ -125,17 +111,17 @@ pub fn Job.receive(
   }
 
   // An older reading doesn't move its meter back, and no change is refused twice.
-  claim if sender is some(was) and @seats.get(reading.position) is some(held) {
+  claim if @seats.get(reading.position) is some(held) {
     ((is_newest and not is_closed)
-        or (held.flue == was.flue and held.flue_sequence == was.flue_sequence))
-      and held.flue_since == if change is none { was.flue_since } else { held.flue_sequence }
+        or (held.flue == sender.flue and held.flue_sequence == sender.flue_sequence))
+      and held.flue_since == if change is none { sender.flue_since } else { held.flue_sequence }
   }
 
-  claim @change_of_flue(meter, reading) is none
+  claim @change_of_flue(reading) is none
 
   // A reading from a finished measurement, or an earlier one, leaves the current one alone.
   claim if is_closed {
-    result is :unsynced | :late | :withdrawn(_) | :abandoned and identical(@current, old @current)
+    result is :late | :withdrawn(_) | :abandoned and identical(@current, old @current)
   }
 
   claim if result is :refused(refusal) {
@@ -145,7 +131,7 @@ pub fn Job.receive(
       and @current.last_ending == :refused(refusal)
   }
 
-  claim if result is :paired(pair) { @is_fair_draft(pair, old self, meter, reading, now, limits) }
+  claim if result is :paired(pair) { @is_fair_draft(pair, old self, reading, now, limits) }
   claim @current.counted
     == old @current.counted
       + if result is :paired(pair) { [pair.roof.reading, pair.hearth.reading] } else { [] }
@@ -153,12 +139,12 @@ pub fn Job.receive(
   claim if result is not :paired(_) | :refused(_) { @current.drafts == old @current.drafts }
 
   // A reading only waits if it's admitted, and with its own meter's bounds.
-  spec admitted = (old self).admitted(meter, reading, now, limits)
+  spec admitted = (old self).admitted(reading, now, limits)
   claim every dated in @current.waiting { dated == admitted or (old @current.waiting).has(dated) }
 
   // If nothing is wrong, the reading gets its draft, or else waits for one. Only the clocks as they
   // are now can stop a match, and then that's the reason given.
-  claim if (old self).owes_draft(meter, reading, now, limits) { result is :paired(_) }
+  claim if (old self).owes_draft(reading, now, limits) { result is :paired(_) }
   claim if admitted is some(arrived) and not (old @current).conflicts_with(arrived, now, limits) {
     if (old @current).has_match_for(arrived, now, limits) {
       result is :paired(_) | :refused(:clocks_differ(_) | :clocks_unknown)
@@ -180,15 +166,15 @@ pub fn Job.receive(
     @seats.get(reading.position.partner()),
     (old @seats).get(reading.position.partner()),
   )
-  claim @seats.get(reading.position)?.meter == sender?.meter
-  claim if sender is some(was) and @seats.get(reading.position) is some(held) {
+  claim @seats.get(reading.position)?.meter == sender.meter
+  claim if @seats.get(reading.position) is some(held) {
     if is_new {
       held.sequence == reading.sequence
         and held.heard_at == now
-        and held.clock == was.clock.after_reading(reading.stamp, now)
+        and held.clock == sender.clock.after_reading(reading.stamp, now)
     } else {
       held == Seat {
-        ..was,
+        ..sender,
         flue: held.flue,
         flue_sequence: held.flue_sequence,
         flue_since: held.flue_since,
@@ -196,10 +182,9 @@ pub fn Job.receive(
     }
   }
 
-  seat = @seats.get(reading.position) else return :unsynced
-  if seat.meter != meter { return :unsynced }
+  seat = @seats.held(reading.position)
   is_overtaken = reading.sequence <= seat.sequence
-  if is_overtaken and @results.spoiled_by(meter, reading) is some(summary) {
+  if is_overtaken and @results.spoiled_by(seat.meter, reading) is some(summary) {
     @results.withdraw(summary.flue)
     return :withdrawn(summary)
   }

@@ -77,9 +77,9 @@ pub spec fn Job.is_held_by(self, position: Position, meter: Name) -> Bool {
   @seats.get(position)?.meter == meter
 }
 
-// Whether the meter has the position, and has already got as far as this number.
-pub spec fn Job.has_passed(self, position: Position, meter: Name, sequence: Sequence) -> Bool {
-  @seats.get(position) is some(seat) and seat.meter == meter and sequence <= seat.sequence
+// Whether the position's holder has already got as far as this number.
+pub spec fn Job.has_passed(self, position: Position, sequence: Sequence) -> Bool {
+  @seats.get(position) is some(seat) and sequence <= seat.sequence
 }
 
 pub fn Job.holder(self, position: Position) -> read Name? {

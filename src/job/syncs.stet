@@ -18,7 +18,7 @@ pub spec fn Job.is_late_answer(
   sequence: Sequence,
   now: Millis,
 ) -> Bool {
-  @has_passed(position, meter, sequence)
+  (@is_held_by(position, meter) and @has_passed(position, sequence))
     or (not @turns_away(position, meter, now)
       and @seats.get(position.partner()) is some(own)
       and own.meter == meter

@@ -99,6 +99,24 @@ test "a spare meter takes over from a silent one, which then hears nothing" {
   })
 }
 
+test "a meter that was replaced is a stranger, even at its successor's address" {
+  with_server(() => {
+    var roof = join("ann", "j", "roof"), hearth = join("bob", "j", "hearth")
+    visit = roof.reading(flue: 2)
+    line = finish_flue(edit roof, edit hearth, 1, [1, 2, 3])
+    wait(30s)
+    var spare = Meter { socket: each("ann", "cat"), origin: "j roof spare" }
+    expect spare.sync() == "synced"
+    _ = shared_news(edit spare, edit hearth)
+
+    roof.measurement = spare.measurement
+    expect roof.submit(visit) == "error j 2 unsynced"
+    expect roof.measure() == "error j 6 unsynced" and roof.finish() == "error j 7 unsynced"
+    expect roof.report().is_empty() and inbox("bob").is_empty()
+    expect hearth.report() == [line, "reported j 1"]
+  })
+}
+
 test "a meter that's switched to the other position gives up the first, and its readings" {
   with_server(() => {
     var meter = Meter { socket: "ann", origin: "j hearth m" }
