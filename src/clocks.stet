@@ -37,16 +37,19 @@ pub fn Sample.outranks(self, answer: Sample, max_skew: Millis) -> Bool {
 
 // A meter's clock less the server's is somewhere in this range. The network's delay can be split
 // between the two directions in any way, so the server keeps the range and never picks a midpoint.
-// The slack is how far outside it a clock may be, after a sign of being set that was forgiven.
-pub data Offset { low: Lead, high: Lead, slack_below: Slack = 0, slack_above: Slack = 0 }
-  where low <= high
+pub data Range { low: Lead, high: Lead } where low <= high
 
-type Lead = Int where -(1 << 54) <= it <= 1 << 54
-pub type Slack = Int where 0 <= it <= 1 << 55
+type Lead = Int where -(1 << 56) <= it <= 1 << 56
 
-pub fn Offset.least(self) -> Int { @low - @slack_below }
+// The least that two clocks in these ranges can differ by. It's 0 if the ranges overlap.
+fn Range.least_skew(self, other: Range) -> Int { max(0, max(@low - other.high, other.low - @high)) }
 
-pub fn Offset.most(self) -> Int { @high + @slack_above }
+fn Range.most_skew(self, other: Range) -> Int { max(@high - other.low, other.high - @low) }
+
+// What's known of a clock at one moment. `synced` is the range that its last accepted sync gives.
+// `widened` also has room for the signs of being set that have been forgiven since.
+pub data Offset { synced: Range, widened: Range }
+  where widened.low <= synced.low and synced.high <= widened.high
 
 const sample_lifetime_ms = 60_000
 
@@ -54,20 +57,20 @@ const sample_lifetime_ms = 60_000
 const drift_period_ms = 5000
 
 // Bounds the offset at every moment from the probe until `now`, however long ago that was.
-fn Sample.range(self, now: Millis) -> Offset {
+fn Sample.range(self, now: Millis) -> Range {
   require @received <= now
 
   // Both clocks are rounded down to a millisecond, and so is the drift.
   margin = (now - @sent) / drift_period_ms + 2
-  Offset { low: @stamp - @received - margin, high: @stamp - @sent + margin }
+  Range { low: @stamp - @received - margin, high: @stamp - @sent + margin }
 }
 
 // Returns the sample's range, or none if it's too old to vouch for a clock.
-pub fn Sample.offset(self, now: Millis) -> Offset? {
+pub fn Sample.fresh_range(self, now: Millis) -> Range? {
   claim (result is not none) == (@received <= now <= @sent + 60_000)
 
   // The range is hardly wider than the round trip.
-  claim if result is some(offset) { offset.high - offset.low <= @received - @sent + 28 }
+  claim if result is some(range) { range.high - range.low <= @received - @sent + 28 }
 
   if now < @received or now - @sent > sample_lifetime_ms { none } else { @range(now) }
 }
@@ -85,8 +88,8 @@ pub proof fn offset_is_sound(
   require (offset_later_us - offset_then_us) * 5000 <= (now + 1 - sample.sent) * 1000
   require (offset_then_us - offset_later_us) * 5000 <= (now + 1 - sample.sent) * 1000
 
-  claim if sample.offset(now) is some(offset) {
-    offset.low * 1000 <= offset_later_us <= offset.high * 1000
+  claim if sample.fresh_range(now) is some(range) {
+    range.low * 1000 <= offset_later_us <= range.high * 1000
   }
 
   claim if sample.received <= now {
@@ -97,24 +100,46 @@ pub proof fn offset_is_sound(
 // `apart` holds the least that the clocks can differ by.
 pub type Agreement = close | apart(ms: Int) | unknown
 
-// Slack can stop clocks from agreeing, but never hides a difference that their samples show.
-pub fn compare(a: Offset, b: Offset, max_skew: Millis) -> Agreement {
-  claim (result is :close)
-    == (a.most() - b.least() <= max_skew and b.most() - a.least() <= max_skew)
-  claim (result is :apart(_)) == (a.low - b.high > max_skew or b.low - a.high > max_skew)
+// Whether any two clocks in these ranges are within the limit.
+pub spec fn surely_agree(a: Range, b: Range, max_skew: Millis) -> Bool {
+  a.high - b.low <= max_skew and b.high - a.low <= max_skew
+}
 
-  least = max(a.low - b.high, b.low - a.high)
-  most = max(a.most() - b.least(), b.most() - a.least())
-  if most <= max_skew { :close } else if least > max_skew { :apart(least) } else { :unknown }
+// Whether no two are.
+pub spec fn surely_differ(a: Range, b: Range, max_skew: Millis) -> Bool {
+  a.low - b.high > max_skew or b.low - a.high > max_skew
+}
+
+// What's forgiven can stop clocks from agreeing, but never hides a difference that their syncs
+// show.
+pub fn compare(a: Offset, b: Offset, max_skew: Millis) -> Agreement {
+  claim (result is :close) == surely_agree(a.widened, b.widened, max_skew)
+  claim (result is :apart(_)) == surely_differ(a.synced, b.synced, max_skew)
+
+  if a.widened.most_skew(b.widened) <= max_skew { return :close }
+  skew = a.synced.least_skew(b.synced)
+  if skew > max_skew { :apart(skew) } else { :unknown }
+}
+
+// How far apart two samples' ranges are, which is the least that their clocks differ by. It's 0 for
+// two samples of one clock, unless that was set between them. They're compared as of the later one,
+// so what they show doesn't fade as they get old.
+pub fn Sample.miss(self, other: Sample) -> Int {
+  spec last_received = max(@received, other.received)
+  spec ours = @range(last_received)
+  spec theirs = other.range(last_received)
+  claim result == max(0, max(ours.low, theirs.low) - min(ours.high, theirs.high))
+
+  later = max(@received, other.received)
+  @range(later).least_skew(other.range(later))
 }
 
 // Returns the least that two samples show their clocks to differ by, if that's over the limit.
-// They're compared as of the later one, so what they show doesn't fade as they get old.
 pub fn shown_skew(a: Sample, b: Sample, max_skew: Millis) -> Int? {
   // Waiting never hides a difference that would refuse a draft.
   claim every now: Millis {
-    if a.offset(now) is some(one) and b.offset(now) is some(other) {
-      (compare(one, other, max_skew) is not :apart(_) or result is not none)
+    if a.fresh_range(now) is some(one) and b.fresh_range(now) is some(other) {
+      not surely_differ(one, other, max_skew) or result is not none
     }
   }
 
@@ -127,18 +152,8 @@ pub fn shown_skew(a: Sample, b: Sample, max_skew: Millis) -> Int? {
       )
   }
 
-  later = max(a.received, b.received)
-  if compare(a.range(later), b.range(later), max_skew) is :apart(ms) { ms } else { none }
-}
-
-// How far apart two samples' ranges are. It's 0 for one clock, unless that was set between them.
-pub fn Sample.miss(self, other: Sample) -> Int {
-  spec later = max(@received, other.received)
-  spec ours = @range(later)
-  spec theirs = other.range(later)
-  claim result == max(0, max(ours.low, theirs.low) - min(ours.high, theirs.high))
-
-  shown_skew(self, other, max_skew: 0) else 0
+  skew = a.miss(b)
+  if skew > max_skew { skew } else { none }
 }
 
 // Whether a clock that's this far ahead of the server's could have given the sample.
@@ -162,14 +177,14 @@ pub proof fn steady_clock_is_never_blamed(
 
 // Clocks that are too far apart are never passed, and clocks that agree are never blamed.
 pub proof fn comparison_is_sound(a: Offset, b: Offset, max_skew: Millis, a_us: Int, b_us: Int) {
-  require (a.low - a.slack_below) * 1000 <= a_us <= (a.high + a.slack_above) * 1000
-  require (b.low - b.slack_below) * 1000 <= b_us <= (b.high + b.slack_above) * 1000
+  require a.widened.low * 1000 <= a_us <= a.widened.high * 1000
+  require b.widened.low * 1000 <= b_us <= b.widened.high * 1000
 
   spec skew_us = max(a_us - b_us, b_us - a_us)
   claim if compare(a, b, max_skew) is :close { skew_us <= max_skew * 1000 }
 
-  spec are_as_sampled =
-    a.low * 1000 <= a_us <= a.high * 1000 and b.low * 1000 <= b_us <= b.high * 1000
+  spec are_as_sampled = a.synced.low * 1000 <= a_us <= a.synced.high * 1000
+    and b.synced.low * 1000 <= b_us <= b.synced.high * 1000
   claim if are_as_sampled and compare(a, b, max_skew) is :apart(ms) {
     skew_us >= ms * 1000 > max_skew * 1000
   }

@@ -103,8 +103,7 @@ pub spec fn Measurement.conflicts_with(self, arrived: Dated, now: Millis, limits
     other.reading.position != arrived.reading.position
       and other.is_fresh(now, limits)
       and (other.reading.flue != arrived.reading.flue
-        or other.offset.most() - arrived.offset.least() > limits.max_skew
-        or arrived.offset.most() - other.offset.least() > limits.max_skew)
+        or not clocks.surely_agree(other.offset.widened, arrived.offset.widened, limits.max_skew))
   }
 }
 

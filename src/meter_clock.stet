@@ -1,10 +1,13 @@
 // What's known of one meter's clock, from its last accepted sync and its timestamps since.
 //
 // A timestamp or a slow answer that doesn't fit is a sign that the clock was set. A clock that
-// ticks coarsely gives small signs too, so those are forgiven, and widen its bounds instead.
-import ./clocks { Millis, Offset, Sample, Slack }
+// ticks coarsely gives small signs too, so those are forgiven, and widen its range instead.
+import ./clocks { Millis, Offset, Range, Sample }
 
 const max_forgiven_ms = 50
+
+// How far outside its sync's range a clock may be.
+pub type Slack = Int where 0 <= it <= 1 << 55
 
 pub type MeterClock {
   pub readonly last_sync: Sample,  // never an answer that was set aside
@@ -21,7 +24,10 @@ pub type MeterClock {
 
 pub fn MeterClock.new(sync: Sample) -> MeterClock {
   claim result.last_sync == sync and result.highest == sync.stamp
-  claim every now: Millis { result.offset(now) == sync.offset(now) }
+  claim every now: Millis {
+    result.offset(now)?.synced == sync.fresh_range(now)
+      and result.offset(now)?.widened == sync.fresh_range(now)
+  }
 
   MeterClock { last_sync: sync, highest: sync.stamp }
 }
@@ -30,46 +36,47 @@ fn MeterClock.slack_below(self) -> Slack { max(@forgiven, @set_back) }
 
 // Returns none if the clock is unknown.
 pub fn MeterClock.offset(self, now: Millis) -> Offset? {
-  claim (result is none) == (@needs_sync or @last_sync.offset(now) is none)
-  claim if result is some(offset) and @last_sync.offset(now) is some(synced) {
-    offset.low == synced.low
-      and offset.high == synced.high
-      and offset.least() == synced.low - max(@forgiven, @set_back)
-      and offset.most() == synced.high + @forgiven
+  claim (result is none) == (@needs_sync or @last_sync.fresh_range(now) is none)
+  claim if result is some(offset) and @last_sync.fresh_range(now) is some(synced) {
+    offset.synced == synced
+      and offset.widened.low == synced.low - max(@forgiven, @set_back)
+      and offset.widened.high == synced.high + @forgiven
   }
 
   if @needs_sync { return none }
-  synced = try @last_sync.offset(now)
-  Offset { ..synced, slack_below: @slack_below(), slack_above: @forgiven }
+  synced = try @last_sync.fresh_range(now)
+  widened = Range { low: synced.low - @slack_below(), high: synced.high + @forgiven }
+  Offset { synced, widened }
 }
 
 pub fn MeterClock.after_reading(self, stamp: Millis, now: Millis) -> MeterClock {
   claim result.last_sync == @last_sync
   claim result.needs_sync
-    != (@offset(now) is some(was) and @highest - 50 <= stamp <= now + was.high + 50)
+    != (@offset(now) is some(was) and @highest - 50 <= stamp <= now + was.synced.high + 50)
 
   claim if not result.needs_sync and @offset(now) is some(was) {
     result.highest == max(@highest, stamp)
-      and result.forgiven == max(@forgiven, max(@highest - stamp, stamp - now - was.high))
+      and result.forgiven == max(@forgiven, max(@highest - stamp, stamp - now - was.synced.high))
       and (stamp < @highest or result.set_back <= @set_back)
   }
 
   // If the reading took no time to arrive, this is its clock's offset, and any delay makes it more.
-  // So no clock that stamped a reading backward is behind its bounds, however far it was set. They
-  // only rise again as far as a later reading shows.
+  // So no clock that stamped a reading backward is behind its range, however far it was set. That
+  // only rises again as far as a later reading shows.
   spec shown = stamp - now
   claim if @offset(now) is some(was) and result.offset(now) is some(offset) {
-    shown <= offset.most()
-      and (offset.least() < shown or (@highest <= stamp and offset.least() <= was.least()))
-      and offset.least() >= min(was.low - result.forgiven, shown - 1)
+    shown <= offset.widened.high
+      and (offset.widened.low < shown
+        or (@highest <= stamp and offset.widened.low <= was.widened.low))
+      and offset.widened.low >= min(was.synced.low - result.forgiven, shown - 1)
   }
 
   offset = @offset(now) else return MeterClock { ..self, needs_sync: true }
-  sign = max(@highest - stamp, stamp - now - offset.high)
+  sign = max(@highest - stamp, stamp - now - offset.synced.high)
 
   // The time between two readings hides that much of a step back, so a small sign may be a large
   // step. Only the reading's arrival limits it.
-  lag = max(offset.low - (stamp - now - 1), 0)
+  lag = max(offset.synced.low - (stamp - now - 1), 0)
   @after_sign(sign, stamp, set_back: if stamp < @highest { lag } else { min(@set_back, lag) })
 }
 
@@ -88,6 +95,10 @@ pub fn MeterClock.after_slow_answer(self, answer: Sample) -> MeterClock {
 
   step_back = @highest - answer.stamp
   sign = max(step_back, answer.miss(@last_sync))
+
+  // The step is from the highest timestamp, when the clock may already have been behind its range,
+  // so the two add up. A reading's arrival shows the whole of that afresh, but a slow answer's
+  // can't.
   set_back = if step_back > 0 { @slack_below() + step_back } else { @set_back }
   @after_sign(sign, answer.stamp, set_back)
 }
@@ -106,8 +117,8 @@ pub proof fn no_difference_is_overlooked(
   max_skew: Millis,
 ) {
   claim if clock.after_slow_answer(answer).offset(now) is some(kept)
-      and answer.offset(now) is some(shown)
-      and clocks.compare(shown, partner, max_skew) is :apart(_) {
+      and answer.fresh_range(now) is some(shown)
+      and clocks.surely_differ(shown, partner.synced, max_skew) {
     clocks.compare(kept, partner, max_skew) is not :close
   }
 }

@@ -46,11 +46,11 @@ pub fn Position.partner(self) -> Position {
 }
 
 // The earliest that the reading can have been taken, on the server's clock.
-pub fn Dated.earliest(self) -> Int { @reading.stamp - @offset.most() }
+pub fn Dated.earliest(self) -> Int { @reading.stamp - @offset.widened.high }
 
 // A reading's age counts from when it was taken, so time spent in the network counts too.
 pub fn Dated.is_fresh(self, now: Millis, limits: Limits) -> Bool {
-  claim result == (@reading.stamp + limits.lifetime >= now + @offset.most())
+  claim result == (@reading.stamp + limits.lifetime >= now + @offset.widened.high)
 
   now - @earliest() <= limits.lifetime
 }
@@ -67,8 +67,7 @@ pub fn Pair.of(one: Dated, other: Dated) -> Pair {
 // The spec's conditions for a draft.
 pub spec fn Pair.deserves_draft(self, limits: Limits) -> Bool {
   @roof.reading.flue == @hearth.reading.flue
-    and @roof.offset.most() - @hearth.offset.least() <= limits.max_skew
-    and @hearth.offset.most() - @roof.offset.least() <= limits.max_skew
+    and clocks.surely_agree(@roof.offset.widened, @hearth.offset.widened, limits.max_skew)
     and @roof.reading.stamp - @hearth.reading.stamp <= limits.window
     and @hearth.reading.stamp - @roof.reading.stamp <= limits.window
 }

@@ -1,3 +1,5 @@
+import ./clocks { offset_between }
+
 // The options' defaults. The tests of the other rules use these too.
 pub const limits = Limits { max_skew: 500, window: 2000, lifetime: 10_000, min_drafts: 3 }
 
@@ -11,7 +13,7 @@ pub fn dated(
 ) -> Dated {
   Dated {
     reading: Reading { position, sequence: stamp, measurement: 7, flue, stamp, pressure },
-    offset: Offset { low: -10, high: 10 },
+    offset: offset_between(-10, 10),
   }
 }
 
@@ -25,10 +27,9 @@ test "readings pair up to the edge of the window, on either side" {
 test "a wrong flue or clock is reported however far apart the timestamps are" {
   hearth = dated(:hearth, each(5000, 3_605_000))
   expect judged(dated(:hearth, hearth.reading.stamp, flue: 2)) == :refused(:different_flues(1, 2))
-  expect judged(Dated { ..hearth, offset: Offset { low: 600, high: 620 } })
+  expect judged(Dated { ..hearth, offset: offset_between(600, 620) })
     == :refused(:clocks_differ(590))
-  expect judged(Dated { ..hearth, offset: Offset { low: 0, high: 620 } })
-    == :refused(:clocks_unknown)
+  expect judged(Dated { ..hearth, offset: offset_between(0, 620) }) == :refused(:clocks_unknown)
 }
 
 test "the draft is the roof's pressure less the hearth's, even at the extremes" {

@@ -25,8 +25,8 @@ pub fn Job.shown_skew(self, position: Position, answer: Sample, limits: Limits) 
 spec fn Seats.have_close_clocks(self, now: Millis, limits: Limits) -> Bool {
   @roof?.clock.offset(now) is some(roof)
     and @hearth?.clock.offset(now) is some(hearth)
-    and roof.high - hearth.low <= limits.max_skew
-    and hearth.high - roof.low <= limits.max_skew
+    and roof.synced.high - hearth.synced.low <= limits.max_skew
+    and hearth.synced.high - roof.synced.low <= limits.max_skew
 }
 
 // Returns the bounds on the clock behind a reading, if its meter has a recent sample, and its

@@ -27,8 +27,7 @@ spec fn Job.admitted(self, reading: Reading, now: Millis, limits: Limits) -> Dat
 pub spec fn Job.owes_draft(self, reading: Reading, now: Millis, limits: Limits) -> Bool {
   @admitted(reading, now, limits) is some(arrived)
     and @seats.get(reading.position.partner())?.clock.offset(now) is some(partner)
-    and arrived.offset.most() - partner.least() <= limits.max_skew
-    and partner.most() - arrived.offset.least() <= limits.max_skew
+    and clocks.surely_agree(arrived.offset.widened, partner.widened, limits.max_skew)
     and not @current.conflicts_with(arrived, now, limits)
     and @current.has_match_for(arrived, now, limits)
 }
