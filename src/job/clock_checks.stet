@@ -21,12 +21,12 @@ pub fn Job.shown_skew(self, position: Position, answer: Sample, limits: Limits) 
   clocks.shown_skew(answer, try @seats.get(position.partner())?.clock.last_sync, limits.max_skew)
 }
 
-// Whether both meters' latest samples still hold, and put their clocks within the limit.
+// Whether both meters' latest samples still hold, and put their clocks within the limit even with
+// all that has been forgiven.
 spec fn Seats.have_close_clocks(self, now: Millis, limits: Limits) -> Bool {
   @roof?.clock.offset(now) is some(roof)
     and @hearth?.clock.offset(now) is some(hearth)
-    and roof.synced.high - hearth.synced.low <= limits.max_skew
-    and hearth.synced.high - roof.synced.low <= limits.max_skew
+    and clocks.surely_agree(roof.widened, hearth.widened, limits.max_skew)
 }
 
 // Returns the bounds on the clock behind a reading, if its meter has a recent sample, and its

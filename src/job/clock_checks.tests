@@ -266,6 +266,17 @@ test "each sign counts for a reading that was already waiting, until its meter g
   expect if has_synced { outcome is :paired(_) } else { outcome == :refused(:clocks_unknown) }
 }
 
+test "a slow answer's step back adds to how far its clock may already be behind" {
+  var job = synced_job()
+  (ahead, agrees): (Millis, Bool) = each((436, true), (437, false))
+  _ = job.sync_at(:hearth, 100, ahead)
+  expect job.measure(:roof, 1500) == :waiting
+  expect job.stamped(:roof, 1542, now: 1500) == :waiting
+  expect job.answer_slowly(1522) == :slow(none)
+  outcome = job.stamped(:hearth, 1500, now: 2200)
+  expect if agrees { outcome is :paired(_) } else { outcome == :refused(:clocks_unknown) }
+}
+
 test "a sync doesn't vouch for a reading that was forgiven before it" {
   var job = synced_job()
   _ = job.sync_at(:roof, 100, ahead: 480)
