@@ -32,13 +32,13 @@ data Options is cli.Cli {
 
 fn Options.limits(self) -> Limits {
   claim result.max_skew == @max_skew.ms()
-  claim result.window == @window.ms() and result.lifetime == @expiry.ms()
+  claim result.window == @window.ms() and result.expiry == @expiry.ms()
   claim result.min_drafts == @min_drafts
 
   Limits {
     max_skew: Millis(@max_skew.ms()),
     window: Millis(@window.ms()),
-    lifetime: Millis(@expiry.ms()),
+    expiry: Millis(@expiry.ms()),
     min_drafts: @min_drafts,
   }
 }

@@ -3,7 +3,7 @@ import ./clocks { Millis, Offset }
 
 pub type Position = roof | hearth
 
-// A meter numbers its clock answers and its readings in one rising series.
+// A meter numbers its clock answers, readings and finishes in one rising series.
 pub type Sequence = Int where it >= 0
 pub type Flue = Int where it >= 0
 pub type Millipascals = i32
@@ -22,7 +22,7 @@ pub data Dated { reading: Reading, offset: Offset }
 
 pub type DraftCount = Int where it >= 1
 
-pub data Limits { max_skew: Millis, window: Millis, lifetime: Millis, min_drafts: DraftCount }
+pub data Limits { max_skew: Millis, window: Millis, expiry: Millis, min_drafts: DraftCount }
 
 // Why a measurement was abandoned.
 pub type Refusal =
@@ -50,9 +50,9 @@ pub fn Dated.earliest(self) -> Int { @reading.stamp - @offset.widened.high }
 
 // A reading's age counts from when it was taken, so time spent in the network counts too.
 pub fn Dated.is_fresh(self, now: Millis, limits: Limits) -> Bool {
-  claim result == (@reading.stamp + limits.lifetime >= now + @offset.widened.high)
+  claim result == (@reading.stamp + limits.expiry >= now + @offset.widened.high)
 
-  now - @earliest() <= limits.lifetime
+  now - @earliest() <= limits.expiry
 }
 
 pub fn gap(a: Dated, b: Dated) -> Int { (a.reading.stamp - b.reading.stamp).abs() }

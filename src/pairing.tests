@@ -1,7 +1,7 @@
 import ./clocks { offset_between }
 
 // The options' defaults. The tests of the other rules use these too.
-pub const limits = Limits { max_skew: 500, window: 2000, lifetime: 10_000, min_drafts: 3 }
+pub const limits = Limits { max_skew: 500, window: 2000, expiry: 10_000, min_drafts: 3 }
 
 // A reading of measurement 7, from a clock that's within 10 ms of the server's. Its timestamp
 // serves as its SEQ.

@@ -48,7 +48,7 @@ expect network_of(:v6(0x1_ffff, 1)) == network_of(:v6(0x1_0000, 2))
 expect network_of(:v6(0x1_0000, 1)) != network_of(:v6(0x2_0000, 1))
 expect network_of(:v6(0, 0xffff_0a00_0001)) == :v4(0x0a00_0001)
 
-// Anyone can ask, so the work mustn't grow with the number of jobs. test/run.stet times it.
+// Anyone can ask, so the work mustn't grow with the number of jobs. test/many_jobs.stet times it.
 fn Relay.has_room(self, network: Network) -> Bool {
   @sites.size() < @quotas.jobs and (@jobs_opened.get(network) else 0) < @quotas.jobs_per_network
 }

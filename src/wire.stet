@@ -32,7 +32,8 @@ pub table Status | word: Str {
   finished       | "finished"
 }
 
-// Why a datagram had no effect on any job.
+// Why a datagram gets an `error` in place of an `ack`. None of these changes a measurement, but
+// `taken` notes the SEQ of a meter that holds the job's other position.
 pub type Rejection = unsynced | taken | full
 
 pub fn parse(datagram: [u8]) -> (Origin, Request)? {

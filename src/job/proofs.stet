@@ -19,7 +19,9 @@ pub proof fn order_hides_no_change_of_flue(
   claim between.after_reading(other, later, limits).current.number > job.current.number
 }
 
-// No clock answer can hide a change of flue, whatever its number. This makes the calls for a proof.
+// No clock answer can hide a change of flue, whatever its number. This is a proof like the others,
+// and nothing calls it. It has to be an ordinary function, since it compares what two calls of
+// Job.receive return, and a claim can't call a method that edits.
 pub fn sync_hides_no_change_of_flue(
   job: Job,
   reading: Reading,
