@@ -175,6 +175,24 @@ pub proof fn steady_clock_is_never_blamed(
   claim answer.miss(earlier) == 0
 }
 
+// An answer that's set aside, and fits its meter's own sync, shows no difference from a partner
+// that agrees with that sync.
+pub proof fn fitting_answer_shows_no_skew(
+  answer: Sample,
+  own: Sample,
+  partner: Sample,
+  now: Millis,
+  max_skew: Millis,
+) {
+  claim if own.outranks(answer, max_skew)
+      and answer.miss(own) == 0
+      and own.fresh_range(now) is some(ours)
+      and partner.fresh_range(now) is some(theirs)
+      and surely_agree(ours, theirs, max_skew) {
+    shown_skew(answer, partner, max_skew) is none
+  }
+}
+
 // Clocks that are too far apart are never passed, and clocks that agree are never blamed.
 pub proof fn comparison_is_sound(a: Offset, b: Offset, max_skew: Millis, a_us: Int, b_us: Int) {
   require a.widened.low * 1000 <= a_us <= a.widened.high * 1000

@@ -61,4 +61,10 @@ pub proof fn slow_answer_costs_no_draft(
       and answer.miss(seat.clock.last_sync) == 0 {
     job.after_sync(position, seat.meter, sequence, answer, limits).owes_draft(reading, now, limits)
   }
+
+  if job.seats.get(position) is some(own) and job.seats.get(position.partner()) is some(partner) {
+    clocks.fitting_answer_shows_no_skew(
+      answer, own.clock.last_sync, partner.clock.last_sync, now, limits.max_skew,
+    )
+  }
 }
