@@ -1,13 +1,90 @@
 # Flue Inspection Relay
 
-A UDP server for two inspectors who test a chimney together, one on the roof and one at the hearth. It relays each pressure reading to the partner, pairs readings that were taken close together, and sends both the draft. If they're on different flues, or either changes flue, or their meters' clocks may be too far apart, it tells both why there's no result. When they finish a measurement, it sends both the mean of its drafts, and keeps that as the flue's result.
+This is a UDP server for two inspectors who test a chimney together, one on the roof and one at the hearth. Each has a handheld meter that sends it pressure readings. The server passes each reading on to the partner, pairs readings that were taken close together, and sends both people the *draft*. That's the roof's pressure less the hearth's, so a flue that draws has a positive draft.
+
+A chimney can have several smoke passages, called *flues*. A draft means nothing unless both people were on the same flue at about the same time. So if they're on different flues, or either changes flue, or their meters' clocks may be too far apart, the server tells both why there's no result.
+
+If you inspect chimneys, read [Measuring a flue](#measuring-a-flue) and [Limits that a crew can meet](#limits-that-a-crew-can-meet). If you build a meter, read [The protocol](#the-protocol) and [Rules for a meter](#rules-for-a-meter).
+
+## Measuring a flue
+
+1. Agree on a name for the *job* that no other crew has used in the last 12 hours. Set both meters to that name, one as `roof` and the other as `hearth`.
+2. Each meter *syncs*, which takes its position in the job and shows the server its clock. It goes on doing that by itself.
+3. Go to the same flue, set its number on both meters, and take readings together. Each pair gives you both a draft. The drafts so far make up the current *measurement*, which lasts until it's finished or refused.
+4. Once you have enough drafts, which is three by default, either of you *finishes* the measurement. You both get the flue's *result*, which is the count, mean, lowest and highest of its drafts. Stay on the flue until your meter shows it.
+5. Go on to the next flue. The job keeps each flue's latest result, so you can measure one again to replace it.
+6. Ask for a *report* before you write the figures down. It lists the results that still stand.
+
+If the server *refuses* a measurement, it tells you both why, and its drafts are void. Put the cause right, and both take fresh readings. Moving to another flue without finishing is refused once for each of you. If a late reading shows that one of you was on another flue during a measurement that you've finished, its result is *withdrawn*, and you have to measure that flue again.
 
 ## Running it
+
+Build the server and start it. It prints `listening on 127.0.0.1:7400`, and runs until you stop it.
 
     stet build
     tmp/main --listen 127.0.0.1:7400
 
-In another terminal, `./demo.sh 7400` plays both meters through to a result, and prints every datagram. It needs bash 5.
+In another terminal, run the demo, which needs bash 5. It plays both meters.
+
+    ./demo.sh 7400
+
+It prints each line that a meter sends after `>`, and each that it hears after `<`. The job's name, the tokens, the times and the measurement's numbers differ on each run.
+
+      roof > sync elm-st-5767 roof m-roof
+      roof < probe elm-st-5767 BfTni44LXBeS0LMLb0yplkMDqPwCkxQ-zB8lko3q7mmiZkdV6KJJRvM3uGyYlg326Q
+      roof > clock elm-st-5767 roof m-roof 1 1799294529130 BfTni44LXBeS0LMLb0yplkMDqPwCkxQ-zB8lko3q7mmiZkdV6KJJRvM3uGyYlg326Q
+      roof < ack elm-st-5767 1 synced 306372640
+    hearth > sync elm-st-5767 hearth m-hearth
+    hearth < probe elm-st-5767 BU9qV7Kfuv5i8pSxgDxW8pOAjutovLGcj3EL_V-ofuDSQa9donFP1j0d9P8KsJItgw
+    hearth > clock elm-st-5767 hearth m-hearth 2 1799294529135 BU9qV7Kfuv5i8pSxgDxW8pOAjutovLGcj3EL_V-ofuDSQa9donFP1j0d9P8KsJItgw
+    hearth < ack elm-st-5767 2 synced 306372640
+
+      roof > reading elm-st-5767 roof m-roof 3 306372640 1 1799294529138 -500
+      roof < ack elm-st-5767 3 waiting 306372640
+    hearth < relay elm-st-5767 roof 3 306372640 1 1799294529138 -500
+
+      roof > reading elm-st-5767 roof m-roof 4 306372640 2 1799294529143 -400
+      roof < ack elm-st-5767 4 refused 306372641 flue-changed roof 1 2
+    hearth < relay elm-st-5767 roof 4 306372640 2 1799294529143 -400
+      roof < refused elm-st-5767 306372641 flue-changed roof 1 2
+    hearth < refused elm-st-5767 306372641 flue-changed roof 1 2
+
+      roof > reading elm-st-5767 roof m-roof 5 306372641 2 1799294529153 -400
+      roof < ack elm-st-5767 5 waiting 306372641 flue-changed roof 1 2
+    hearth < relay elm-st-5767 roof 5 306372641 2 1799294529153 -400
+
+    hearth > reading elm-st-5767 hearth m-hearth 6 306372641 2 1799294529160 -12900
+    hearth < ack elm-st-5767 6 paired 306372641 flue-changed roof 1 2
+      roof < relay elm-st-5767 hearth 6 306372641 2 1799294529160 -12900
+      roof < draft elm-st-5767 306372641 2 12500 5 6
+    hearth < draft elm-st-5767 306372641 2 12500 5 6
+
+      roof > reading elm-st-5767 roof m-roof 7 306372641 2 1799294529170 -450
+      roof < ack elm-st-5767 7 waiting 306372641 flue-changed roof 1 2
+    hearth < relay elm-st-5767 roof 7 306372641 2 1799294529170 -450
+
+    hearth > reading elm-st-5767 hearth m-hearth 8 306372641 2 1799294529176 -12450
+    hearth < ack elm-st-5767 8 paired 306372641 flue-changed roof 1 2
+      roof < relay elm-st-5767 hearth 8 306372641 2 1799294529176 -12450
+      roof < draft elm-st-5767 306372641 2 12000 7 8
+    hearth < draft elm-st-5767 306372641 2 12000 7 8
+
+      roof > reading elm-st-5767 roof m-roof 9 306372641 2 1799294529187 -500
+      roof < ack elm-st-5767 9 waiting 306372641 flue-changed roof 1 2
+    hearth < relay elm-st-5767 roof 9 306372641 2 1799294529187 -500
+
+    hearth > reading elm-st-5767 hearth m-hearth 10 306372641 2 1799294529192 -11501
+    hearth < ack elm-st-5767 10 paired 306372641 flue-changed roof 1 2
+      roof < relay elm-st-5767 hearth 10 306372641 2 1799294529192 -11501
+      roof < draft elm-st-5767 306372641 2 11001 9 10
+    hearth < draft elm-st-5767 306372641 2 11001 9 10
+
+    hearth > finish elm-st-5767 hearth m-hearth 11 306372641
+    hearth < ack elm-st-5767 11 finished 306372642 finished 2
+      roof < result elm-st-5767 306372641 2 3 11834 11001 12500
+    hearth < result elm-st-5767 306372641 2 3 11834 11001 12500
+
+The roof starts on flue 1 and moves to flue 2, so the first measurement is refused. Both then take three pairs of readings on flue 2, and the hearth finishes. The result is three drafts with a mean of 11834 millipascals, a lowest of 11001 and a highest of 12500.
 
 | Option | Default | Meaning |
 |-|-|-|
@@ -19,9 +96,46 @@ In another terminal, `./demo.sh 7400` plays both meters through to a result, and
 | `--max-jobs` | 10000 | How many jobs can be in progress |
 | `--max-jobs-per-address` | 1000 | How many of them one IPv4 address or IPv6 /48 can have opened |
 
-A job is forgotten once both meters have been silent for ten minutes, or 12 hours if it has a result. Nothing is saved, so a restart loses the results. There are no accounts and no encryption, so run it on a network that you trust.
+If an option is out of range, the server names it on standard error and exits with 2.
+
+## Limits that a crew can meet
+
+The times here are for the default options.
+
+**These can leave you a wrong figure.**
+- The two meters' pressures aren't zeroed against each other. If one reads high, every draft is out by that much.
+- `--window` should be under half the time between a meter's readings, or one lost reading can put the later pairs out of step. With readings a second apart, gusts then turned a steady draft of 12000 into drafts of 2000 and 22000, which `--window 400ms` prevents.
+- The window compares the meters' own timestamps, and makes no allowance for a known skew between their clocks. Readings that were taken together may not pair, and ones that were further apart than the window may.
+- A second crew that uses a job's name inherits its results, until the job is forgotten.
+- The server only learns of a change of flue from readings. It misses one if the readings that show it are lost, arrive after their meter has changed address or been replaced, or are marked with a measurement that's already finished.
+- A meter is trusted to sync at once when its clock is set. If it doesn't, a clock that slips back looks like a slow network, and gets drafts until a clock answer shows the slip. A slow answer can hide a slip, and network delay can hide part of a step forward.
+
+**These can cost you a measurement,** though you did nothing wrong.
+- About ten seconds of poor signal at a routine sync can cost one, as can a slow sync after a lost one. A slow answer is only set aside for 30 seconds after a quick one. Once it's accepted, the server can't tell whether the clocks agree, and a quick sync doesn't repair a reading that was taken meanwhile.
+- Two syncs that are each just short of slow can do the same, if they were delayed in opposite directions.
+- A timestamp that's out by more than 50 ms can cost one, even if the clocks are well within the limit. So can a reading that runs backward by less, if it's also about half a second late.
+- After a minute without a sync, a reading from that meter voids the measurement, even one that's too old to count.
+- A late reading from a measurement that was already refused can void the next one, if it shows that its meter has changed flue.
+- A meter that restarts has a new name, so it's shut out for 30 seconds, and then the drafts so far are lost. Inspectors who swap ends with their meters wait as long.
+
+**Some things are lost without a word.**
+- A reading that's overtaken by its meter's next datagram is neither relayed nor paired, so a network that reorders costs drafts.
+- A job keeps its newest 128 unpaired readings, so a meter that takes 100 a second can only be paired with readings that arrive within about 3 seconds. Nobody is told when a waiting reading expires or is dropped.
+- A meter that has never synced has no position, so its readings aren't relayed. Only that meter is told, and its partner just sees `waiting`.
+- A lost draft isn't sent again, though it's in the result. Nor is a lost `withdrawn`, which only shows as a result that's missing from a report.
+- Nothing is saved, so a restart of the server loses every result, and a report is then just empty.
+- A job is forgotten once both meters have been silent for ten minutes, or 12 hours if it has a result. Until then it keeps the results of up to 32 flues.
+
+**There are no accounts and no encryption,** so run the server on a network that you trust.
+- Anyone who can reach it and knows a job's name may take a free position, or a held one if they know its meter's name too. They can then finish measurements and read the results. The holder is shut out, and the partner isn't told if the name is the same.
+- A departed meter's address still hears its job, until another meter takes the position or the job is forgotten. Whoever gets that address next is sent the partner's readings and the results.
+- Ten addresses can use up all 10,000 jobs.
 
 ## The protocol
+
+This section says what the server does. The next one says what a meter has to do.
+
+### Datagrams
 
 A datagram is one line of words, of at most 512 bytes. One that can't be read gets no reply.
 
@@ -33,14 +147,15 @@ A datagram is one line of words, of at most 512 bytes. One that can't be read ge
 | `finish JOB POSITION METER SEQ MEASUREMENT` | `ack` or `error` |
 | `report JOB POSITION METER` | Each `result`, in rising order of flue, and then `reported JOB COUNT`. Anyone but the position's holder, at its address, gets no reply |
 
-- JOB and METER are 1 to 32 letters, digits, `-`, `_` or `.`. A meter picks a new random name whenever it starts.
+- JOB and METER are 1 to 32 letters, digits, `-`, `_` or `.`.
 - POSITION is `roof` or `hearth`, and FLUE is a whole number.
-- SEQ rises with each `clock`, `reading` or `finish`. A datagram that's sent again has to be unchanged.
-- MEASUREMENT is the meter's current measurement (see below) **when it took the reading**, or when its operator asked to finish.
-- TIME is the meter's clock in milliseconds since 1970. That clock has to tick at least every 50 ms.
+- SEQ numbers a meter's clock answers, readings and finishes in one rising series.
+- MEASUREMENT is a measurement's number. A job's first one is random, and each refusal or finish adds one.
+- TIME is the meter's clock in milliseconds since 1970.
 - PRESSURE is in millipascals, as a signed 32-bit integer.
+- TOKEN is good for five seconds, from the meter and the address that it was sent to.
 
-A meter syncs before its first reading, about every 20 seconds after that, and after `unsynced` or `clocks-unknown`. After `slow`, it syncs again at once. If its clock is set, it has to get `synced` again, and not just `slow`, before it takes another reading.
+An address that hasn't answered a probe is never sent more bytes than it sent, so a `sync` without its padding may get no reply.
 
 | The server sends | To | Meaning |
 |-|-|-|
@@ -62,41 +177,74 @@ For a finish, it's the first of these that applies. Only `finished` ends the mea
 
 REASON is `flue-changed POSITION FROM TO`, `different-flues ROOF HEARTH`, `clocks-differ AT_LEAST_MS`, `clocks-unknown` or `meter-changed POSITION`. After a finish, an `ack` has `finished FLUE`, and no `refused` is sent.
 
-**The other position.** A meter that syncs as one position gives up the job's other one, if its name holds that, and another meter can take it at once. The measurement is refused once, as `meter-changed` with the position that it took, and the results stay. An answer that gets `taken` gives up nothing. One that would move a meter gets `late` instead, unless its SEQ is above all that the server has had from that meter, not counting any that got `unsynced`.
+### Positions
 
-**Making sure of a finish.** A finish can be lost, or overtaken by its meter's next datagram, such as a routine sync. Going on to another flue would then void the drafts. The finish didn't take effect if its `ack`, or one for a later SEQ, still has the MEASUREMENT that it named, as in `ack j 22 late N`. A copy would only get `late` too, so the meter has to finish again **with a new SEQ**, and the same MEASUREMENT. It does the same if no `ack` comes, or once it has synced after `unsynced`. That never finishes a measurement twice.
+A meter takes a position by answering a probe, and the server then reaches it at that address. If its address changes, it syncs again under the same name, and keeps the position. A reading or a finish from any other name or address gets `unsynced`. Another meter gets `taken` until the holder has been silent for 30 seconds. After that it takes over, and the measurement is refused as `meter-changed`.
 
-It doesn't leave the flue until it has one of these:
-- That measurement's `result`.
-- An `ack` with another number, for its first finish or a later SEQ. That measurement has ended, and it was finished if the `ack` has the next number and `finished FLUE`. Otherwise a `report` shows whether it has a result, or the flue has to be measured again.
-- `too-few` or `full`, which its operator has to deal with. Just finishing again won't help.
+A meter that syncs as one position gives up the job's other one, if its name holds that, and another meter can take it at once. The measurement is refused once, as `meter-changed` with the position that it took, and the results stay. An answer that gets `taken` gives up nothing. One that would move a meter gets `late` instead, unless its SEQ is above all that the server has had from that meter. NOTES.md says which those are.
 
-**The next flue.** A finish voids the waiting readings, and each meter's first reading with a later number may name any flue. A reading that's marked with the finished measurement, or an earlier one, never counts. But if it's marked with the finished one, names another flue, and has a SEQ below the highest that the server had from its meter at the finish, then it gets `late`, and that result is withdrawn if the job still has it.
+### The next flue
 
-**Which measurement is current.** The network can delay or repeat the server's datagrams too. So a meter should show a draft only if it's from its current measurement, and only once for its two SEQs. That measurement is the highest number that it has had in an `ack` or `refused`, except that a `result` for its current measurement moves it on by one. A meter that misses the `result` learns the new number from its next `ack`, and can get the line by `report`.
+A finish voids the waiting readings, and each meter's first reading with a later number may name any flue. A reading that's marked with the finished measurement, or an earlier one, never counts. But if it's marked with the finished one, names another flue, and has a SEQ below the highest that the server had from its meter at the finish, then it gets `late`, and that result is withdrawn if the job still has it.
 
-A job's numbers start afresh if the server restarts or forgets it. So whenever its number changes, a meter notes the last SEQ that it has used. It always takes the number in an `ack` for a higher SEQ, even a lower number, and even one that it has left. No other line lowers its number. A late line from before a restart can give it an old number, but the `ack` of its next new datagram puts that right. Otherwise the job's numbers only rise, so such an `ack` never takes it back.
+### Clock skew
 
-**Which result to show.** For each flue, a meter remembers the highest MEASUREMENT that it has had in a `result` or a `withdrawn`, whose flue is TO. It only shows a `result` whose number is higher than that, in place of the one before. A `withdrawn` clears the flue, unless the result that's shown has a higher number. So a line that arrives late never brings back a replaced or withdrawn result. It sets aside a line whose number is above its current measurement until that catches up. If its current measurement goes down, it forgets those of these numbers and lines that are above the new one, and asks for a `report`.
-
-A `result` or a `withdrawn` can also be lost. So before its figures are written down, a meter should ask for a `report`, and keep just the results in the answer. It asks again unless it gets `reported` and that many flues. A report's lines look like any others, so to be sure that no old one is among them, it can sync from a new port and ask from there.
-
-**Clock skew.** A meter read its clock at some moment between the probe and its answer, which gives a range for how far that clock is from the server's. The range widens by 200 parts per million for drift, and is dropped after a minute. Two clocks agree if they're within the limit wherever in their ranges they are, and differ if they can't be. Otherwise the server can't tell. A draft needs them to agree both as they were at its readings and by their latest syncs.
+A meter read its clock at some moment between the probe and its answer, which gives a range for how far that clock is from the server's. The range widens by 200 parts per million for drift, and is dropped after a minute, when the meter's readings are refused as `clocks-unknown` until it gets `synced`. Two clocks agree if they're within the limit wherever in their ranges they are, and differ if they can't be. Otherwise the server can't tell. A draft needs them to agree both as they were at its readings and by their latest syncs.
 
 Once a measurement has a draft, each answer that gets `synced` or `slow` is compared with the partner's latest sync, however old that is, allowing for its drift. If the clocks differ, the measurement is refused at once as `clocks-differ`, and both are told. The `ack` keeps its status, and has the new number and reason. A finish doesn't look at the clocks.
 
-**Slow answers.** A clock answer is slow if its round trip, from the probe's sending to the answer's arrival, is more than half of `--max-skew`. It's set aside, with the status `slow`, if its meter's last accepted sync wasn't slow, and that sync's probe was sent at most 30 seconds before this answer arrived. `unsynced`, `full`, `taken` and `late` come first, and any other answer is `synced`, however slow it is.
+### Slow answers
+
+A clock answer is slow if its round trip, from the probe's sending to the answer's arrival, is more than half of `--max-skew`. It's set aside, with the status `slow`, if its meter's last accepted sync wasn't slow, and that sync's probe was sent at most 30 seconds before this answer arrived. `unsynced`, `full`, `taken` and `late` come first, and any other answer is `synced`, however slow it is.
 
 An answer that's set aside isn't an accepted sync, so it's never a meter's "latest sync" on this page. The server goes on using the earlier one, whose minute isn't extended. Unless the answer is one that refuses it, the measurement keeps its number, drafts and waiting readings, and the partner hears nothing. The answer still uses up its SEQ, counts as hearing from its meter, and moves the meter to the address that it came from.
 
-**A clock that was set.** There are three signs of that:
+### A clock that was set
+
+There are three signs that a meter's clock was set:
 - A reading's timestamp lies in the future, wherever in its sync's range the clock is.
 - A reading's or a `slow` answer's timestamp runs backward, which means that it's behind its meter's highest, from its last `synced` answer onward.
 - A `slow` answer's range misses the earlier sync's.
 
 After a sign of more than 50 ms, that meter's readings and any pair are refused as `clocks-unknown` until it gets `synced`. An answer that gives such a sign still gets `slow`.
 
-Up to 50 ms is forgiven in each sign. Until the meter's next `synced`, its largest sign counts against `--max-skew` for drafts, so a pair that might then be over the limit is `clocks-unknown`. A reading that runs backward may show only the end of a larger step, so its clock is also taken to be as far behind as its arrival allows, until a later reading shows otherwise.
+Up to 50 ms is forgiven in each sign. Until the meter's next `synced`, its largest sign counts against `--max-skew` for drafts, so a pair that might then be over the limit is `clocks-unknown`. A reading that runs backward can count for more, as NOTES.md explains.
+
+## Rules for a meter
+
+The server can't make a meter follow these rules. One that doesn't may lose measurements, or show a figure that's void.
+
+### What to send
+
+- A meter picks a new random name whenever it starts.
+- Its SEQ rises with each `clock`, `reading` or `finish`. A datagram that's sent again has to be unchanged.
+- It marks a reading with its current measurement **when it took the reading**, and a finish with the one when its operator asked to finish.
+- Its clock has to tick at least every 50 ms.
+
+### When to sync
+
+A meter syncs before its first reading, about every 20 seconds after that, and after `unsynced` or `clocks-unknown`. After `slow`, it syncs again at once. If its clock is set, it has to get `synced` again, and not just `slow`, before it takes another reading.
+
+### Which measurement is current
+
+The network can delay or repeat the server's datagrams too. So a meter should show a draft only if it's from its current measurement, and only once for its two SEQs. That measurement is the highest number that it has had in an `ack` or `refused`, except that a `result` for its current measurement moves it on by one. A meter that misses the `result` learns the new number from its next `ack`, and can get the line by `report`.
+
+A job's numbers start afresh if the server restarts or forgets it. So whenever its number changes, a meter notes the last SEQ that it has used. It always takes the number in an `ack` for a higher SEQ, even a lower number, and even one that it has left. No other line lowers its number. A late line from before a restart can give it an old number, but the `ack` of its next new datagram puts that right. Otherwise the job's numbers only rise, so such an `ack` never takes it back.
+
+### Making sure of a finish
+
+A finish can be lost, or overtaken by its meter's next datagram, such as a routine sync. Going on to another flue would then void the drafts. The finish didn't take effect if its `ack`, or one for a later SEQ, still has the MEASUREMENT that it named, as in `ack j 22 late N`. A copy would only get `late` too, so the meter has to finish again **with a new SEQ**, and the same MEASUREMENT. It does the same if no `ack` comes, or once it has synced after `unsynced`. That never finishes a measurement twice.
+
+It doesn't leave the flue until it has one of these:
+- That measurement's `result`.
+- An `ack` with another number, for its first finish or a later SEQ. That measurement has ended, and it was finished if the `ack` has the next number and `finished FLUE`. Otherwise a `report` shows whether it has a result, or the flue has to be measured again.
+- `too-few` or `full`, which its operator has to deal with. Just finishing again won't help.
+
+### Which result to show
+
+For each flue, a meter remembers the highest MEASUREMENT that it has had in a `result` or a `withdrawn`, whose flue is TO. It only shows a `result` whose number is higher than that, in place of the one before. A `withdrawn` clears the flue, unless the result that's shown has a higher number. So a line that arrives late never brings back a replaced or withdrawn result. It sets aside a line whose number is above its current measurement until that catches up. If its current measurement goes down, it forgets those of these numbers and lines that are above the new one, and asks for a `report`.
+
+A `result` or a `withdrawn` can also be lost. So before its figures are written down, a meter should ask for a `report`, and keep just the results in the answer. It asks again unless it gets `reported` and that many flues. A report's lines look like any others, so to be sure that no old one is among them, it can sync from a new port and ask from there.
 
 ## What's proved
 
@@ -147,15 +295,31 @@ The sweep for idle jobs only forgets one whose meters have both been silent for 
 
 ## What's only tested
 
-- The wording and parsing of messages, including the numbers in a `draft` or `result` line, and the status in an `ack`.
-- That the options and their defaults reach the server.
-- The probes: that a good answer is taken and its replies are sent, that a token is only good for its own meter and address, for five seconds, and that a stranger is sent no more than it sent.
-- That right clocks whose timestamps are up to 50 ms stale, as from a coarse tick, lose no drafts with the default options, when readings take up to 200 ms to arrive.
-- That different flues, or clocks that are or may be too far apart, get a refusal with the right reason. It's proved that they get no draft.
-- The quotas, that idle jobs do get forgotten, and that old measurements stay dead after a restart or once their job is forgotten. That rests on the random first number, so it's very likely and not certain.
+These are checked by tests, on some inputs, and aren't proved:
+- Messages are parsed and worded as this page says, including the numbers in a `draft` or `result` line, and the status in an `ack`.
+- The options and their defaults reach the server, and one that's out of range stops it from starting.
+- A good answer to a probe is taken, and its replies are sent. A token is only good for its own meter and address, for five seconds, and a stranger is sent no more than it sent.
+- Right clocks whose timestamps are up to 50 ms stale, as from a coarse tick, lose no drafts with the default options, when readings take up to 200 ms to arrive.
+- When a slow answer's timestamp runs backward, that step is added to how far behind its clock may already be.
+- Different flues, or clocks that are or may be too far apart, get a refusal with the right reason. It's proved that they get no draft.
+- The quotas hold, and idle jobs do get forgotten.
+- Old measurements stay dead after a restart, or once their job is forgotten. That rests on the random first number, so it's very likely and not certain.
 
-Two tests play meters through a network that loses, repeats and reorders, and judge each draft and change of flue by what really happened. One runs the rules alone, and also works out which clock answers should be set aside. The other runs the whole server with two crews and a stranger, and also checks who hears each line. It's run again with crews that finish flues, and works out every result, withdrawal and report for itself. A script fills the built server with 10,000 jobs and 1.3 million readings, and checks that a request for a new job is still quick among 30,000. Another gives 32 results to each job in a full server, and finishes a measurement of 50,000 drafts. Meters aren't part of this program, but one that follows this page's rules for its current measurement and its finishes is tested against the server, with late lines, restarts and overtaken finishes.
+Two tests play meters through a network that loses, repeats and reorders, and judge each draft and change of flue by what really happened. One runs the rules alone, and also works out which clock answers should be set aside. The other runs the whole server with two crews and a stranger, and also checks who hears each line. It's run again with crews that finish flues, and works out every result, withdrawal and report for itself.
+
+A script fills the built server with 10,000 jobs and 1.3 million readings, and checks that a request for a new job is still quick among 30,000. Another gives 32 results to each job in a full server, and finishes a measurement of 50,000 drafts.
+
+Meters aren't part of this program, but one that follows this page's rules for its current measurement and its finishes is tested against the server, with late lines, restarts and overtaken finishes.
 
 ## The code
 
-In src/, the rules are in clocks, meter_clock, pairing, tally, measurement, results and job, each built on those before it. wire has the format, probes has the tokens, relay has the table of jobs, and server has the socket.
+The rules are in src/, where each of these is built on those before it: clocks, meter_clock, pairing, tally, measurement, results and job. The job has a part in src/job/ for each of its subjects. Then wire has the format, probes has the tokens, relay has the table of jobs and who is told what, server has the socket, and main has the options.
+
+| Tests | What they run |
+|-|-|
+| The .tests file beside a module or a part | Its rules, with no network |
+| src/bad_network.tests and src/rough_clocks.tests | A job's rules, on random datagrams and clocks |
+| src/main.tests and src/scenes/ | The real server on a simulated network, with a file for each subject. Their helpers are in datagrams.tests and meters.tests |
+| test/ | The built server on real sockets, with the demo and the largest loads |
+
+To check a change, run `stet prove --thorough` and then `stet test --thorough --scripts`.
