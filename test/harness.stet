@@ -39,6 +39,11 @@ pub fn answer_probe(socket: net.Socket, job: Str, position: Str) {
   send(socket, "clock {job} {position} m-{position} 0 {Clock.now().ms()} {token}")
 }
 
+// `fields` is the SEQ, the measurement and the flue.
+pub fn send_reading(socket: net.Socket, job: Str, position: Str, fields: Str, pressure: Int) {
+  send(socket, "reading {job} {position} m-{position} {fields} {Clock.now().ms()} {pressure}")
+}
+
 pub fn with_server(flags: [Text], scenario: fn(net.Port)) {
   program = Env.get("PROGRAM") else panic("PROGRAM isn't set")
   port = settings.port("PORT") else panic("PORT isn't set")

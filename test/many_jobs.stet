@@ -2,7 +2,7 @@
 // readings as it keeps. Every job then has to give the right draft. A second server shows that a
 // request for a new job doesn't slow down as jobs are added.
 import net
-import ./harness { answer_probe, connect, job_count, receive, send, wide, with_server }
+import ./harness { answer_probe, connect, job_count, receive, send_reading, wide, with_server }
 
 const readings_per_job = 129
 const large_quota = 30_000
@@ -15,7 +15,7 @@ fn inspect(roof: net.Socket, hearth: net.Socket, job: Str) {
   number = receive(roof, "ack {job} 0 synced")[4]
   for first in 1..=readings_per_job by burst {
     for sequence in first..first + burst {
-      send(roof, "reading {job} roof m-roof {sequence} {number} 1 {Clock.now().ms()} -500")
+      send_reading(roof, job, "roof", "{sequence} {number} 1", -500)
     }
 
     for sequence in first..first + burst { _ = receive(roof, "ack {job} {sequence} waiting") }
@@ -23,7 +23,7 @@ fn inspect(roof: net.Socket, hearth: net.Socket, job: Str) {
 
   answer_probe(hearth, job, "hearth")
   _ = receive(hearth, "ack {job} 0 synced")
-  send(hearth, "reading {job} hearth m-hearth 1 {number} 1 {Clock.now().ms()} -12500")
+  send_reading(hearth, job, "hearth", "1 {number} 1", -12500)
   _ = receive(hearth, "ack {job} 1 paired")
   _ = receive(roof, "relay {job} hearth 1")
   _ = receive(hearth, "draft {job} {number} 1 12000 ")

@@ -1,6 +1,8 @@
 // Gives the built server as many results as it can keep, and one long measurement.
 import net
-import ./harness { answer_probe, connect, job_count, receive, send, wide, with_server }
+import ./harness {
+  answer_probe, connect, job_count, receive, send, send_reading, wide, with_server,
+}
 
 const flues_per_job = 32
 const long_measurement = 50_000
@@ -15,8 +17,8 @@ fn join_both(roof: net.Socket, hearth: net.Socket, job: Str) -> Int {
 
 // `fields` is the SEQ, the measurement and the flue. The draft is the largest that there can be.
 fn send_pair(roof: net.Socket, hearth: net.Socket, job: Str, fields: Str) {
-  send(roof, "reading {job} roof m-roof {fields} {Clock.now().ms()} 2147483647")
-  send(hearth, "reading {job} hearth m-hearth {fields} {Clock.now().ms()} -2147483648")
+  send_reading(roof, job, "roof", fields, 2147483647)
+  send_reading(hearth, job, "hearth", fields, -2147483648)
 }
 
 // Reads both meters' datagrams, up to a line that begins with `prefix`.
