@@ -100,12 +100,12 @@ pub proof fn offset_is_sound(
 // `apart` holds the least that the clocks can differ by.
 pub type Agreement = close | apart(ms: Int) | unknown
 
-// Whether any two clocks in these ranges are within the limit.
+// Whether two clocks are within the limit, wherever in these ranges they are.
 pub spec fn surely_agree(a: Range, b: Range, max_skew: Millis) -> Bool {
   a.high - b.low <= max_skew and b.high - a.low <= max_skew
 }
 
-// Whether no two are.
+// Whether they're over the limit, wherever in these ranges they are.
 pub spec fn surely_differ(a: Range, b: Range, max_skew: Millis) -> Bool {
   a.low - b.high > max_skew or b.low - a.high > max_skew
 }
